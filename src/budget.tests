@@ -1,0 +1,50 @@
+const header = "person,department,job,kind,start,weeks,weekly_pay\n"
+
+fn refusal(rows: Str, charges: [Charge] = []) -> Text {
+  _ = read(header + rows, charges) catch e { return e.message }
+  "accepted"
+}
+
+test "a line runs from the week that holds its start" {
+  lines = read(header + "Ann,Camera,Operator,rental,2027-03-07,3,450.50", [])
+  [line] = lines else panic("there's one line")
+  expect (line.person, line.department, line.job) == ("Ann", "Camera", "Operator")
+  expect line.kind == :rental and line.total_pay() == 1351.50
+  expect "{weeks.monday_of(line.first_week)}" == "2027-03-01"
+  expect "{weeks.monday_of(line.last_week)}" == "2027-03-15"
+}
+
+test "a name is the same whatever its case, spacing or encoding of accents" {
+  rows = """
+    Zoé Park,Set Design,,wages,2027-03-01,1,1
+     ZOE\u{301}\u{a0} park,set  design,,wages,2027-03-01,1,1
+    """
+  expect read(header + rows, []).all(line => line.person == "Zoé Park")
+  expect read(header + rows, []).all(line => line.department == "Set Design")
+}
+
+test "a doubtful line is refused" {
+  expect refusal(" ,Art,,wages,2027-03-01,1,1") == "line 2: the person is blank"
+  expect refusal("Ann,,,wages,2027-03-01,1,1") == "line 2: the department is blank"
+  expect refusal("Ann,Art,,wages,2027-03-01,0,1") == "line 2: weeks: must be at least 1"
+  expect refusal("Ann,Art,,fee,2027-03-01,1,1").starts_with("line 2: kind: ")
+  expect refusal("Ann,Art,,wages,2027-02-30,1,1").starts_with("line 2: start: ")
+  expect refusal("Ann,Art,,wages,2027-03-01,1.5,1").starts_with("line 2: weeks: ")
+  pay = each("-1", "0.001", "", "lots")
+  expect refusal("Ann,Art,,wages,2027-03-01,1,{pay}").starts_with("line 2: weekly_pay: ")
+}
+
+test "a line can't leave the calendar" {
+  expect refusal("Ann,Art,,wages,9999-12-31,1,1") == "accepted"
+  span = each("9999-12-31,2", "0000-01-02,1", "2027-03-01,9223372036854775807")
+  expect refusal("Ann,Art,,wages,{span},1") == "line 2: its weeks must fall in the years 0 to 9999"
+}
+
+test "pay is refused if a total could overflow" {
+  most = "Ann,Art,,wages,2027-03-01,1,92233720368547758.07\n"
+  charge = Charge { name: "All", percent: 100, ceiling: :unlimited, includes_rentals: true }
+  expect refusal(most, [charge]) == "accepted"
+  expect refusal(most, [charge, charge]) == "line 2: the pay is too large to add up"
+  expect refusal(most + "Bo,Art,,wages,2027-03-01,1,0.01")
+    == "line 3: the pay is too large to add up"
+}

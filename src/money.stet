@@ -1,0 +1,17 @@
+// Exact amounts and percentages.
+
+pub type Money = Decimal(2)
+pub type Amount = Money where it >= 0
+
+pub type FourPlaces = Decimal(4)
+pub type Percent = FourPlaces where 0 <= it <= 100
+
+// Rounds to the nearest cent, and half a cent goes up.
+pub fn percent_of(amount: Amount, percent: Percent) -> Amount {
+  amount.mul_div(percent.units, 1_000_000, :half_up) else never
+}
+
+expect percent_of(1000, 6.2) == 62
+expect percent_of(0.10, 5) == 0.01
+expect percent_of(0.09, 5) == 0
+expect percent_of(Money.units(Int.max_value()), 100).units == Int.max_value()

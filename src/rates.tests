@@ -1,0 +1,40 @@
+const header = "charge,percent,ceiling,per,rentals\n"
+
+fn refusal(text: Str) -> Text {
+  _ = read(text) catch e { return e.message }
+  "accepted"
+}
+
+test "each kind of ceiling is read" {
+  rows = "Pension,7.5,2500,week,excluded\nJobless,0.6,7000,production,excluded\nCover,3,,,included"
+  expect read(header + rows) == [
+    Charge { name: "Pension", percent: 7.5, ceiling: :weekly(2500), includes_rentals: false },
+    Charge { name: "Jobless", percent: 0.6, ceiling: :production(7000), includes_rentals: false },
+    Charge { name: "Cover", percent: 3, ceiling: :unlimited, includes_rentals: true },
+  ]
+}
+
+test "a spreadsheet's headings, spaces, notes and empty rows are accepted" {
+  text =
+    "\u{feff}Rentals, Charge ,Note,Percent,Ceiling,Per\r\n,,,,,\r\nincluded, Cover ,new, 3 ,,\r\n"
+  expect read(text)
+    == [Charge { name: "Cover", percent: 3, ceiling: :unlimited, includes_rentals: true }]
+}
+
+test "a doubtful rate is refused, with its line" {
+  expect refusal("") == "there's no charge column"
+  expect refusal("charge,percent,cap,per,rentals") == "there's no ceiling column"
+  expect refusal(header + "A,1,5,,included")
+    == "line 2: a ceiling needs per, which is week or production"
+  expect refusal(header + "A,1,,week,included") == "line 2: per is given, but the ceiling is blank"
+  expect refusal(header + "A,1,0,week,included")
+    == "line 2: the ceiling is 0: leave it blank if there's none"
+  expect refusal(header + ",1,,,included") == "line 2: the charge has no name"
+  expect refusal(header + "A,1,,,included\na,2,,,included") == "line 3: a is listed twice"
+  expect refusal(header + "A,101,,,included") == "line 2: percent: must be 0 to 100"
+}
+
+test "a cell that doesn't fit its column is refused" {
+  row = each("A,-1,,,included", "A,1,-5,week,included", "A,1,5,year,included", "A,1,,,", "A,1")
+  expect refusal(header + row).starts_with("line 2: ")
+}

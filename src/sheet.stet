@@ -1,0 +1,46 @@
+// Reads a CSV file whose first row names its columns.
+import csv
+import unicode
+
+// What's wrong with a file, in words for whoever keeps it.
+pub data Invalid { message: Text }
+
+fn on_line(line: Int, message: Str) -> Invalid { Invalid { message: "line {line}: {message}" } }
+
+// Passes each row to `handle`, and adds the line's number to any failure. Other columns and empty
+// rows are ignored, since a spreadsheet often has them.
+pub fn each_row<T: csv.Csv + Owned>(text: Str, handle: fn(T) fails Invalid) fails Invalid {
+  {
+    var reader = csv.named_reader(text, ',')
+    reader.rename_columns(name => unicode.name_key(name))
+    for column in csv.column_names<T>() {
+      if not reader.names.has(column) { fail Invalid { message: "there's no {column} column" } }
+    }
+
+    while reader.next() {
+      if reader.row.all(cell => cell.is_blank()) { continue }
+      row = reader.decode<T>(csv.RecordOptions { trim_cells: true })
+      handle(row) catch e { fail on_line(reader.line, e.message) }
+    }
+  } catch e {
+    fail match e {
+      Invalid(invalid) => invalid
+      csv.ParseError(bad) => on_line(bad.line, "{bad.kind.message()}")
+      csv.RecordError(bad) => {
+        hint = if bad.hint.is_empty() { "" } else { " ({bad.hint})" }
+        on_line(bad.line, "{bad.column}: {bad.message}{hint}")
+      }
+    }
+  }
+}
+
+// Gives each name one spelling, which is the first that it was given.
+pub type Spellings { by_key: Map<Text, Text> }
+
+pub fn Spellings.new() -> Spellings { Spellings { by_key: Map() } }
+
+// Ignores case and spacing, or a slip of the keyboard would make a second person with new ceilings.
+pub fn Spellings.settle(edit self, typed: Str) -> Text {
+  name = unicode.words(typed).join(" ")
+  @by_key.get_or_insert(unicode.name_key(name), name)
+}
