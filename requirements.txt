@@ -1,0 +1,1 @@
+# files: accountant/fringes.py
