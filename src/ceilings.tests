@@ -1,0 +1,64 @@
+import ./samples { charge, wages }
+
+fn Assessment.share(self, department: Str) -> Money { @by_department.get(department) else 0 }
+
+test "a production's ceiling follows a person from job to job, in order of weeks" {
+  lines = [
+    wages("Ann", "Editing", 20, 21, 2000),
+    wages("Ann", "Camera", 5, 8, 2000),
+    wages("Ann", "Art", 1, 2, 2000),
+  ]
+
+  found = assess(lines, charge(6, :production(7000)))
+  expect found.total == 420 and found.weeks_reached == [6]
+  expect (found.share("Art"), found.share("Camera"), found.share("Editing")) == (240, 180, 0)
+}
+
+test "departments that pay in the same week share one weekly ceiling" {
+  lines = [wages("Ann", "Art", 1, 3, 1000), wages("Ann", "Props", 2, 2, 2000)]
+  found = assess(lines, charge(10, :weekly(1500)))
+  expect found.total == 350 and found.weeks_reached == [2]
+  expect (found.share("Art"), found.share("Props")) == (250, 100)
+}
+
+test "a ceiling is reached when pay equals it" {
+  lines = [wages("Ann", "Art", 1, 3, 1000)]
+  expect assess(lines, charge(1, :production(2000))).weeks_reached == [2]
+  expect assess(lines, charge(1, :production(2000.01))).weeks_reached == [3]
+  expect assess(lines, charge(1, :production(3000.01))).weeks_reached == []
+  expect assess(lines, charge(1, :weekly(1000))).weeks_reached == [1, 2, 3]
+  expect assess(lines, charge(1, :weekly(1000.01))).weeks_reached == []
+}
+
+test "an excluded rental isn't charged, and uses up none of the ceiling" {
+  lines = [
+    Line { ..wages("Ann", "Camera", 1, 1, 900), kind: :rental },
+    wages("Ann", "Art", 2, 2, 500),
+  ]
+  excluding = assess(lines, charge(10, :production(1000)))
+  expect (excluding.share("Camera"), excluding.share("Art")) == (0, 50)
+  expect excluding.weeks_reached == []
+
+  including = assess(lines, Charge { ..charge(10, :production(1000)), includes_rentals: true })
+  expect (including.share("Camera"), including.share("Art")) == (90, 10)
+}
+
+test "half cents don't build up over a production" {
+  lines = [wages("Ann", "Art", 1, 10, 0.10)]
+  expect assess(lines, charge(5, :unlimited)).total == 0.05
+  expect assess(lines, charge(5, :production(0.60))).total == 0.03
+  expect assess(lines, charge(5, :weekly(1))).total == 0.10
+}
+
+test "no lines, no pay and no rate each come to nothing" {
+  expect assess([], charge(5, :unlimited)).total == 0
+  expect assess([wages("Ann", "Art", 1, 2, 0)], charge(5, :weekly(1))).total == 0
+  expect assess([wages("Ann", "Art", 1, 2, 9)], charge(0, :weekly(1))).total == 0
+}
+
+test "a ceiling lasts from the calendar's first week to its last" {
+  last = weeks.week_count - 1
+  lines = [wages("Ann", "Art", last, last, 60), wages("Ann", "Art", 0, 0, 60)]
+  found = assess(lines, charge(10, :production(100)))
+  expect found.total == 10 and found.weeks_reached == [last]
+}
