@@ -27,7 +27,8 @@ fn with_files(budget_text: Str, scene: fn()) {
 
 // Worked by hand. Lighting owes 600 + 420 + 180. Camera owes 300 + 0 + 160, since Ann has reached
 // the unemployment ceiling, which the old function charges again. Art owes 200 + 120 + 40.
-test "the report compares each department with both estimates" with scenarios {
+test "the report compares each department with both estimates, and dates the ceilings"
+    with scenarios {
   expected = """
     Departments, against the flat 15% of wages
     Department      Wages   Rentals   Charges  Estimate  Result
@@ -49,6 +50,11 @@ test "the report compares each department with both estimates" with scenarios {
     Bo           2,000.00      0.00    360.00    360.00  exact
     Production  18,000.00  1,000.00  2,020.00  2,440.00  overcharged by 420.00
 
+    Ceilings reached
+    Person  Charge                Ceiling  Reached in the week of
+    Ann     Pension       1,500.00 a week  2027-03-01 to 2027-03-22, 2027-04-05 to 2027-04-12
+    Ann     Unemployment  7,000.00 in all  2027-03-22
+
     """
 
   with_files(budget_file, () => {
@@ -61,6 +67,7 @@ test "a budget with no lines comes to nothing" with scenarios {
     outcome = run_command("budget rates --flat 15")
     expect outcome.exit_code == 0
     expect outcome.stdout.contains("Production   0.00     0.00     0.00      0.00  exact\n")
+    expect outcome.stdout.ends_with("\nNobody reaches a ceiling.\n")
   })
 }
 

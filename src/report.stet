@@ -3,6 +3,8 @@ import unicode
 import ./budget { Line }
 import ./costing { Costing }
 import ./money { Amount, Money, Percent, percent_of }
+import ./rates { Ceiling }
+import ./weeks { Week, monday_of }
 
 // What the budget and the old function say about a department or a person.
 data Account { name: Text, wages: Money = 0, rentals: Money = 0, old_charges: Money = 0 }
@@ -67,6 +69,45 @@ fn comparison(
   unicode.format_table(rows, [:left, :right, :right, :right, :right])
 }
 
+fn shown_ceiling(ceiling: Ceiling) -> Text {
+  match ceiling {
+    :weekly(limit) => "{shown(limit)} a week"
+    :production(limit) => "{shown(limit)} in all"
+    :unlimited => "none"
+  }
+}
+
+// Names each week by its Monday, and a run of weeks by its first and last.
+fn shown_weeks(rising: [Week]) -> Text {
+  var runs = List<(Week, Week)>()
+  for week in rising {
+    if edit runs.last() is some(run) and run.1 + 1 == week {
+      run.1 = week
+    } else {
+      runs.push((week, week))
+    }
+  }
+
+  runs
+    .map(((first, last)) => {
+      if first == last { "{monday_of(first)}" } else { "{monday_of(first)} to {monday_of(last)}" }
+    })
+    .join(", ")
+}
+
+expect shown_weeks([0, 2, 3, 4, 6]) == "0000-01-03, 0000-01-17 to 0000-01-31, 0000-02-14"
+
+fn ceilings_reached(capped: Costing) -> Text {
+  if capped.reached.is_empty() { return "Nobody reaches a ceiling.\n" }
+  var rows: List<List<Text>> = [["Person", "Charge", "Ceiling", "Reached in the week of"]]
+  for found in capped.reached.sorted_by(reached => unicode.name_key(reached.person)) {
+    ceiling = shown_ceiling(found.charge.ceiling)
+    rows.push([found.person, found.charge.name, ceiling, shown_weeks(found.weeks)])
+  }
+
+  "Ceilings reached\n" + unicode.format_table(rows, [:left, :left, :right])
+}
+
 pub fn write(lines: [Line], capped: Costing, old_charges: [Amount], flat: Percent) -> Text {
   require old_charges.size == lines.size
 
@@ -94,6 +135,7 @@ pub fn write(lines: [Line], capped: Costing, old_charges: [Amount], flat: Percen
       capped.total,
       account => account.old_charges,
     ),
+    ceilings_reached(capped),
   ]
 
   sections.join("\n")
