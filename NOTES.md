@@ -4,6 +4,7 @@
 - **Which department pays when someone reaches a ceiling?** The spec doesn't say. Earlier weeks use up a ceiling first, so a department that hires someone late may pay nothing on them. Departments that pay someone in the same week share that week's charge in proportion to what each paid.
 - **What are the departments compared with?** The spec names both a flat percentage and the accountant's function, so the report compares with each.
 - **Does the flat percentage apply to rentals?** It's taken on wages alone.
+- **Who owes a union's charge?** The spec doesn't say how membership is given. A rate may name a union, and then applies only to lines that name it too.
 - **Does a ceiling start again in a new tax year?** No. The spec has only weekly and whole-production ceilings.
 
 ## Rules that must always hold

@@ -17,6 +17,7 @@ pub data Line {
   first_week: Week,
   last_week: Week,
   weekly_pay: Amount,
+  union: Text? = none,
 } where first_week <= last_week
 
 pub fn Line.weeks(self) -> Int { @last_week - @first_week + 1 }
@@ -31,6 +32,7 @@ data Row {
   start: Date,
   weeks: Int,
   weekly_pay: Amount,
+  union: Text?,
 }
 
 Row is csv.Csv
@@ -43,12 +45,20 @@ fn Row.read_weeks(self) -> (Week, Week) {
   (first, first + @weeks - 1)
 }
 
+// An unknown union is refused, since a misspelled one would escape its charges.
+fn Row.read_union(self, charges: [Charge]) -> Text? {
+  name = try @union
+  key = sheet.key_of(name)
+  if charges.any(charge => charge.union == key) { return key }
+  fail Invalid { message: "the rates have no charge for the union {name}" }
+}
+
 // Refuses a budget whose totals could overflow, so the code that adds them up needn't check.
 pub fn read(text: Str, charges: [Charge]) -> List<Line> {
   // No charge is over 100%, so no total is more than all of the pay, once for each charge.
   var cents_left = Int.max_value() / max(charges.size, 1)
   var lines = List<Line>(), people = Spellings.new(), departments = Spellings.new()
-  sheet.each_row<Row>(text, row => {
+  sheet.each_row<Row>(text, ["union"], row => {
     person = people.settle(row.person)
     department = departments.settle(row.department)
     if person.is_empty() { fail Invalid { message: "the person is blank" } }
@@ -68,6 +78,7 @@ pub fn read(text: Str, charges: [Charge]) -> List<Line> {
       first_week,
       last_week,
       weekly_pay: row.weekly_pay,
+      union: row.read_union(charges),
     })
   })
 

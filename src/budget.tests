@@ -48,3 +48,14 @@ test "pay is refused if a total could overflow" {
   expect refusal(most + "Bo,Art,,wages,2027-03-01,1,0.01")
     == "line 3: the pay is too large to add up"
 }
+
+test "a line's union has to be in the rates" {
+  charges = rates.read("charge,percent,ceiling,per,rentals,union\nDues,2,,,excluded,Camera Guild")
+  start = "{header.trim()},union\nAnn,Art,,wages,2027-03-01,1,1,"
+  expect read(start + "camera  GUILD", charges)[0].union == "camera guild"
+  expect charges[0].union == "camera guild"
+  expect read(start + each("", " "), charges)[0].union is none
+  expect read(start + "Camera Gild", charges) fails Invalid {
+    message: "line 2: the rates have no charge for the union Camera Gild",
+  }
+}

@@ -11,7 +11,10 @@ pub data Assessment {
   weeks_reached: List<Week> = [],
 }
 
-fn applies_to(charge: Charge, line: Line) -> Bool { line.kind is :wages or charge.includes_rentals }
+pub fn applies_to(charge: Charge, line: Line) -> Bool {
+  if line.kind is :rental and not charge.includes_rentals { return false }
+  charge.union is none or charge.union == line.union
+}
 
 fn pay_by_department(lines: [Line], charge: Charge, week: Week) -> Map<Text, Money> {
   var pay = Map<Text, Money>()

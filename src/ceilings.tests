@@ -62,3 +62,15 @@ test "a ceiling lasts from the calendar's first week to its last" {
   found = assess(lines, charge(10, :production(100)))
   expect found.total == 10 and found.weeks_reached == [last]
 }
+
+test "a union's charge and its ceiling count only that union's lines" {
+  lines = [
+    wages("Ann", "Art", 1, 1, 900),
+    Line { ..wages("Ann", "Props", 1, 1, 900), union: "painters" },
+    Line { ..wages("Ann", "Camera", 2, 3, 600), union: "camera guild" },
+  ]
+
+  found = assess(lines, Charge { ..charge(10, :production(1000)), union: "camera guild" })
+  expect found.total == 100 and found.share("Camera") == 100 and found.weeks_reached == [3]
+  expect assess(lines, charge(10, :unlimited)).total == 300
+}

@@ -6,6 +6,7 @@ import ./samples { charge, wages }
 // Few names, few weeks and small amounts make lines overlap, reach ceilings and need rounding.
 type Person = ann | bo
 type Department = art | camera | props
+type Union = crew | guild
 type Cents = Int where 0 <= it <= 3000
 type Few = Int where 0 <= it <= 4
 
@@ -16,16 +17,25 @@ data SmallLine {
   first_week: Few,
   more_weeks: Few,
   cents: Cents,
+  union: Union?,
 }
 
 type Period = never_stops | week | production
-data SmallCharge { percent: Percent, period: Period, cents: Cents, includes_rentals: Bool }
+
+data SmallCharge {
+  percent: Percent,
+  period: Period,
+  cents: Cents,
+  includes_rentals: Bool,
+  union: Union?,
+}
 
 fn SmallLine.line(self) -> Line {
   last_week = @first_week + @more_weeks
   Line {
     ..wages(@person.name, @department.name, @first_week, last_week, Money.units(@cents)),
     kind: @kind,
+    union: @union.map(union => Text(union.name)),
   }
 }
 
@@ -36,7 +46,11 @@ fn SmallCharge.charge(self) -> Charge {
     :production => :production(Money.units(4 * @cents + 1))
   }
 
-  Charge { ..charge(@percent, ceiling), includes_rentals: @includes_rentals }
+  Charge {
+    ..charge(@percent, ceiling),
+    includes_rentals: @includes_rentals,
+    union: @union.map(union => Text(union.name)),
+  }
 }
 
 fn cost_of(lines: [SmallLine], charges: [SmallCharge]) -> Costing {
@@ -54,6 +68,7 @@ fn model(lines: [SmallLine], person: Person, rate: SmallCharge) -> Modeled {
     var pay = [0; 3]
     for line in lines {
       if line.person != person or (line.kind is :rental and not rate.includes_rentals) { continue }
+      if rate.union is some(union) and line.union != union { continue }
       if 0 <= week - line.first_week <= line.more_weeks { pay[Int(line.department)] += line.cents }
     }
 

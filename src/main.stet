@@ -15,8 +15,8 @@ import ./sheet { Invalid }
 // Works out a film's employer charges for each person, up to each ceiling, and shows which
 // departments were overcharged or undercharged.
 data Options {
-  budget: cli.File,  // a CSV of person, department, job, kind, start, weeks and weekly_pay
-  rates: cli.File,   // a CSV of charge, percent, ceiling, per and rentals
+  budget: cli.File,  // a CSV of person,department,job,kind,start,weeks,weekly_pay[,union]
+  rates: cli.File,   // a CSV of charge,percent,ceiling,per,rentals[,union]
   flat: Percent,     // the flat percentage of wages that the budget allowed for charges
 }
 
@@ -54,7 +54,7 @@ fn run(options: Options) {
     fail Failure { cause: :python_failed, message: "the old Python function {reason}" }
   }
 
-  io.write_stdout(report.write(lines, capped, old_charges, options.flat)) catch e {
+  io.write_stdout(report.write(lines, charges, capped, old_charges, options.flat)) catch e {
     fail Failure { cause: :output_lost, message: "the report is incomplete: {e}" }
   }
 }

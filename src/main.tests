@@ -67,7 +67,8 @@ test "a budget with no lines comes to nothing" with scenarios {
     outcome = run_command("budget rates --flat 15")
     expect outcome.exit_code == 0
     expect outcome.stdout.contains("Production   0.00     0.00     0.00      0.00  exact\n")
-    expect outcome.stdout.ends_with("\nNobody reaches a ceiling.\n")
+    expect outcome.stdout.contains("\nNobody reaches a ceiling.\n")
+    expect outcome.stdout.ends_with("apply to no line\nPension\nUnemployment\nInsurance\n")
   })
 }
 
@@ -95,5 +96,6 @@ test "a damaged budget is refused or costed, with no panic" (position: u16, new_
   charges = rates.read(rates_file)
   lines = budget.read(bytes.utf8_lossy(), charges) catch _ { return }
   capped = costing.cost(lines, charges)
-  expect report.write(lines, capped, old_method.ask(lines, charges), 15).contains("Production")
+  expect report.write(lines, charges, capped, old_method.ask(lines, charges), 15)
+    .contains("Production")
 }

@@ -21,13 +21,13 @@ def as_rate(charge):
 
 
 def line_charges(lines, charges):
-    rates = [as_rate(charge) for charge in charges]
+    rates = [(charge.union, as_rate(charge)) for charge in charges]
     return [
         line_fringes(
             line.weekly_pay,
             line.last_week - line.first_week + 1,
             line.kind == Kind.rental,
-            rates,
+            [rate for union, rate in rates if union in (None, line.union)],
         )
         for line in lines
     ]

@@ -1,17 +1,31 @@
 // The employer's charges, as the rates file gives them.
 import csv
-import unicode
 import ./money { Amount, Percent }
 import ./sheet { Invalid }
 
 // A ceiling limits the pay that's charged, and not the charge itself.
 pub type Ceiling = unlimited | weekly(Amount) | production(Amount)
 
-pub data Charge { name: Text, percent: Percent, ceiling: Ceiling, includes_rentals: Bool }
+pub data Charge {
+  name: Text,
+  percent: Percent,
+  ceiling: Ceiling,
+  includes_rentals: Bool,
+  union: Text? = none,  // If there's one, only that union's lines are charged.
+}
 
 type Period = week | production
 type Rentals = included | excluded
-data Row { charge: Text, percent: Percent, ceiling: Amount?, per: Period?, rentals: Rentals }
+
+data Row {
+  charge: Text,
+  percent: Percent,
+  ceiling: Amount?,
+  per: Period?,
+  rentals: Rentals,
+  union: Text?,
+}
+
 Row is csv.Csv
 
 fn Row.read_ceiling(self) -> Ceiling {
@@ -34,8 +48,8 @@ fn Row.read_ceiling(self) -> Ceiling {
 
 pub fn read(text: Str) -> List<Charge> {
   var charges = List<Charge>(), names = Set<Text>()
-  sheet.each_row<Row>(text, row => {
-    key = unicode.name_key(row.charge)
+  sheet.each_row<Row>(text, ["union"], row => {
+    key = sheet.key_of(row.charge)
     if key.is_empty() { fail Invalid { message: "the charge has no name" } }
     if not names.add(key) { fail Invalid { message: "{row.charge} is listed twice" } }
     charges.push(Charge {
@@ -43,6 +57,7 @@ pub fn read(text: Str) -> List<Charge> {
       percent: row.percent,
       ceiling: row.read_ceiling(),
       includes_rentals: row.rentals is :included,
+      union: row.union.map(name => sheet.key_of(name)),
     })
   })
 

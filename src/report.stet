@@ -1,9 +1,10 @@
 // Sets the capped charges beside the two older estimates, as text for the accountant.
 import unicode
 import ./budget { Line }
+import ./ceilings
 import ./costing { Costing }
 import ./money { Amount, Money, Percent, percent_of }
-import ./rates { Ceiling }
+import ./rates { Ceiling, Charge }
 import ./weeks { Week, monday_of }
 
 // What the budget and the old function say about a department or a person.
@@ -108,12 +109,18 @@ fn ceilings_reached(capped: Costing) -> Text {
   "Ceilings reached\n" + unicode.format_table(rows, [:left, :left, :right])
 }
 
-pub fn write(lines: [Line], capped: Costing, old_charges: [Amount], flat: Percent) -> Text {
+pub fn write(
+  lines: [Line],
+  charges: [Charge],
+  capped: Costing,
+  old_charges: [Amount],
+  flat: Percent,
+) -> Text {
   require old_charges.size == lines.size
 
   departments = accounts(lines, old_charges, line => line.department)
   people = accounts(lines, old_charges, line => line.person)
-  sections: List<Text> = [
+  var sections: List<Text> = [
     "Departments, against the flat {shown_percent(flat)} of wages\n" + comparison(
       "Department",
       departments,
@@ -137,6 +144,13 @@ pub fn write(lines: [Line], capped: Costing, old_charges: [Amount], flat: Percen
     ),
     ceilings_reached(capped),
   ]
+
+  // One of these may have a misspelled union.
+  unused = charges.filter(charge => not lines.any(line => ceilings.applies_to(charge, line)))
+  if not unused.is_empty() {
+    names = unicode.format_table(unused.map(charge => [charge.name]), [])
+    sections.push("Charges that apply to no line\n{names}")
+  }
 
   sections.join("\n")
 }

@@ -9,17 +9,23 @@ fn on_line(line: Int, message: Str) -> Invalid { Invalid { message: "line {line}
 
 // Passes each row to `handle`, and adds the line's number to any failure. Other columns and empty
 // rows are ignored, since a spreadsheet often has them.
-pub fn each_row<T: csv.Csv + Owned>(text: Str, handle: fn(T) fails Invalid) fails Invalid {
+pub fn each_row<T: csv.Csv + Owned>(text: Str, optional_columns: [Str], handle: fn(T) fails Invalid)
+    fails Invalid {
   {
     var reader = csv.named_reader(text, ',')
     reader.rename_columns(name => unicode.name_key(name))
     for column in csv.column_names<T>() {
+      if optional_columns.has(column) { continue }
       if not reader.names.has(column) { fail Invalid { message: "there's no {column} column" } }
     }
 
     while reader.next() {
       if reader.row.all(cell => cell.is_blank()) { continue }
-      row = reader.decode<T>(csv.RecordOptions { trim_cells: true })
+      row = reader.decode<T>(csv.RecordOptions {
+        trim_cells: true,
+        allow_missing: optional_columns,
+      })
+
       handle(row) catch e { fail on_line(reader.line, e.message) }
     }
   } catch e {
@@ -34,13 +40,16 @@ pub fn each_row<T: csv.Csv + Owned>(text: Str, handle: fn(T) fails Invalid) fail
   }
 }
 
+fn single_spaced(typed: Str) -> Text { unicode.words(typed).join(" ") }
+
+// Ignores case and spacing, or a slip of the keyboard would make a second person with new ceilings.
+pub fn key_of(name: Str) -> Text { unicode.name_key(single_spaced(name)) }
+
 // Gives each name one spelling, which is the first that it was given.
 pub type Spellings { by_key: Map<Text, Text> }
 
 pub fn Spellings.new() -> Spellings { Spellings { by_key: Map() } }
 
-// Ignores case and spacing, or a slip of the keyboard would make a second person with new ceilings.
 pub fn Spellings.settle(edit self, typed: Str) -> Text {
-  name = unicode.words(typed).join(" ")
-  @by_key.get_or_insert(unicode.name_key(name), name)
+  @by_key.get_or_insert(key_of(typed), single_spaced(typed))
 }
