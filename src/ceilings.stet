@@ -2,7 +2,7 @@
 import ./budget { Line }
 import ./money { Amount, Money, percent_of }
 import ./rates { Ceiling, Charge }
-import ./weeks { Week }
+import ./weeks { Week, week_count }
 
 // What one charge comes to for one person.
 pub data Assessment {
@@ -14,6 +14,16 @@ pub data Assessment {
 pub fn applies_to(charge: Charge, line: Line) -> Bool {
   if line.kind is :rental and not charge.includes_rentals { return false }
   charge.union is none or charge.union == line.union
+}
+
+// Returns the first week from `start` on that any line covers, or week_count if there's none.
+fn next_week_worked(lines: [Line], start: Int) -> Int {
+  var next = week_count
+  for line in lines {
+    if line.last_week >= start { next = min(next, max(line.first_week, start)) }
+  }
+
+  next
 }
 
 fn pay_by_department(lines: [Line], charge: Charge, week: Week) -> Map<Text, Money> {
@@ -57,10 +67,8 @@ fn share_out(edit by_department: Map<Text, Money>, due: Money, pay: Map<Text, Mo
 
 // The lines are all of one person's, in any order of weeks.
 pub fn assess(lines: [Line], charge: Charge) -> Assessment {
-  var assessment = Assessment {}, earlier_pay: Money = 0
-  first_week = lines.map(line => line.first_week).min() else return assessment
-  last_week = lines.map(line => line.last_week).max() else return assessment
-  for week in first_week..last_week + 1 {
+  var assessment = Assessment {}, earlier_pay: Money = 0, week = next_week_worked(lines, 0)
+  while week < week_count {
     payers = pay_by_department(lines, charge, week)
     pay = payers.values().sum()
     due = charge_for_week(charge, earlier_pay, pay)
@@ -68,6 +76,7 @@ pub fn assess(lines: [Line], charge: Charge) -> Assessment {
     share_out(edit assessment.by_department, due, payers)
     if is_reached(charge.ceiling, earlier_pay, pay) { assessment.weeks_reached.push(week) }
     earlier_pay += pay
+    week = next_week_worked(lines, week + 1)
   }
 
   assessment
