@@ -2,6 +2,7 @@
 import ./budget { Line }
 import ./money { Amount, Money, percent_of }
 import ./rates { Ceiling, Charge }
+import ./rules
 import ./weeks { Week, week_count }
 
 // What one charge comes to for one person.
@@ -18,6 +19,12 @@ pub fn applies_to(charge: Charge, line: Line) -> Bool {
 
 // Returns the first week from `start` on that any line covers, or week_count if there's none.
 fn next_week_worked(lines: [Line], start: Int) -> Int {
+  require 0 <= start <= week_count
+  claim start <= result <= week_count
+  claim every line in lines {
+    line.last_week < start or result <= line.first_week or start == result
+  }
+
   var next = week_count
   for line in lines {
     if line.last_week >= start { next = min(next, max(line.first_week, start)) }
@@ -27,6 +34,8 @@ fn next_week_worked(lines: [Line], start: Int) -> Int {
 }
 
 fn pay_by_department(lines: [Line], charge: Charge, week: Week) -> Map<Text, Money> {
+  claim result.values().sum(amount => amount.units) == rules.pay_in(lines, charge, week)
+
   var pay = Map<Text, Money>()
   for line in lines {
     if line.first_week <= week <= line.last_week and applies_to(charge, line) {
@@ -58,6 +67,9 @@ fn is_reached(ceiling: Ceiling, earlier_pay: Amount, pay: Amount) -> Bool {
 
 // Shares a week's charge in proportion to pay. In a tie, the earlier department gets the odd cent.
 fn share_out(edit by_department: Map<Text, Money>, due: Money, pay: Map<Text, Money>) {
+  claim by_department.values().sum(share => share.units)
+    == (old by_department).values().sum(share => share.units) + due.units
+
   if due == 0 { return }
   payers = pay.entry_list()
   shares = due.split_by_weights(payers.map(payer => payer.value.units))
@@ -67,8 +79,24 @@ fn share_out(edit by_department: Map<Text, Money>, due: Money, pay: Map<Text, Mo
 
 // The lines are all of one person's, in any order of weeks.
 pub fn assess(lines: [Line], charge: Charge) -> Assessment {
+  claim result.total.units == rules.owed(lines, charge)
+  claim result.by_department.values().sum(share => share.units) == result.total.units
+  claim every week in 0..week_count {
+    result.weeks_reached.has(week) == rules.reaches_ceiling(lines, charge, week)
+  }
+
   var assessment = Assessment {}, earlier_pay: Money = 0, week = next_week_worked(lines, 0)
+  proof rules.idle_weeks_add_nothing(lines, charge, 0, week)
   while week < week_count {
+    invariant 0 <= week <= week_count
+    invariant earlier_pay.units == rules.pay_before(lines, charge, week)
+    invariant assessment.total.units == rules.owed_before(lines, charge, week)
+    invariant assessment.by_department.values().sum(share => share.units) == assessment.total.units
+    invariant every reached in assessment.weeks_reached { reached < week }
+    invariant every earlier in 0..week {
+      assessment.weeks_reached.has(earlier) == rules.reaches_ceiling(lines, charge, earlier)
+    }
+
     payers = pay_by_department(lines, charge, week)
     pay = payers.values().sum()
     due = charge_for_week(charge, earlier_pay, pay)
@@ -76,6 +104,7 @@ pub fn assess(lines: [Line], charge: Charge) -> Assessment {
     share_out(edit assessment.by_department, due, payers)
     if is_reached(charge.ceiling, earlier_pay, pay) { assessment.weeks_reached.push(week) }
     earlier_pay += pay
+    proof rules.idle_weeks_add_nothing(lines, charge, week + 1, next_week_worked(lines, week + 1))
     week = next_week_worked(lines, week + 1)
   }
 

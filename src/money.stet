@@ -1,4 +1,5 @@
 // Exact amounts and percentages.
+import ./rules
 
 pub type Money = Decimal(2)
 pub type Amount = Money where it >= 0
@@ -8,6 +9,8 @@ pub type Percent = FourPlaces where 0 <= it <= 100
 
 // Rounds to the nearest cent, and half a cent goes up.
 pub fn percent_of(amount: Amount, percent: Percent) -> Amount {
+  claim result.units == rules.rounded_percent(amount.units, percent)
+
   amount.mul_div(percent.units, 1_000_000, :half_up) else never
 }
 

@@ -1,10 +1,11 @@
 // The employer's charges, as the rates file gives them.
 import csv
-import ./money { Amount, Percent }
+import ./money { Amount, Money, Percent }
 import ./sheet { Invalid }
 
 // A ceiling limits the pay that's charged, and not the charge itself.
-pub type Ceiling = unlimited | weekly(Amount) | production(Amount)
+pub type Ceiling = unlimited | weekly(Limit) | production(Limit)
+pub type Limit = Money where it > 0
 
 pub data Charge {
   name: Text,

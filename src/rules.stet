@@ -1,0 +1,81 @@
+// What a person owes, in cents, as the claims define it. None of this is built into the program,
+// and it calls none of the program's code, so that one slip can't change both.
+import ./budget { Line }
+import ./money { Percent }
+import ./rates { Charge }
+import ./weeks { week_count }
+
+pub spec fn is_covered(line: Line, charge: Charge) -> Bool {
+  (line.kind is :wages or charge.includes_rentals)
+    and (charge.union is none or charge.union == line.union)
+}
+
+pub spec fn line_pay_in(line: Line, charge: Charge, week: Int) -> Int {
+  if is_covered(line, charge) and line.first_week <= week <= line.last_week {
+    line.weekly_pay.units
+  } else {
+    0
+  }
+}
+
+pub spec fn pay_in(lines: [Line], charge: Charge, week: Int) -> Int {
+  claim result >= 0
+
+  lines.sum(line => line_pay_in(line, charge, week))
+}
+
+pub spec fn pay_before(lines: [Line], charge: Charge, week: Int) -> Int {
+  claim result >= 0
+
+  if week <= 0 {
+    0
+  } else {
+    pay_before(lines, charge, week - 1) + pay_in(lines, charge, week - 1)
+  }
+}
+
+pub spec fn rounded_percent(cents: Int, percent: Percent) -> Int {
+  (cents * percent.units + 500_000) / 1_000_000
+}
+
+// What one person's lines owe under one charge, for the weeks before this one.
+pub spec fn owed_before(lines: [Line], charge: Charge, week: Int) -> Int {
+  match charge.ceiling {
+    :unlimited => rounded_percent(pay_before(lines, charge, week), charge.percent)
+    :production(limit) =>
+      rounded_percent(min(pay_before(lines, charge, week), limit.units), charge.percent)
+    :weekly(limit) => {
+      if week <= 0 { return 0 }
+      owed_before(lines, charge, week - 1)
+        + rounded_percent(min(pay_in(lines, charge, week - 1), limit.units), charge.percent)
+    }
+  }
+}
+
+pub spec fn owed(lines: [Line], charge: Charge) -> Int { owed_before(lines, charge, week_count) }
+
+pub spec fn reaches_ceiling(lines: [Line], charge: Charge, week: Int) -> Bool {
+  match charge.ceiling {
+    :unlimited => false
+    :production(limit) =>
+      pay_before(lines, charge, week) < limit.units <= pay_before(lines, charge, week + 1)
+    :weekly(limit) => pay_in(lines, charge, week) >= limit.units
+  }
+}
+
+pub proof fn idle_weeks_add_nothing(lines: [Line], charge: Charge, start: Int, end: Int) {
+  require 0 <= start <= end
+  require every line in lines {
+    line.last_week < start or end <= line.first_week or start == end
+  }
+
+  decreases end - start
+  claim pay_before(lines, charge, end) == pay_before(lines, charge, start)
+  claim owed_before(lines, charge, end) == owed_before(lines, charge, start)
+  claim every week in start..end { not reaches_ceiling(lines, charge, week) }
+
+  if start < end {
+    idle_weeks_add_nothing(lines, charge, start, end - 1)
+    prove pay_in(lines, charge, end - 1) == 0
+  }
+}
