@@ -34,7 +34,7 @@ fn next_week_worked(lines: [Line], start: Int) -> Int {
 }
 
 fn pay_by_department(lines: [Line], charge: Charge, week: Week) -> Map<Text, Money> {
-  claim result.values().sum(amount => amount.units) == rules.pay_in(lines, charge, week)
+  claim rules.cents_in(result) == rules.pay_in(lines, charge, week)
 
   var pay = Map<Text, Money>()
   for line in lines {
@@ -67,8 +67,7 @@ fn is_reached(ceiling: Ceiling, earlier_pay: Amount, pay: Amount) -> Bool {
 
 // Shares a week's charge in proportion to pay. In a tie, the earlier department gets the odd cent.
 fn share_out(edit by_department: Map<Text, Money>, due: Money, pay: Map<Text, Money>) {
-  claim by_department.values().sum(share => share.units)
-    == (old by_department).values().sum(share => share.units) + due.units
+  claim rules.cents_in(by_department) == rules.cents_in(old by_department) + due.units
 
   if due == 0 { return }
   payers = pay.entry_list()
@@ -80,7 +79,7 @@ fn share_out(edit by_department: Map<Text, Money>, due: Money, pay: Map<Text, Mo
 // The lines are all of one person's, in any order of weeks.
 pub fn assess(lines: [Line], charge: Charge) -> Assessment {
   claim result.total.units == rules.owed(lines, charge)
-  claim result.by_department.values().sum(share => share.units) == result.total.units
+  claim rules.cents_in(result.by_department) == result.total.units
   claim every week in 0..week_count {
     result.weeks_reached.has(week) == rules.reaches_ceiling(lines, charge, week)
   }
@@ -91,7 +90,7 @@ pub fn assess(lines: [Line], charge: Charge) -> Assessment {
     invariant 0 <= week <= week_count
     invariant earlier_pay.units == rules.pay_before(lines, charge, week)
     invariant assessment.total.units == rules.owed_before(lines, charge, week)
-    invariant assessment.by_department.values().sum(share => share.units) == assessment.total.units
+    invariant rules.cents_in(assessment.by_department) == assessment.total.units
     invariant every reached in assessment.weeks_reached { reached < week }
     invariant every earlier in 0..week {
       assessment.weeks_reached.has(earlier) == rules.reaches_ceiling(lines, charge, earlier)

@@ -4,6 +4,7 @@ import ./budget { Line }
 import ./ceilings
 import ./money { Money }
 import ./rates { Charge }
+import ./rules
 import ./weeks { Week }
 
 // The weeks in which a person's pay reaches a charge's ceiling. There's at least one.
@@ -16,15 +17,40 @@ pub data Costing {
   reached: List<Reached> = [],
 }
 
+// The departments' shares and the people's charges each add up to the total.
+spec fn Costing.is_balanced(self) -> Bool {
+  rules.cents_in(@by_department) == @total.units and rules.cents_in(@by_person) == @total.units
+}
+
+fn add_shares(edit totals: Map<Text, Money>, shares: Map<Text, Money>) {
+  claim rules.cents_in(totals) == rules.cents_in(old totals) + rules.cents_in(shares)
+
+  entries = shares.entry_list()
+  for at, entry in entries {
+    invariant rules.cents_in(totals)
+      == rules.cents_in(old totals) + entries[..at].sum(done => done.value.units)
+
+    totals.get_or_insert(entry.key, 0) += entry.value
+  }
+}
+
 fn Costing.add_person(edit self, person: Str, own_lines: [Line], charges: [Charge]) {
+  proved require @is_balanced() and not @by_person.has(person)
+  claim @is_balanced()
+  claim @by_person.get(person) is some(amount)
+    and amount.units == charges.sum(charge => rules.owed(own_lines, charge))
+  claim every other: Text {
+    other == person or @by_person.get(other) == (old @by_person).get(other)
+  }
+
   var owed: Money = 0
-  for charge in charges {
+  for at, charge in charges {
+    invariant owed.units == charges[..at].sum(done => rules.owed(own_lines, done))
+    invariant rules.cents_in(@by_department) == @total.units + owed.units
+
     assessment = ceilings.assess(own_lines, charge)
     owed += assessment.total
-    for department, share in assessment.by_department {
-      @by_department.get_or_insert(department, 0) += share
-    }
-
+    add_shares(edit @by_department, assessment.by_department)
     if not assessment.weeks_reached.is_empty() {
       @reached.push(Reached { person, charge, weeks: assessment.weeks_reached })
     }
@@ -35,10 +61,31 @@ fn Costing.add_person(edit self, person: Str, own_lines: [Line], charges: [Charg
 }
 
 pub fn cost(lines: [Line], charges: [Charge]) -> Costing {
+  claim every line in lines { result.by_person.has(line.person) }
+  claim every person, amount in result.by_person {
+    amount.units == rules.owed_by(person, lines, charges)
+  }
+
+  claim result.is_balanced()
+
   // Sorting keeps the order of the budget's lines from deciding which department gets an odd cent.
   sorted = lines.sorted_by(line => unicode.name_key(line.department))
   var costing = Costing {}
-  for person, own_lines in sorted.group_by(line => line.person) {
+  lines_by_person = sorted.group_by(line => line.person)
+  for person, own_lines in lines_by_person {
+    invariant costing.is_balanced()
+    invariant every name: Text {
+      costing.by_person.has(name) == (lines_by_person.has(name) and not _rest.has(name))
+    }
+
+    invariant every name, amount in costing.by_person {
+      amount.units == rules.owed_by(name, lines, charges)
+    }
+
+    proof rules.order_is_ignored(person, sorted, lines, charges)
+    prove identical(own_lines, sorted.filter(line => line.person == person))
+    prove charges.sum(charge => rules.owed(own_lines, charge))
+      == rules.owed_by(person, sorted, charges)
     costing.add_person(person, own_lines, charges)
   }
 

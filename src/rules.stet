@@ -1,9 +1,13 @@
 // What a person owes, in cents, as the claims define it. None of this is built into the program,
 // and it calls none of the program's code, so that one slip can't change both.
 import ./budget { Line }
-import ./money { Percent }
+import ./money { Money, Percent }
 import ./rates { Charge }
 import ./weeks { week_count }
+
+pub spec fn cents_in(amounts: Map<Text, Money>) -> Int {
+  amounts.values().sum(amount => amount.units)
+}
 
 pub spec fn is_covered(line: Line, charge: Charge) -> Bool {
   (line.kind is :wages or charge.includes_rentals)
@@ -54,6 +58,11 @@ pub spec fn owed_before(lines: [Line], charge: Charge, week: Int) -> Int {
 
 pub spec fn owed(lines: [Line], charge: Charge) -> Int { owed_before(lines, charge, week_count) }
 
+// What one person in a whole budget owes under all of the charges.
+pub spec fn owed_by(person: Str, lines: [Line], charges: [Charge]) -> Int {
+  charges.sum(charge => owed(lines.filter(line => line.person == person), charge))
+}
+
 pub spec fn reaches_ceiling(lines: [Line], charge: Charge, week: Int) -> Bool {
   match charge.ceiling {
     :unlimited => false
@@ -77,5 +86,26 @@ pub proof fn idle_weeks_add_nothing(lines: [Line], charge: Charge, start: Int, e
   if start < end {
     idle_weeks_add_nothing(lines, charge, start, end - 1)
     prove pay_in(lines, charge, end - 1) == 0
+  }
+}
+
+// Two sets of lines that pay the same in every week owe the same.
+pub proof fn only_weekly_pay_matters(a: [Line], b: [Line], charge: Charge, end: Int) {
+  require every week in 0..end { pay_in(a, charge, week) == pay_in(b, charge, week) }
+  decreases end
+  claim pay_before(a, charge, end) == pay_before(b, charge, end)
+  claim owed_before(a, charge, end) == owed_before(b, charge, end)
+
+  if end > 0 { only_weekly_pay_matters(a, b, charge, end - 1) }
+}
+
+pub proof fn order_is_ignored(person: Str, a: [Line], b: [Line], charges: [Charge]) {
+  require is_permutation(a, b)
+  claim owed_by(person, a, charges) == owed_by(person, b, charges)
+
+  own_a = a.filter(line => line.person == person)
+  own_b = b.filter(line => line.person == person)
+  prove every charge in charges { owed(own_a, charge) == owed(own_b, charge) } by {
+    only_weekly_pay_matters(own_a, own_b, charge, week_count)
   }
 }
