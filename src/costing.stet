@@ -61,7 +61,10 @@ fn Costing.add_person(edit self, person: Str, own_lines: [Line], charges: [Charg
 }
 
 pub fn cost(lines: [Line], charges: [Charge]) -> Costing {
-  claim every line in lines { result.by_person.has(line.person) }
+  claim every person: Text {
+    result.by_person.has(person) == lines.any(line => line.person == person)
+  }
+
   claim every person, amount in result.by_person {
     amount.units == rules.owed_by(person, lines, charges)
   }

@@ -1,0 +1,137 @@
+// Promises to the accountant about what the program works out, proved for every budget.
+// Each is about calls that return, since pay that's too large to add up would overflow. budget.read
+// refuses such pay.
+import ./budget { Line }
+import ./ceilings
+import ./costing
+import ./rates { Charge }
+import ./rules
+import ./weeks { week_count }
+
+// Either part may move to another job or department.
+spec fn is_part(part: Line, whole: Line) -> Bool {
+  part.person == whole.person and part.kind == whole.kind and part.union == whole.union
+}
+
+spec fn divides_the_pay(whole: Line, a: Line, b: Line) -> Bool {
+  a.first_week == b.first_week == whole.first_week
+    and a.last_week == b.last_week == whole.last_week
+    and a.weekly_pay.units + b.weekly_pay.units == whole.weekly_pay.units
+}
+
+spec fn divides_the_weeks(whole: Line, a: Line, b: Line) -> Bool {
+  a.weekly_pay == b.weekly_pay == whole.weekly_pay
+    and a.first_week == whole.first_week
+    and b.first_week == a.last_week + 1
+    and b.last_week == whole.last_week
+}
+
+// Replacing a line with its two parts, anywhere in the budget, changes nobody's charges.
+pub proof fn splitting_changes_nothing(
+  before: [Line],
+  after: [Line],
+  at: Size,
+  a: Line,
+  b: Line,
+  charges: [Charge],
+  person: Text,
+) {
+  require at < before.size
+  require is_part(a, before[at]) and is_part(b, before[at])
+  require divides_the_pay(before[at], a, b) or divides_the_weeks(before[at], a, b)
+  require is_permutation(after, before.without(at) + [a, b])
+  claim if costing.cost(before, charges) returns first
+      and costing.cost(after, charges) returns second {
+    second.by_person.get(person) == first.by_person.get(person)
+  }
+
+  split = before.without(at) + [a, b]
+  own_before = before.filter(line => line.person == person)
+  own_split = split.filter(line => line.person == person)
+  prove every charge in charges {
+    rules.owed(own_before, charge) == rules.owed(own_split, charge)
+  } by {
+    prove every week in 0..week_count {
+      rules.pay_in(own_before, charge, week) == rules.pay_in(own_split, charge, week)
+    } by {
+      splitting_keeps_weekly_pay(before, at, a, b, charge, person, week)
+    }
+
+    rules.only_weekly_pay_matters(own_before, own_split, charge, week_count)
+  }
+
+  rules.order_is_ignored(person, after, split, charges)
+  prove rules.owed_by(person, after, charges) == rules.owed_by(person, before, charges)
+  prove after.any(line => line.person == person) == before.any(line => line.person == person)
+}
+
+proof fn splitting_keeps_weekly_pay(
+  lines: [Line],
+  at: Size,
+  a: Line,
+  b: Line,
+  charge: Charge,
+  person: Text,
+  week: Int,
+) {
+  require at < lines.size
+  require is_part(a, lines[at]) and is_part(b, lines[at])
+  require divides_the_pay(lines[at], a, b) or divides_the_weeks(lines[at], a, b)
+  claim rules.pay_in(lines.filter(line => line.person == person), charge, week) == rules.pay_in(
+    (lines.without(at) + [a, b]).filter(line => line.person == person),
+    charge,
+    week,
+  )
+
+  rest = lines.without(at)
+  prove rules.line_pay_in(lines[at], charge, week)
+    == rules.line_pay_in(a, charge, week) + rules.line_pay_in(b, charge, week)
+  filter_sum(lines, line => line.person == person, line => rules.line_pay_in(line, charge, week))
+  filter_sum(
+    rest + [a, b],
+    line => line.person == person,
+    line => rules.line_pay_in(line, charge, week),
+  )
+  sum_without(lines, at, line => if line.person == person {
+    rules.line_pay_in(line, charge, week)
+  } else {
+    0
+  })
+
+  sum_join(rest, [a, b], line => if line.person == person {
+    rules.line_pay_in(line, charge, week)
+  } else {
+    0
+  })
+}
+
+// However many lines someone has, they cost at most the percentage of one ceiling, to half a cent.
+pub proof fn production_ceiling_holds(lines: [Line], charge: Charge) {
+  claim if charge.ceiling is :production(limit) and ceilings.assess(lines, charge) returns found {
+    found.total.units * 1_000_000 <= limit.units * charge.percent.units + 500_000
+  }
+}
+
+// The same goes for each week that they work.
+pub proof fn weekly_ceiling_holds(lines: [Line], charge: Charge) {
+  claim if charge.ceiling is :weekly(limit) and ceilings.assess(lines, charge) returns found {
+    found.total.units * 1_000_000
+      <= weeks_worked(lines, week_count) * (limit.units * charge.percent.units + 500_000)
+  }
+
+  weekly_ceiling_holds_before(lines, charge, week_count)
+}
+
+spec fn weeks_worked(lines: [Line], end: Int) -> Int {
+  range_list(0, end).count(week => lines.any(line => line.first_week <= week <= line.last_week))
+}
+
+proof fn weekly_ceiling_holds_before(lines: [Line], charge: Charge, end: Int) {
+  decreases end
+  claim if charge.ceiling is :weekly(limit) {
+    rules.owed_before(lines, charge, end) * 1_000_000
+      <= weeks_worked(lines, end) * (limit.units * charge.percent.units + 500_000)
+  }
+
+  if end > 0 { weekly_ceiling_holds_before(lines, charge, end - 1) }
+}
