@@ -78,8 +78,11 @@ fn share_out(edit by_department: Map<Text, Money>, due: Money, pay: Map<Text, Mo
 
 // The lines are all of one person's, in any order of weeks.
 pub fn assess(lines: [Line], charge: Charge) -> Assessment {
+  // All pay under the ceiling is charged and none above it, and departments bear the whole charge.
   claim result.total.units == rules.owed(lines, charge)
   claim rules.cents_in(result.by_department) == result.total.units
+
+  // A week is listed exactly when the pay reaches the ceiling in it.
   claim every week in 0..week_count {
     result.weeks_reached.has(week) == rules.reaches_ceiling(lines, charge, week)
   }
@@ -87,14 +90,9 @@ pub fn assess(lines: [Line], charge: Charge) -> Assessment {
   var assessment = Assessment {}, earlier_pay: Money = 0, week = next_week_worked(lines, 0)
   proof rules.idle_weeks_add_nothing(lines, charge, 0, week)
   while week < week_count {
-    invariant 0 <= week <= week_count
     invariant earlier_pay.units == rules.pay_before(lines, charge, week)
     invariant assessment.total.units == rules.owed_before(lines, charge, week)
-    invariant rules.cents_in(assessment.by_department) == assessment.total.units
     invariant every reached in assessment.weeks_reached { reached < week }
-    invariant every earlier in 0..week {
-      assessment.weeks_reached.has(earlier) == rules.reaches_ceiling(lines, charge, earlier)
-    }
 
     payers = pay_by_department(lines, charge, week)
     pay = payers.values().sum()

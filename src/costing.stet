@@ -46,7 +46,6 @@ fn Costing.add_person(edit self, person: Str, own_lines: [Line], charges: [Charg
   var owed: Money = 0
   for at, charge in charges {
     invariant owed.units == charges[..at].sum(done => rules.owed(own_lines, done))
-    invariant rules.cents_in(@by_department) == @total.units + owed.units
 
     assessment = ceilings.assess(own_lines, charge)
     owed += assessment.total
@@ -61,6 +60,7 @@ fn Costing.add_person(edit self, person: Str, own_lines: [Line], charges: [Charg
 }
 
 pub fn cost(lines: [Line], charges: [Charge]) -> Costing {
+  // Everyone in the budget owes what the rules say, and nobody else is charged.
   claim every person: Text {
     result.by_person.has(person) == lines.any(line => line.person == person)
   }

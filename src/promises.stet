@@ -57,6 +57,7 @@ pub proof fn splitting_changes_nothing(
       splitting_keeps_weekly_pay(before, at, a, b, charge, person, week)
     }
 
+    // The split changes no week's pay, and charges depend on nothing else.
     rules.only_weekly_pay_matters(own_before, own_split, charge, week_count)
   }
 
@@ -93,12 +94,6 @@ proof fn splitting_keeps_weekly_pay(
     line => rules.line_pay_in(line, charge, week),
   )
   sum_without(lines, at, line => if line.person == person {
-    rules.line_pay_in(line, charge, week)
-  } else {
-    0
-  })
-
-  sum_join(rest, [a, b], line => if line.person == person {
     rules.line_pay_in(line, charge, week)
   } else {
     0

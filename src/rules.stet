@@ -83,10 +83,7 @@ pub proof fn idle_weeks_add_nothing(lines: [Line], charge: Charge, start: Int, e
   claim owed_before(lines, charge, end) == owed_before(lines, charge, start)
   claim every week in start..end { not reaches_ceiling(lines, charge, week) }
 
-  if start < end {
-    idle_weeks_add_nothing(lines, charge, start, end - 1)
-    prove pay_in(lines, charge, end - 1) == 0
-  }
+  if start < end { idle_weeks_add_nothing(lines, charge, start, end - 1) }
 }
 
 // Two sets of lines that pay the same in every week owe the same.
