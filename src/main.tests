@@ -1,5 +1,7 @@
 // These tests run the real main, and the real Python function, on a simulated machine.
+import glue
 import server/scenarios { CommandResult, run_command }
+import ./old_method { OldMethod }
 
 const rates_file = """
   charge,percent,ceiling,per,rentals
@@ -98,4 +100,22 @@ test "a damaged budget is refused or costed, with no panic" (position: u16, new_
   capped = costing.cost(lines, charges)
   expect report.write(lines, charges, capped, old_method.ask(lines, charges), 15)
     .contains("Production")
+}
+
+test "if the old function fails, there's no report" with scenarios {
+  OldMethod.line_charges.answer_next(:failed(glue.LibraryError { message: "KeyError" }))
+  with_files(budget_file, () => {
+    expect run_command("budget rates --flat 15") == CommandResult {
+      exit_code: 4,
+      stderr: "fringes: the old Python function failed: KeyError\n",
+    }
+  })
+}
+
+test "the old function's answer changes only the estimates" with scenarios {
+  OldMethod.line_charges.answer_next(:ok([0, 0, 0, 0]))
+  with_files(budget_file, () => {
+    expect run_command("budget rates --flat 15").stdout
+      .contains("Production  18,000.00  1,000.00  2,020.00      0.00  undercharged by 2,020.00\n")
+  })
 }
