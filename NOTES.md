@@ -14,3 +14,14 @@
 4. Pay under a ceiling is always charged, and a rental is never charged where the rates exclude it.
 5. The week shown for a ceiling is the week in which the person's pay reaches it.
 6. The older function's figures are only for comparison, and never change a charge.
+
+## Other rules
+- A charge with a weekly ceiling is rounded for each person and week. Any other is rounded once for each person. Half a cent rounds up.
+- When departments share a week's charge, odd cents go to the largest remainders, and in a tie to the first department by name. The order of the budget's lines changes no amount.
+- The flat estimate is rounded for each department, and the production's is the sum of those.
+- Pay that exactly equals a ceiling has reached it. A week is shown by its Monday.
+- A rental that a charge excludes uses up none of that charge's ceiling.
+- Names that differ only in case or spacing are the same, and a person or a department is shown as it was first spelled. Two people with one name need to be told apart in the budget.
+- Other columns and empty rows are ignored.
+- These are refused: negative pay, a fraction of a cent, a ceiling of 0, a charge that's listed twice, a line whose union has no charge, and a budget whose pay, times the number of charges, is over about 92 quadrillion.
+- The report ends by listing any charge that applies to no line.
