@@ -64,6 +64,34 @@ test "the report compares each department with both estimates, and dates the cei
   })
 }
 
+// 12.5% of 100.04 is 12.505, and of 100.03 it's 12.50375. Rounding each of Art's lines or people
+// would give it 12.50, and rounding the production's 300.11 would give that 37.51.
+test "the flat estimate is rounded for each department, and the production's is their sum"
+    with scenarios {
+  budget_text = """
+    person,department,job,kind,start,weeks,weekly_pay
+    Ann,Art,,wages,2027-03-01,1,50.02
+    Bo,Art,,wages,2027-03-01,1,50.02
+    Cy,Camera,,wages,2027-03-01,4,25.01
+    Cy,Props,,wages,2027-04-05,1,100.03
+    Cy,Props,,rental,2027-04-05,1,50
+    """
+
+  expected = """
+    Departments, against the flat 12.5% of wages
+    Department   Wages  Rentals  Charges  Estimate  Result
+    Art         100.04     0.00    18.00     12.51  undercharged by 5.49
+    Camera      100.04     0.00    18.00     12.51  undercharged by 5.49
+    Props       100.03    50.00    19.00     12.50  undercharged by 6.50
+    Production  300.11    50.00    55.00     37.52  undercharged by 17.48
+
+    """
+
+  with_files(budget_text, () => {
+    expect run_command("budget rates --flat 12.5").stdout.starts_with(expected)
+  })
+}
+
 test "a budget with no lines comes to nothing" with scenarios {
   with_files("person,department,job,kind,start,weeks,weekly_pay", () => {
     outcome = run_command("budget rates --flat 15")
