@@ -1,57 +1,5 @@
-import ./money { Amount, Percent }
 import ./old_method
-import ./rates { Ceiling }
-import ./samples { charge, wages }
-
-// Few names, few weeks and small amounts make lines overlap, reach ceilings and need rounding.
-type Person = ann | bo
-type Department = art | camera | props
-type Union = crew | guild
-type Cents = Int where 0 <= it <= 3000
-type Few = Int where 0 <= it <= 4
-
-data SmallLine {
-  person: Person,
-  department: Department,
-  kind: budget.Kind,
-  first_week: Few,
-  more_weeks: Few,
-  cents: Cents,
-  union: Union?,
-}
-
-type Period = never_stops | week | production
-
-data SmallCharge {
-  percent: Percent,
-  period: Period,
-  cents: Cents,
-  includes_rentals: Bool,
-  union: Union?,
-}
-
-fn SmallLine.line(self) -> Line {
-  last_week = @first_week + @more_weeks
-  Line {
-    ..wages(@person.name, @department.name, @first_week, last_week, Money.units(@cents)),
-    kind: @kind,
-    union: @union.map(union => Text(union.name)),
-  }
-}
-
-fn SmallCharge.charge(self) -> Charge {
-  ceiling: Ceiling = match @period {
-    :never_stops => :unlimited
-    :week => :weekly(Money.units(@cents + 1))
-    :production => :production(Money.units(4 * @cents + 1))
-  }
-
-  Charge {
-    ..charge(@percent, ceiling),
-    includes_rentals: @includes_rentals,
-    union: @union.map(union => Text(union.name)),
-  }
-}
+import ./samples { Cents, Department, Person, SmallCharge, SmallLine, charge, wages }
 
 fn cost_of(lines: [SmallLine], charges: [SmallCharge]) -> Costing {
   cost(lines.map(line => line.line()), charges.map(small => small.charge()))

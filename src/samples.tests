@@ -1,6 +1,6 @@
-// Short ways to write lines and charges in tests.
-import ./budget { Line }
-import ./money { Amount, Percent }
+// Short ways to write lines and charges in tests, and small ones for tests to generate.
+import ./budget { Kind, Line }
+import ./money { Amount, Money, Percent }
 import ./rates { Ceiling, Charge }
 import ./weeks { Week }
 
@@ -10,4 +10,54 @@ pub fn wages(person: Str, department: Str, first_week: Week, last_week: Week, pa
 
 pub fn charge(percent: Percent, ceiling: Ceiling) -> Charge {
   Charge { name: "Pension", percent, ceiling, includes_rentals: false }
+}
+
+// Few names, few weeks and small amounts make lines overlap, reach ceilings and need rounding.
+pub type Person = ann | bo
+pub type Department = art | camera | props
+pub type Union = crew | guild
+pub type Cents = Int where 0 <= it <= 3000
+pub type Few = Int where 0 <= it <= 4
+
+pub data SmallLine {
+  person: Person,
+  department: Department,
+  kind: Kind,
+  first_week: Few,
+  more_weeks: Few,
+  cents: Cents,
+  union: Union?,
+}
+
+pub type Period = never_stops | week | production
+
+pub data SmallCharge {
+  percent: Percent,
+  period: Period,
+  cents: Cents,
+  includes_rentals: Bool,
+  union: Union?,
+}
+
+pub fn SmallLine.line(self) -> Line {
+  last_week = @first_week + @more_weeks
+  Line {
+    ..wages(@person.name, @department.name, @first_week, last_week, Money.units(@cents)),
+    kind: @kind,
+    union: @union.map(union => Text(union.name)),
+  }
+}
+
+pub fn SmallCharge.charge(self) -> Charge {
+  ceiling: Ceiling = match @period {
+    :never_stops => :unlimited
+    :week => :weekly(Money.units(@cents + 1))
+    :production => :production(Money.units(4 * @cents + 1))
+  }
+
+  Charge {
+    ..charge(@percent, ceiling),
+    includes_rentals: @includes_rentals,
+    union: @union.map(union => Text(union.name)),
+  }
 }

@@ -1,0 +1,150 @@
+// The proofs start from lines that have been read. These tests start from the text of the files.
+import random
+import time { Date }
+import unicode
+import ./costing { Costing }
+import ./money { Money }
+import ./samples { Cents, Department, Person, SmallCharge, SmallLine, Union }
+import ./weeks { Week }
+
+table full_name(person: Person) -> Str {
+  :ann => "Zoé Park"
+  :bo  => "Zoe Park"  // An accent tells two people apart.
+}
+
+table department_name(department: Department) -> Str {
+  :art    => "Art Décor"
+  :camera => "Camera"
+  :props  => "Set Props"
+}
+
+type Spelling = plain | capitals | lower_case | padded | no_break_spaces | separate_accents | quoted
+
+fn spelled(name: Str, spelling: Spelling) -> Text {
+  match spelling {
+    :plain => name
+    :capitals => unicode.upper(name)
+    :lower_case => unicode.lower(name)
+    :padded => " {name.replace(" ", " \t ")}  "
+    :no_break_spaces => "\u{a0}{name.replace(" ", "\u{a0}")}"
+    :separate_accents => unicode.nfd(name)
+    :quoted => "\"{name}\""
+  }
+}
+
+// The ways of typing a row that mustn't change what it means.
+data Typing { spelling: Spelling = :plain, days_after_monday: Days = 0 }
+type Days = Int where 0 <= it <= 6
+
+fn with_full_names(small: SmallLine) -> Line {
+  Line {
+    ..small.line(),
+    person: full_name(small.person),
+    department: department_name(small.department),
+  }
+}
+
+// The generated weeks count from a Monday in December, so that some lines run into the next year.
+fn date_in(week: Int, days_after_monday: Days) -> Date {
+  Date { year: 2026, month: 12, day: 14 }.plus_days(7 * week + days_after_monday)
+    else panic("that's in 2026 or 2027")
+}
+
+fn row(line: Line, typing: Typing = Typing {}) -> Text {
+  person = spelled(line.person, typing.spelling)
+  department = spelled(line.department, typing.spelling)
+  start = date_in(line.first_week, typing.days_after_monday)
+  week_total = line.last_week - line.first_week + 1
+  union = line.union.map(name => spelled(name, typing.spelling)) else ""
+  "{person},{department},,{line.kind.name},{start},{week_total},{line.weekly_pay},{union}"
+}
+
+// Each union has a charge of 0%, since a line is refused if its union has none.
+fn rates_file(charges: [Charge]) -> Text {
+  var text = "charge,percent,ceiling,per,rentals,union\n"
+  for union in Union.all { text.add("{union.name},0,,,excluded,{union.name}\n") }
+  for at, charge in charges {
+    ceiling: Text = match charge.ceiling {
+      :weekly(limit) => "{limit},week"
+      :production(limit) => "{limit},production"
+      :unlimited => ","
+    }
+
+    rentals = if charge.includes_rentals { "included" } else { "excluded" }
+    text.add("Charge {at},{charge.percent},{ceiling},{rentals},{charge.union else ""}\n")
+  }
+
+  text
+}
+
+fn cost_of_rows(rows: [Text], charges: [Charge]) -> Costing {
+  charges_read = rates.read(rates_file(charges))
+  text = "person,department,job,kind,start,weeks,weekly_pay,union\n" + rows.join("\n")
+  costing.cost(budget.read(text, charges_read), charges_read)
+}
+
+// A name is shown as it was first spelled, so a comparison has to undo that spelling.
+fn plain(name: Str) -> Text { unicode.nfc(unicode.lower(name)) }
+
+fn by_plain_name(amounts: Map<Text, Money>) -> List<(Text, Money)> {
+  amounts.map((name, amount) => (plain(name), amount)).sorted()
+}
+
+// Divides the line's pay at one amount, and its weeks in every way.
+fn splits(whole: Line, cut: Cents) -> List<(Line, Line)> {
+  part = Money.units(cut % (whole.weekly_pay.units + 1))
+  var pairs: List<(Line, Line)> = [
+    (Line { ..whole, weekly_pay: part }, Line { ..whole, weekly_pay: whole.weekly_pay - part }),
+  ]
+  for week in whole.first_week..whole.last_week {
+    pairs.push((Line { ..whole, last_week: week }, Line { ..whole, first_week: week + 1 }))
+  }
+
+  pairs
+}
+
+type SomeCharges = List<SmallCharge> where it.size > 0
+
+test "splitting a row of the file changes nobody's charges, however its parts are typed" (
+  others: List<SmallLine>,
+  whole: SmallLine,
+  small_charges: SomeCharges,
+  cut: Cents,
+  new_department: Department,
+  first_typing: Typing,
+  second_typing: Typing,
+) {
+  charges = small_charges.map(small => small.charge())
+  other_rows = others.map(other => row(with_full_names(other)))
+  before = cost_of_rows(other_rows + [row(with_full_names(whole))], charges)
+  for (first, second) in splits(with_full_names(whole), cut) {
+    moved = Line { ..second, department: department_name(new_department) }
+    rows: List<Text> = [row(moved, second_typing)] + other_rows + [row(first, first_typing)]
+    expect by_plain_name(cost_of_rows(rows, charges).by_person) == by_plain_name(before.by_person)
+  }
+}
+
+test "the files cost what their lines do, however the rows are typed and ordered" (
+  typed: List<(SmallLine, Typing)>,
+  small_charges: SomeCharges,
+  seed: Int,
+) {
+  charges = small_charges.map(small => small.charge())
+  expected = costing.cost(typed.map(((small, _)) => with_full_names(small)), charges)
+
+  var rows = typed.map(((small, typing)) => row(with_full_names(small), typing))
+  var rng = random.new(seed)
+  rng.shuffle(edit rows)
+  found = cost_of_rows(rows, charges)
+
+  expect by_plain_name(found.by_person) == by_plain_name(expected.by_person)
+  expect by_plain_name(found.by_department) == by_plain_name(expected.by_department)
+  expect ceiling_dates(found, week => weeks.monday_of(week))
+    == ceiling_dates(expected, week => date_in(week, 0))
+}
+
+fn ceiling_dates(capped: Costing, monday_of: fn(Week) -> Date) -> List<(Text, List<Date>)> {
+  capped.reached
+    .map(found => (plain(found.person), found.weeks.map(monday_of)))
+    .sorted_by(((person, _)) => person)
+}
