@@ -48,7 +48,7 @@ fn Row.read_weeks(self) -> (Week, Week) {
 // An unknown union is refused, since a misspelled one would escape its charges.
 fn Row.read_union(self, charges: [Charge]) -> Text? {
   name = try @union
-  key = sheet.key_of(name)
+  key = try sheet.key_unless_blank(name)
   if charges.any(charge => charge.union == key) { return key }
   fail Invalid { message: "the rates have no charge for the union {name}" }
 }

@@ -54,7 +54,7 @@ test "a line's union has to be in the rates" {
   start = "{header.trim()},union\nAnn,Art,,wages,2027-03-01,1,1,"
   expect read(start + "camera  GUILD", charges)[0].union == "camera guild"
   expect charges[0].union == "camera guild"
-  expect read(start + each("", " "), charges)[0].union is none
+  expect read(start + each("", " ", "\u{a0}"), charges)[0].union is none
   expect read(start + "Camera Gild", charges) fails Invalid {
     message: "line 2: the rates have no charge for the union Camera Gild",
   }

@@ -50,15 +50,14 @@ fn Row.read_ceiling(self) -> Ceiling {
 pub fn read(text: Str) -> List<Charge> {
   var charges = List<Charge>(), names = Set<Text>()
   sheet.each_row<Row>(text, ["union"], row => {
-    key = sheet.key_of(row.charge)
-    if key.is_empty() { fail Invalid { message: "the charge has no name" } }
+    key = sheet.key_unless_blank(row.charge) else fail Invalid { message: "the charge has no name" }
     if not names.add(key) { fail Invalid { message: "{row.charge} is listed twice" } }
     charges.push(Charge {
       name: row.charge,
       percent: row.percent,
       ceiling: row.read_ceiling(),
       includes_rentals: row.rentals is :included,
-      union: row.union.map(name => sheet.key_of(name)),
+      union: sheet.key_unless_blank(row.union else ""),
     })
   })
 

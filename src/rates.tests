@@ -21,6 +21,11 @@ test "a spreadsheet's headings, spaces, notes and empty rows are accepted" {
     == [Charge { name: "Cover", percent: 3, ceiling: :unlimited, includes_rentals: true }]
 }
 
+test "a union that looks blank is no union, so the charge applies to everyone" {
+  blank = each("", " ", "\u{a0}", "\u{3000}")
+  expect read("{header.trim()},union\nCover,3,,,included,{blank}")[0].union is none
+}
+
 test "a doubtful rate is refused, with its line" {
   expect refusal("") == "there's no charge column"
   expect refusal("charge,percent,cap,per,rentals") == "there's no ceiling column"

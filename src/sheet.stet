@@ -45,6 +45,12 @@ fn single_spaced(typed: Str) -> Text { unicode.words(typed).join(" ") }
 // Ignores case and spacing, or a slip of the keyboard would make a second person with new ceilings.
 pub fn key_of(name: Str) -> Text { unicode.name_key(single_spaced(name)) }
 
+// A cell can look blank and not be empty, as when a spreadsheet leaves a no-break space in it.
+pub fn key_unless_blank(name: Str) -> Text? {
+  key = key_of(name)
+  if key.is_empty() { none } else { key }
+}
+
 // Gives each name one spelling, which is the first that it was given.
 pub type Spellings { by_key: Map<Text, Text> }
 
