@@ -59,10 +59,9 @@ pub fn read(text: Str, charges: [Charge]) -> List<Line> {
   var cents_left = Int.max_value() / max(charges.size, 1)
   var lines = List<Line>(), people = Spellings.new(), departments = Spellings.new()
   sheet.each_row<Row>(text, ["union"], row => {
-    person = people.settle(row.person)
+    person = people.settle(row.person) else fail Invalid { message: "the person is blank" }
     department = departments.settle(row.department)
-    if person.is_empty() { fail Invalid { message: "the person is blank" } }
-    if department.is_empty() { fail Invalid { message: "the department is blank" } }
+      else fail Invalid { message: "the department is blank" }
 
     (first_week, last_week) = row.read_weeks()
     if row.weekly_pay.units > cents_left / row.weeks {

@@ -23,6 +23,17 @@ test "a name is the same whatever its case, spacing or encoding of accents" {
   expect read(header + rows, []).all(line => line.department == "Set Design")
 }
 
+test "a character that can't be seen doesn't make a second person or department" {
+  mark = each("\u{200b}", "\u{200e}", "\u{2060}", "\u{feff}", "\u{ad}")
+  rows = """
+    Ann Lee,Art,,wages,2027-03-01,1,1
+    {mark}Ann {mark} Lee,A{mark}rt,,wages,2027-03-01,1,1
+    """
+  expect read(header + rows, []).all(line => line.person == "Ann Lee" and line.department == "Art")
+  expect refusal("{mark},Art,,wages,2027-03-01,1,1") == "line 2: the person is blank"
+  expect refusal("Ann,{mark},,wages,2027-03-01,1,1") == "line 2: the department is blank"
+}
+
 test "a doubtful line is refused" {
   expect refusal(" ,Art,,wages,2027-03-01,1,1") == "line 2: the person is blank"
   expect refusal("Ann,,,wages,2027-03-01,1,1") == "line 2: the department is blank"

@@ -1,10 +1,10 @@
 // Works out every person's charges, and adds them up for the departments and the production.
-import unicode
 import ./budget { Line }
 import ./ceilings
 import ./money { Money }
 import ./rates { Charge }
 import ./rules
+import ./sheet
 import ./weeks { Week }
 
 // The weeks in which a person's pay reaches a charge's ceiling. There's at least one.
@@ -72,7 +72,7 @@ pub fn cost(lines: [Line], charges: [Charge]) -> Costing {
   claim result.is_balanced()
 
   // Sorting keeps the order of the budget's lines from deciding which department gets an odd cent.
-  sorted = lines.sorted_by(line => unicode.name_key(line.department))
+  sorted = lines.sorted_by(line => sheet.key_of(line.department))
   var costing = Costing {}
   lines_by_person = sorted.group_by(line => line.person)
   for person, own_lines in lines_by_person {

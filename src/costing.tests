@@ -96,6 +96,11 @@ test "the order of lines doesn't decide who gets an odd cent" {
   expect costing.by_department.get("art") == 0.01 and costing.total == 0.01
 }
 
+test "nor does an invisible mark in a department's name" {
+  lines = [wages("Ann", "Props", 1, 1, 1), wages("Ann", "\u{200e}Art", 1, 1, 1)]
+  expect cost(lines, [charge(1, :weekly(1))]).by_department.get("\u{200e}Art") == 0.01
+}
+
 test "for someone with just one line, the old Python function agrees" (
   small: SmallLine,
   rates_given: List<SmallCharge>,

@@ -18,7 +18,15 @@ table department_name(department: Department) -> Str {
   :props  => "Set Props"
 }
 
-type Spelling = plain | capitals | lower_case | padded | no_break_spaces | separate_accents | quoted
+type Spelling =
+  | plain
+  | capitals
+  | lower_case
+  | padded
+  | no_break_spaces
+  | separate_accents
+  | quoted
+  | marked
 
 fn spelled(name: Str, spelling: Spelling) -> Text {
   match spelling {
@@ -28,6 +36,7 @@ fn spelled(name: Str, spelling: Spelling) -> Text {
     :padded => " {name.replace(" ", " \t ")}  "
     :no_break_spaces => "\u{a0}{name.replace(" ", "\u{a0}")}"
     :separate_accents => unicode.nfd(name)
+    :marked => "\u{200e}{name}"  // Text that's pasted from elsewhere can have this invisible mark.
     :quoted => "\"{name}\""
   }
 }
@@ -84,7 +93,7 @@ fn cost_of_rows(rows: [Text], charges: [Charge]) -> Costing {
 }
 
 // A name is shown as it was first spelled, so a comparison has to undo that spelling.
-fn plain(name: Str) -> Text { unicode.nfc(unicode.lower(name)) }
+fn plain(name: Str) -> Text { unicode.nfc(unicode.lower(name)).replace("\u{200e}", "") }
 
 fn by_plain_name(amounts: Map<Text, Money>) -> List<(Text, Money)> {
   amounts.map((name, amount) => (plain(name), amount)).sorted()

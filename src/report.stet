@@ -5,6 +5,7 @@ import ./ceilings
 import ./costing { Costing }
 import ./money { Amount, Money, Percent, percent_of }
 import ./rates { Ceiling, Charge }
+import ./sheet
 import ./weeks { Week, monday_of }
 
 // What the budget and the old function say about a department or a person.
@@ -23,7 +24,7 @@ fn accounts(lines: [Line], old_charges: [Amount], name_of: fn(Line) -> Text) -> 
     }
   }
 
-  by_name.values().sorted_by(account => unicode.name_key(account.name))
+  by_name.values().sorted_by(account => sheet.key_of(account.name))
 }
 
 fn shown(amount: Money) -> Text { amount.text().with_commas() }
@@ -101,7 +102,7 @@ expect shown_weeks([0, 2, 3, 4, 6]) == "0000-01-03, 0000-01-17 to 0000-01-31, 00
 fn ceilings_reached(capped: Costing) -> Text {
   if capped.reached.is_empty() { return "Nobody reaches a ceiling.\n" }
   var rows: List<List<Text>> = [["Person", "Charge", "Ceiling", "Reached in the week of"]]
-  for found in capped.reached.sorted_by(reached => unicode.name_key(reached.person)) {
+  for found in capped.reached.sorted_by(reached => sheet.key_of(reached.person)) {
     ceiling = shown_ceiling(found.charge.ceiling)
     rows.push([found.person, found.charge.name, ceiling, shown_weeks(found.weeks)])
   }

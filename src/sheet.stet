@@ -42,8 +42,12 @@ pub fn each_row<T: csv.Csv + Owned>(text: Str, optional_columns: [Str], handle: 
 
 fn single_spaced(typed: Str) -> Text { unicode.words(typed).join(" ") }
 
-// Ignores case and spacing, or a slip of the keyboard would make a second person with new ceilings.
-pub fn key_of(name: Str) -> Text { unicode.name_key(single_spaced(name)) }
+// Ignores case, spacing and characters that can't be seen, or a slip of the keyboard would make a
+// second person with new ceilings.
+pub fn key_of(name: Str) -> Text {
+  visible = unicode.split_where(name, unicode.is_default_ignorable).join("")
+  unicode.name_key(single_spaced(visible))
+}
 
 // A cell can look blank and not be empty, as when a spreadsheet leaves a no-break space in it.
 pub fn key_unless_blank(name: Str) -> Text? {
@@ -56,6 +60,7 @@ pub type Spellings { by_key: Map<Text, Text> }
 
 pub fn Spellings.new() -> Spellings { Spellings { by_key: Map() } }
 
-pub fn Spellings.settle(edit self, typed: Str) -> Text {
-  @by_key.get_or_insert(key_of(typed), single_spaced(typed))
+// Returns none if the name is blank.
+pub fn Spellings.settle(edit self, typed: Str) -> Text? {
+  @by_key.get_or_insert(try key_unless_blank(typed), single_spaced(typed))
 }
