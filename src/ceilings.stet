@@ -35,6 +35,9 @@ fn next_week_worked(lines: [Line], start: Int) -> Int {
 
 fn pay_by_department(lines: [Line], charge: Charge, week: Week) -> Map<Text, Money> {
   claim rules.cents_in(result) == rules.pay_in(lines, charge, week)
+  claim every department: Text {
+    rules.cents_for(department, result) == rules.department_pay_in(department, lines, charge, week)
+  }
 
   var pay = Map<Text, Money>()
   for line in lines {
@@ -66,14 +69,40 @@ fn is_reached(ceiling: Ceiling, earlier_pay: Amount, pay: Amount) -> Bool {
 }
 
 // Shares a week's charge in proportion to pay. In a tie, the earlier department gets the odd cent.
-fn share_out(edit by_department: Map<Text, Money>, due: Money, pay: Map<Text, Money>) {
+fn share_out(edit by_department: Map<Text, Money>, due: Amount, pay: Map<Text, Money>) {
   claim rules.cents_in(by_department) == rules.cents_in(old by_department) + due.units
+  claim every department: Text {
+    rules.prorated(due.units, rules.cents_for(department, pay), rules.cents_in(pay), :down)
+      <= rules.cents_for(department, by_department) - rules.cents_for(department, old by_department)
+      <= rules.prorated(due.units, rules.cents_for(department, pay), rules.cents_in(pay), :up)
+  }
 
   if due == 0 { return }
   payers = pay.entry_list()
   shares = due.split_by_weights(payers.map(payer => payer.value.units))
     else panic("a charge is only due on pay")
-  for at, share in shares { by_department.get_or_insert(payers[at].key, 0) += share }
+  spec whole = rules.cents_in(pay)
+  prove payers.map(payer => payer.value.units).sum() == whole
+  prove every at, share in shares {
+    rules.prorated(due.units, payers[at].value.units, whole, :down)
+      <= share.units
+      <= rules.prorated(due.units, payers[at].value.units, whole, :up)
+  }
+
+  for at, share in shares {
+    invariant every done in 0..at {
+      rules.cents_for(payers[done].key, by_department)
+        == rules.cents_for(payers[done].key, old by_department) + shares[done].units
+    }
+
+    invariant every department: Text {
+      (any done in 0..at { payers[done].key == department })
+        or rules.cents_for(department, by_department)
+          == rules.cents_for(department, old by_department)
+    }
+
+    by_department.get_or_insert(payers[at].key, 0) += share
+  }
 }
 
 // The lines are all of one person's, in any order of weeks.
@@ -81,6 +110,13 @@ pub fn assess(lines: [Line], charge: Charge) -> Assessment {
   // All pay under the ceiling is charged and none above it, and departments bear the whole charge.
   claim result.total.units == rules.owed(lines, charge)
   claim rules.cents_in(result.by_department) == result.total.units
+
+  // Each department bears its own part of each week's charge, to the cent below or above.
+  claim every department: Text {
+    rules.share(department, lines, charge, :down)
+      <= rules.cents_for(department, result.by_department)
+      <= rules.share(department, lines, charge, :up)
+  }
 
   // A week is listed exactly when the pay reaches the ceiling in it.
   claim every week in 0..week_count {
@@ -93,6 +129,11 @@ pub fn assess(lines: [Line], charge: Charge) -> Assessment {
     invariant earlier_pay.units == rules.pay_before(lines, charge, week)
     invariant assessment.total.units == rules.owed_before(lines, charge, week)
     invariant every reached in assessment.weeks_reached { reached < week }
+    invariant every department: Text {
+      rules.share_before(department, lines, charge, week, :down)
+        <= rules.cents_for(department, assessment.by_department)
+        <= rules.share_before(department, lines, charge, week, :up)
+    }
 
     payers = pay_by_department(lines, charge, week)
     pay = payers.values().sum()

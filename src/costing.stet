@@ -22,13 +22,34 @@ spec fn Costing.is_balanced(self) -> Bool {
   rules.cents_in(@by_department) == @total.units and rules.cents_in(@by_person) == @total.units
 }
 
+// Each department bears its own part of what these people owe.
+spec fn Costing.is_fairly_shared(self, lines: [Line], charges: [Charge]) -> Bool {
+  every department: Text {
+    rules.borne_by(department, @by_person.keys(), lines, charges, :down)
+      <= rules.cents_for(department, @by_department)
+      <= rules.borne_by(department, @by_person.keys(), lines, charges, :up)
+  }
+}
+
 fn add_shares(edit totals: Map<Text, Money>, shares: Map<Text, Money>) {
   claim rules.cents_in(totals) == rules.cents_in(old totals) + rules.cents_in(shares)
+  claim every department: Text {
+    rules.cents_for(department, totals)
+      == rules.cents_for(department, old totals) + rules.cents_for(department, shares)
+  }
 
   entries = shares.entry_list()
   for at, entry in entries {
     invariant rules.cents_in(totals)
       == rules.cents_in(old totals) + entries[..at].sum(done => done.value.units)
+    invariant every done in entries[..at] {
+      rules.cents_for(done.key, totals) == rules.cents_for(done.key, old totals) + done.value.units
+    }
+
+    invariant every department: Text {
+      entries[..at].any(done => done.key == department)
+        or rules.cents_for(department, totals) == rules.cents_for(department, old totals)
+    }
 
     totals.get_or_insert(entry.key, 0) += entry.value
   }
@@ -43,9 +64,23 @@ fn Costing.add_person(edit self, person: Str, own_lines: [Line], charges: [Charg
     other == person or @by_person.get(other) == (old @by_person).get(other)
   }
 
+  claim @by_person.keys() == (old @by_person).keys() + [person]
+  claim every department: Text {
+    rules.shares(department, own_lines, charges, :down)
+      <= rules.cents_for(department, @by_department)
+        - rules.cents_for(department, old @by_department)
+      <= rules.shares(department, own_lines, charges, :up)
+  }
+
   var owed: Money = 0
   for at, charge in charges {
     invariant owed.units == charges[..at].sum(done => rules.owed(own_lines, done))
+    invariant every department: Text {
+      rules.shares(department, own_lines, charges[..at], :down)
+        <= rules.cents_for(department, @by_department)
+          - rules.cents_for(department, old @by_department)
+        <= rules.shares(department, own_lines, charges[..at], :up)
+    }
 
     assessment = ceilings.assess(own_lines, charge)
     owed += assessment.total
@@ -70,6 +105,7 @@ pub fn cost(lines: [Line], charges: [Charge]) -> Costing {
   }
 
   claim result.is_balanced()
+  claim result.is_fairly_shared(lines, charges)
 
   // Sorting keeps the order of the budget's lines from deciding which department gets an odd cent.
   sorted = lines.sorted_by(line => sheet.key_of(line.department))
@@ -77,6 +113,7 @@ pub fn cost(lines: [Line], charges: [Charge]) -> Costing {
   lines_by_person = sorted.group_by(line => line.person)
   for person, own_lines in lines_by_person {
     invariant costing.is_balanced()
+    invariant costing.is_fairly_shared(lines, charges)
     invariant every name: Text {
       costing.by_person.has(name) == (lines_by_person.has(name) and not _rest.has(name))
     }
@@ -89,6 +126,11 @@ pub fn cost(lines: [Line], charges: [Charge]) -> Costing {
     prove identical(own_lines, sorted.filter(line => line.person == person))
     prove charges.sum(charge => rules.owed(own_lines, charge))
       == rules.owed_by(person, sorted, charges)
+    proof rules.order_changes_no_share(
+      own_lines,
+      lines.filter(line => line.person == person),
+      charges,
+    )
     costing.add_person(person, own_lines, charges)
   }
 

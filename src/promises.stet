@@ -130,3 +130,64 @@ proof fn weekly_ceiling_holds_before(lines: [Line], charge: Charge, end: Int) {
 
   if end > 0 { weekly_ceiling_holds_before(lines, charge, end - 1) }
 }
+
+spec fn pays_toward(department: Str, lines: [Line], charge: Charge) -> Bool {
+  lines.any(line => {
+    line.department == department and line.weekly_pay > 0 and rules.is_covered(line, charge)
+  })
+}
+
+// A department bears none of a person's charge unless it paid them something that the charge
+// covers.
+pub proof fn only_employers_bear_a_charge(department: Text, lines: [Line], charge: Charge) {
+  claim if ceilings.assess(lines, charge) returns found {
+    pays_toward(department, lines, charge) or rules.cents_for(department, found.by_department) == 0
+  }
+
+  shares_need_pay(department, lines, charge, week_count)
+}
+
+// In a whole budget, no department is credited, and one whose pay no charge covers bears nothing.
+pub proof fn no_share_is_negative_or_without_pay(
+  department: Text,
+  lines: [Line],
+  charges: [Charge],
+) {
+  claim if costing.cost(lines, charges) returns found {
+    rules.cents_for(department, found.by_department) >= 0
+  }
+
+  claim if costing.cost(lines, charges) returns found {
+    charges.any(charge => pays_toward(department, lines, charge))
+      or rules.cents_for(department, found.by_department) == 0
+  }
+
+  prove every person: Text {
+    own = lines.filter(line => line.person == person)
+    every charge in charges {
+      rules.share(department, own, charge, :down) >= 0
+        and (pays_toward(department, lines, charge)
+          or rules.share(department, own, charge, :up) == 0)
+    }
+  } by {
+    own = lines.filter(line => line.person == person)
+    prove every charge in charges {
+      rules.share(department, own, charge, :down) >= 0
+        and (pays_toward(department, own, charge) or rules.share(department, own, charge, :up) == 0)
+    } by {
+      shares_need_pay(department, own, charge, week_count)
+    }
+  }
+}
+
+proof fn shares_need_pay(department: Str, lines: [Line], charge: Charge, end: Int) {
+  decreases end
+  claim rules.share_before(department, lines, charge, end, :down) >= 0
+  claim pays_toward(department, lines, charge)
+    or rules.share_before(department, lines, charge, end, :up) == 0
+
+  if end > 0 {
+    shares_need_pay(department, lines, charge, end - 1)
+    prove rules.owed_before(lines, charge, end) >= rules.owed_before(lines, charge, end - 1)
+  }
+}

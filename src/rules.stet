@@ -9,6 +9,10 @@ pub spec fn cents_in(amounts: Map<Text, Money>) -> Int {
   amounts.values().sum(amount => amount.units)
 }
 
+pub spec fn cents_for(name: Str, amounts: Map<Text, Money>) -> Int {
+  if amounts.get(name) is some(amount) { amount.units } else { 0 }
+}
+
 pub spec fn is_covered(line: Line, charge: Charge) -> Bool {
   (line.kind is :wages or charge.includes_rentals)
     and (charge.union is none or charge.union == line.union)
@@ -63,6 +67,62 @@ pub spec fn owed_by(person: Str, lines: [Line], charges: [Charge]) -> Int {
   charges.sum(charge => owed(lines.filter(line => line.person == person), charge))
 }
 
+pub spec fn department_pay_in(department: Str, lines: [Line], charge: Charge, week: Int) -> Int {
+  claim 0 <= result <= pay_in(lines, charge, week)
+
+  lines.sum(line => if line.department == department { line_pay_in(line, charge, week) } else { 0 })
+}
+
+// A share is seldom a whole number of cents, so it's defined as lying between two roundings.
+pub type Rounding = down | up
+
+pub spec fn prorated(cents: Int, part: Int, whole: Int, rounding: Rounding) -> Int {
+  if whole <= 0 { return 0 }
+  match rounding {
+    :down => cents * part / whole
+    :up => (cents * part + whole - 1) / whole
+  }
+}
+
+// A department's share of one person's charge, for the weeks before this one. What each week adds
+// to the charge is shared in proportion to that week's pay.
+pub spec fn share_before(
+  department: Str,
+  lines: [Line],
+  charge: Charge,
+  week: Int,
+  rounding: Rounding,
+) -> Int {
+  if week <= 0 { return 0 }
+  share_before(department, lines, charge, week - 1, rounding) + prorated(
+    owed_before(lines, charge, week) - owed_before(lines, charge, week - 1),
+    department_pay_in(department, lines, charge, week - 1),
+    pay_in(lines, charge, week - 1),
+    rounding,
+  )
+}
+
+pub spec fn share(department: Str, lines: [Line], charge: Charge, rounding: Rounding) -> Int {
+  share_before(department, lines, charge, week_count, rounding)
+}
+
+pub spec fn shares(department: Str, lines: [Line], charges: [Charge], rounding: Rounding) -> Int {
+  charges.sum(charge => share(department, lines, charge, rounding))
+}
+
+// A department's share of all that these people in a whole budget owe.
+pub spec fn borne_by(
+  department: Str,
+  people: [Text],
+  lines: [Line],
+  charges: [Charge],
+  rounding: Rounding,
+) -> Int {
+  people.sum(person => {
+    shares(department, lines.filter(line => line.person == person), charges, rounding)
+  })
+}
+
 pub spec fn reaches_ceiling(lines: [Line], charge: Charge, week: Int) -> Bool {
   match charge.ceiling {
     :unlimited => false
@@ -82,6 +142,12 @@ pub proof fn idle_weeks_add_nothing(lines: [Line], charge: Charge, start: Int, e
   claim pay_before(lines, charge, end) == pay_before(lines, charge, start)
   claim owed_before(lines, charge, end) == owed_before(lines, charge, start)
   claim every week in start..end { not reaches_ceiling(lines, charge, week) }
+  claim every department: Text {
+    every rounding: Rounding {
+      share_before(department, lines, charge, end, rounding)
+        == share_before(department, lines, charge, start, rounding)
+    }
+  }
 
   if start < end { idle_weeks_add_nothing(lines, charge, start, end - 1) }
 }
@@ -104,5 +170,40 @@ pub proof fn order_is_ignored(person: Str, a: [Line], b: [Line], charges: [Charg
   own_b = b.filter(line => line.person == person)
   prove every charge in charges { owed(own_a, charge) == owed(own_b, charge) } by {
     only_weekly_pay_matters(own_a, own_b, charge, week_count)
+  }
+}
+
+proof fn order_changes_no_share_before(
+  department: Str,
+  a: [Line],
+  b: [Line],
+  charge: Charge,
+  end: Int,
+  rounding: Rounding,
+) {
+  require is_permutation(a, b)
+  decreases end
+  claim share_before(department, a, charge, end, rounding)
+    == share_before(department, b, charge, end, rounding)
+
+  if end > 0 {
+    order_changes_no_share_before(department, a, b, charge, end - 1, rounding)
+    only_weekly_pay_matters(a, b, charge, end)
+    only_weekly_pay_matters(a, b, charge, end - 1)
+  }
+}
+
+pub proof fn order_changes_no_share(a: [Line], b: [Line], charges: [Charge]) {
+  require is_permutation(a, b)
+  claim every department: Text {
+    every rounding: Rounding {
+      shares(department, a, charges, rounding) == shares(department, b, charges, rounding)
+    }
+  } by {
+    prove every charge in charges {
+      share(department, a, charge, rounding) == share(department, b, charge, rounding)
+    } by {
+      order_changes_no_share_before(department, a, b, charge, week_count, rounding)
+    }
   }
 }
