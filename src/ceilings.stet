@@ -119,9 +119,7 @@ pub fn assess(lines: [Line], charge: Charge) -> Assessment {
   }
 
   // A week is listed exactly when the pay reaches the ceiling in it.
-  claim every week in 0..week_count {
-    result.weeks_reached.has(week) == rules.reaches_ceiling(lines, charge, week)
-  }
+  claim rules.are_weeks_reached(result.weeks_reached, lines, charge)
 
   var assessment = Assessment {}, earlier_pay: Money = 0, week = next_week_worked(lines, 0)
   proof rules.idle_weeks_add_nothing(lines, charge, 0, week)

@@ -31,6 +31,11 @@ spec fn Costing.is_fairly_shared(self, lines: [Line], charges: [Charge]) -> Bool
   }
 }
 
+// The charges that are listed for a person.
+spec fn charges_listed(reached: [Reached], person: Str) -> [Charge] {
+  reached.filter(found => found.person == person).map(found => found.charge)
+}
+
 fn add_shares(edit totals: Map<Text, Money>, shares: Map<Text, Money>) {
   claim rules.cents_in(totals) == rules.cents_in(old totals) + rules.cents_in(shares)
   claim every department: Text {
@@ -72,6 +77,17 @@ fn Costing.add_person(edit self, person: Str, own_lines: [Line], charges: [Charg
       <= rules.shares(department, own_lines, charges, :up)
   }
 
+  claim every name: Text {
+    charges_listed(@reached, name)
+      == charges_listed(old @reached, name)
+        + if name == person { rules.charges_reached(own_lines, charges) } else { [] }
+  }
+
+  claim every found in @reached {
+    (old @reached).has(found)
+      or (found.person == person and rules.are_weeks_reached(found.weeks, own_lines, found.charge))
+  }
+
   var owed: Money = 0
   for at, charge in charges {
     invariant owed.units == charges[..at].sum(done => rules.owed(own_lines, done))
@@ -82,9 +98,24 @@ fn Costing.add_person(edit self, person: Str, own_lines: [Line], charges: [Charg
         <= rules.shares(department, own_lines, charges[..at], :up)
     }
 
+    invariant every name: Text {
+      charges_listed(@reached, name)
+        == charges_listed(old @reached, name)
+          + if name == person { rules.charges_reached(own_lines, charges[..at]) } else { [] }
+    }
+
+    invariant every found in @reached {
+      (old @reached).has(found)
+        or (found.person == person
+          and rules.are_weeks_reached(found.weeks, own_lines, found.charge))
+    }
+
     assessment = ceilings.assess(own_lines, charge)
     owed += assessment.total
     add_shares(edit @by_department, assessment.by_department)
+    prove assessment.weeks_reached.is_empty()
+      or rules.reaches_ceiling(own_lines, charge, assessment.weeks_reached[0])
+    prove assessment.weeks_reached.is_empty() != rules.ever_reaches_ceiling(own_lines, charge)
     if not assessment.weeks_reached.is_empty() {
       @reached.push(Reached { person, charge, weeks: assessment.weeks_reached })
     }
@@ -107,6 +138,16 @@ pub fn cost(lines: [Line], charges: [Charge]) -> Costing {
   claim result.is_balanced()
   claim result.is_fairly_shared(lines, charges)
 
+  // Each ceiling that a person reaches is listed once, with its weeks, and no other is.
+  claim every person: Text {
+    charges_listed(result.reached, person)
+      == rules.charges_reached(rules.lines_of(person, lines), charges)
+  }
+
+  claim every found in result.reached {
+    rules.are_weeks_reached(found.weeks, rules.lines_of(found.person, lines), found.charge)
+  }
+
   // Sorting keeps the order of the budget's lines from deciding which department gets an odd cent.
   sorted = lines.sorted_by(line => sheet.key_of(line.department))
   var costing = Costing {}
@@ -122,15 +163,26 @@ pub fn cost(lines: [Line], charges: [Charge]) -> Costing {
       amount.units == rules.owed_by(name, lines, charges)
     }
 
+    invariant every name: Text {
+      charges_listed(costing.reached, name)
+        == if costing.by_person.has(name) {
+          rules.charges_reached(rules.lines_of(name, lines), charges)
+        } else {
+          []
+        }
+    }
+
+    invariant every found in costing.reached {
+      rules.are_weeks_reached(found.weeks, rules.lines_of(found.person, lines), found.charge)
+    }
+
     proof rules.order_is_ignored(person, sorted, lines, charges)
     prove identical(own_lines, sorted.filter(line => line.person == person))
     prove charges.sum(charge => rules.owed(own_lines, charge))
       == rules.owed_by(person, sorted, charges)
-    proof rules.order_changes_no_share(
-      own_lines,
-      lines.filter(line => line.person == person),
-      charges,
-    )
+    proof rules.order_changes_no_share(own_lines, rules.lines_of(person, lines), charges)
+    proof rules.order_changes_no_week(own_lines, rules.lines_of(person, lines))
+    proof rules.order_changes_no_charge_reached(own_lines, rules.lines_of(person, lines), charges)
     costing.add_person(person, own_lines, charges)
   }
 

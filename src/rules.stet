@@ -3,7 +3,7 @@
 import ./budget { Line }
 import ./money { Money, Percent }
 import ./rates { Charge }
-import ./weeks { week_count }
+import ./weeks { Week, week_count }
 
 pub spec fn cents_in(amounts: Map<Text, Money>) -> Int {
   amounts.values().sum(amount => amount.units)
@@ -62,9 +62,13 @@ pub spec fn owed_before(lines: [Line], charge: Charge, week: Int) -> Int {
 
 pub spec fn owed(lines: [Line], charge: Charge) -> Int { owed_before(lines, charge, week_count) }
 
+pub spec fn lines_of(person: Str, lines: [Line]) -> [Line] {
+  lines.filter(line => line.person == person)
+}
+
 // What one person in a whole budget owes under all of the charges.
 pub spec fn owed_by(person: Str, lines: [Line], charges: [Charge]) -> Int {
-  charges.sum(charge => owed(lines.filter(line => line.person == person), charge))
+  charges.sum(charge => owed(lines_of(person, lines), charge))
 }
 
 pub spec fn department_pay_in(department: Str, lines: [Line], charge: Charge, week: Int) -> Int {
@@ -118,9 +122,7 @@ pub spec fn borne_by(
   charges: [Charge],
   rounding: Rounding,
 ) -> Int {
-  people.sum(person => {
-    shares(department, lines.filter(line => line.person == person), charges, rounding)
-  })
+  people.sum(person => shares(department, lines_of(person, lines), charges, rounding))
 }
 
 pub spec fn reaches_ceiling(lines: [Line], charge: Charge, week: Int) -> Bool {
@@ -130,6 +132,20 @@ pub spec fn reaches_ceiling(lines: [Line], charge: Charge, week: Int) -> Bool {
       pay_before(lines, charge, week) < limit.units <= pay_before(lines, charge, week + 1)
     :weekly(limit) => pay_in(lines, charge, week) >= limit.units
   }
+}
+
+// Whether these are just the weeks in which the pay reaches the ceiling, in order and each once.
+pub spec fn are_weeks_reached(listed: [Week], lines: [Line], charge: Charge) -> Bool {
+  (every week in 0..week_count { listed.has(week) == reaches_ceiling(lines, charge, week) })
+    and every at in 1..listed.size { listed[at - 1] < listed[at] }
+}
+
+pub spec fn ever_reaches_ceiling(lines: [Line], charge: Charge) -> Bool {
+  any week in 0..week_count { reaches_ceiling(lines, charge, week) }
+}
+
+pub spec fn charges_reached(lines: [Line], charges: [Charge]) -> [Charge] {
+  charges.filter(charge => ever_reaches_ceiling(lines, charge))
 }
 
 pub proof fn idle_weeks_add_nothing(lines: [Line], charge: Charge, start: Int, end: Int) {
@@ -206,4 +222,28 @@ pub proof fn order_changes_no_share(a: [Line], b: [Line], charges: [Charge]) {
       order_changes_no_share_before(department, a, b, charge, week_count, rounding)
     }
   }
+}
+
+pub proof fn order_changes_no_week(a: [Line], b: [Line]) {
+  require is_permutation(a, b)
+  claim every charge: Charge {
+    every week in 0..week_count {
+      reaches_ceiling(a, charge, week) == reaches_ceiling(b, charge, week)
+    }
+  } by {
+    only_weekly_pay_matters(a, b, charge, week)
+    only_weekly_pay_matters(a, b, charge, week + 1)
+  }
+}
+
+pub proof fn order_changes_no_charge_reached(a: [Line], b: [Line], charges: [Charge]) {
+  require is_permutation(a, b)
+  claim identical(charges_reached(a, charges), charges_reached(b, charges))
+
+  order_changes_no_week(a, b)
+  filter_same(
+    charges,
+    charge => ever_reaches_ceiling(a, charge),
+    charge => ever_reaches_ceiling(b, charge),
+  )
 }
