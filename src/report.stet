@@ -79,10 +79,19 @@ fn shown_ceiling(ceiling: Ceiling) -> Text {
   }
 }
 
-// Names each week by its Monday, and a run of weeks by its first and last.
-fn shown_weeks(rising: [Week]) -> Text {
+// Returns the first and last week of each unbroken run.
+fn runs_of(rising: [Week]) -> List<(Week, Week)> {
+  claim every week: Week {
+    rising.has(week) == result.any(run => run.0 <= week <= run.1)
+  }
+
   var runs = List<(Week, Week)>()
-  for week in rising {
+  for at, week in rising {
+    invariant every run in runs { run.0 <= run.1 }
+    invariant every done: Week {
+      rising[..at].has(done) == runs.any(run => run.0 <= done <= run.1)
+    }
+
     if edit runs.last() is some(run) and run.1 + 1 == week {
       run.1 = week
     } else {
@@ -91,6 +100,11 @@ fn shown_weeks(rising: [Week]) -> Text {
   }
 
   runs
+}
+
+// Names each week by its Monday, and a run of weeks by its first and last.
+fn shown_weeks(rising: [Week]) -> Text {
+  runs_of(rising)
     .map(((first, last)) => {
       if first == last { "{monday_of(first)}" } else { "{monday_of(first)} to {monday_of(last)}" }
     })

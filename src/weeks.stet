@@ -12,6 +12,13 @@ pub fn week_of(date: Date) -> Week? { Week.of((date.day_number() - first_monday)
 
 pub fn monday_of(week: Week) -> Date { Date.from_day_number(first_monday + 7 * week) }
 
+// The Monday that's shown for a date's week is the one on or before that date.
+pub proof fn week_holds_its_date(date: Date) {
+  claim if week_of(date) is some(week) {
+    monday_of(week).weekday() == 1 and 0 <= date.day_number() - monday_of(week).day_number() < 7
+  }
+}
+
 test "a date's week starts on the Monday on or before it" (date: Date) {
   if week_of(date) is some(week) {
     expect monday_of(week).weekday() == 1
