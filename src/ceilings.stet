@@ -35,12 +35,18 @@ fn next_week_worked(lines: [Line], start: Int) -> Int {
 
 fn pay_by_department(lines: [Line], charge: Charge, week: Week) -> Map<Text, Money> {
   claim rules.cents_in(result) == rules.pay_in(lines, charge, week)
+  claim rules.are_departments_in(result, lines)
   claim every department: Text {
     rules.cents_for(department, result) == rules.department_pay_in(department, lines, charge, week)
   }
 
   var pay = Map<Text, Money>()
-  for line in lines {
+  for at, line in lines {
+    invariant every department: Text {
+      rules.cents_for(department, pay)
+        == rules.department_pay_in(department, lines[..at], charge, week)
+    }
+
     if line.first_week <= week <= line.last_week and applies_to(charge, line) {
       pay.get_or_insert(line.department, 0) += line.weekly_pay
     }
@@ -71,6 +77,10 @@ fn is_reached(ceiling: Ceiling, earlier_pay: Amount, pay: Amount) -> Bool {
 // Shares a week's charge in proportion to pay. In a tie, the earlier department gets the odd cent.
 fn share_out(edit by_department: Map<Text, Money>, due: Amount, pay: Map<Text, Money>) {
   claim rules.cents_in(by_department) == rules.cents_in(old by_department) + due.units
+  claim every department, _ in by_department {
+    (old by_department).has(department) or pay.has(department)
+  }
+
   claim every department: Text {
     rules.prorated(due.units, rules.cents_for(department, pay), rules.cents_in(pay), :down)
       <= rules.cents_for(department, by_department) - rules.cents_for(department, old by_department)
@@ -110,6 +120,7 @@ pub fn assess(lines: [Line], charge: Charge) -> Assessment {
   // All pay under the ceiling is charged and none above it, and departments bear the whole charge.
   claim result.total.units == rules.owed(lines, charge)
   claim rules.cents_in(result.by_department) == result.total.units
+  claim rules.are_departments_in(result.by_department, lines)
 
   // Each department bears its own part of each week's charge, to the cent below or above.
   claim every department: Text {

@@ -18,8 +18,13 @@ pub data Costing {
 }
 
 // The departments' shares and the people's charges each add up to the total.
-spec fn Costing.is_balanced(self) -> Bool {
+pub spec fn Costing.is_balanced(self) -> Bool {
   rules.cents_in(@by_department) == @total.units and rules.cents_in(@by_person) == @total.units
+}
+
+pub spec fn Costing.has_only_names_in(self, lines: [Line]) -> Bool {
+  (every person, _ in @by_person { lines.any(line => line.person == person) })
+    and rules.are_departments_in(@by_department, lines)
 }
 
 // Each department bears its own part of what these people owe.
@@ -42,6 +47,8 @@ fn add_shares(edit totals: Map<Text, Money>, shares: Map<Text, Money>) {
     rules.cents_for(department, totals)
       == rules.cents_for(department, old totals) + rules.cents_for(department, shares)
   }
+
+  claim every department, _ in totals { (old totals).has(department) or shares.has(department) }
 
   entries = shares.entry_list()
   for at, entry in entries {
@@ -75,6 +82,10 @@ fn Costing.add_person(edit self, person: Str, own_lines: [Line], charges: [Charg
       <= rules.cents_for(department, @by_department)
         - rules.cents_for(department, old @by_department)
       <= rules.shares(department, own_lines, charges, :up)
+  }
+
+  claim every department, _ in @by_department {
+    (old @by_department).has(department) or own_lines.any(line => line.department == department)
   }
 
   claim every name: Text {
@@ -135,7 +146,7 @@ pub fn cost(lines: [Line], charges: [Charge]) -> Costing {
     amount.units == rules.owed_by(person, lines, charges)
   }
 
-  claim result.is_balanced()
+  claim result.is_balanced() and result.has_only_names_in(lines)
   claim result.is_fairly_shared(lines, charges)
 
   // Each ceiling that a person reaches is listed once, with its weeks, and no other is.
@@ -154,6 +165,7 @@ pub fn cost(lines: [Line], charges: [Charge]) -> Costing {
   lines_by_person = sorted.group_by(line => line.person)
   for person, own_lines in lines_by_person {
     invariant costing.is_balanced()
+    invariant rules.are_departments_in(costing.by_department, lines)
     invariant costing.is_fairly_shared(lines, charges)
     invariant every name: Text {
       costing.by_person.has(name) == (lines_by_person.has(name) and not _rest.has(name))

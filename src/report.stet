@@ -2,30 +2,12 @@
 import unicode
 import ./budget { Line }
 import ./ceilings
+import ./comparisons { Comparison, Row }
 import ./costing { Costing }
-import ./money { Amount, Money, Percent, percent_of }
+import ./money { Amount, Money, Percent }
 import ./rates { Ceiling, Charge }
 import ./sheet
 import ./weeks { Week, monday_of }
-
-// What the budget and the old function say about a department or a person.
-data Account { name: Text, wages: Money = 0, rentals: Money = 0, old_charges: Money = 0 }
-
-// `old_charges` has an amount for each line. The accounts are returned in order of name.
-fn accounts(lines: [Line], old_charges: [Amount], name_of: fn(Line) -> Text) -> List<Account> {
-  var by_name = Map<Text, Account>()
-  for at, line in lines {
-    name = name_of(line)
-    edit account = by_name.get_or_insert(name, Account { name })
-    account.old_charges += old_charges[at]
-    match line.kind {
-      :wages => account.wages += line.total_pay()
-      :rental => account.rentals += line.total_pay()
-    }
-  }
-
-  by_name.values().sorted_by(account => sheet.key_of(account.name))
-}
 
 fn shown(amount: Money) -> Text { amount.text().with_commas() }
 
@@ -37,37 +19,21 @@ fn verdict(estimate: Money, charges: Money) -> Text {
   "exact"
 }
 
-fn comparison_row(account: Account, charges: Money, estimate: Money) -> List<Text> {
+fn cells(row: Row) -> List<Text> {
   [
-    account.name,
-    shown(account.wages),
-    shown(account.rentals),
-    shown(charges),
-    shown(estimate),
-    verdict(estimate, charges),
+    row.name,
+    shown(row.wages),
+    shown(row.rentals),
+    shown(row.charges),
+    shown(row.estimate),
+    verdict(row.estimate, row.charges),
   ]
 }
 
-fn comparison(
-  heading: Str,
-  accounts_shown: [Account],
-  charges_by_name: Map<Text, Money>,
-  total: Money,
-  estimate_for: fn(Account) -> Money,
-) -> Text {
+fn shown_comparison(heading: Str, comparison: Comparison) -> Text {
   var rows: List<List<Text>> = [[heading, "Wages", "Rentals", "Charges", "Estimate", "Result"]]
-  for account in accounts_shown {
-    charges = charges_by_name.get(account.name) else 0  // It's left out if it owes nothing.
-    rows.push(comparison_row(account, charges, estimate_for(account)))
-  }
-
-  production = Account {
-    name: "Production",
-    wages: accounts_shown.sum(account => account.wages),
-    rentals: accounts_shown.sum(account => account.rentals),
-  }
-
-  rows.push(comparison_row(production, total, accounts_shown.sum(estimate_for)))
+  for row in comparison.rows { rows.push(cells(row)) }
+  rows.push(cells(comparison.production))
   unicode.format_table(rows, [:left, :right, :right, :right, :right])
 }
 
@@ -132,31 +98,14 @@ pub fn write(
   flat: Percent,
 ) -> Text {
   require old_charges.size == lines.size
+  proved require capped.is_balanced() and capped.has_only_names_in(lines)
 
-  departments = accounts(lines, old_charges, line => line.department)
-  people = accounts(lines, old_charges, line => line.person)
+  tables = comparisons.compare(lines, capped, old_charges, flat)
   var sections: List<Text> = [
-    "Departments, against the flat {shown_percent(flat)} of wages\n" + comparison(
-      "Department",
-      departments,
-      capped.by_department,
-      capped.total,
-      account => percent_of(account.wages, flat),
-    ),
-    "Departments, against the old function\n" + comparison(
-      "Department",
-      departments,
-      capped.by_department,
-      capped.total,
-      account => account.old_charges,
-    ),
-    "People, against the old function\n" + comparison(
-      "Person",
-      people,
-      capped.by_person,
-      capped.total,
-      account => account.old_charges,
-    ),
+    "Departments, against the flat {shown_percent(flat)} of wages\n"
+      + shown_comparison("Department", tables.against_flat),
+    "Departments, against the old function\n" + shown_comparison("Department", tables.against_old),
+    "People, against the old function\n" + shown_comparison("Person", tables.people),
     ceilings_reached(capped),
   ]
 

@@ -13,6 +13,10 @@ pub spec fn cents_for(name: Str, amounts: Map<Text, Money>) -> Int {
   if amounts.get(name) is some(amount) { amount.units } else { 0 }
 }
 
+pub spec fn are_departments_in(amounts: Map<Text, Money>, lines: [Line]) -> Bool {
+  every department, _ in amounts { lines.any(line => line.department == department) }
+}
+
 pub spec fn is_covered(line: Line, charge: Charge) -> Bool {
   (line.kind is :wages or charge.includes_rentals)
     and (charge.union is none or charge.union == line.union)
