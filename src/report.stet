@@ -9,7 +9,18 @@ import ./rates { Ceiling, Charge }
 import ./sheet
 import ./weeks { Week, monday_of }
 
-fn shown(amount: Money) -> Text { amount.text().with_commas() }
+// Without its commas, the cell is the amount written to two decimal places.
+spec fn reads_as(cell: [u8], amount: Money) -> Bool {
+  cell.filter(byte => byte != ',') == fixed_point_text(amount.units, 2)
+}
+
+fn shown(amount: Amount) -> Text {
+  claim reads_as(result, amount)
+
+  proof decimal_without_commas(amount.units / 100)
+  proof number_reads_back(amount.units % 100, 2)
+  "{(amount.units / 100).with_commas()}.{(amount.units % 100).zero_pad(2)}"
+}
 
 fn shown_percent(percent: Percent) -> Text { "{percent.text().without_trailing_zeros()}%" }
 
@@ -19,7 +30,18 @@ fn verdict(estimate: Money, charges: Money) -> Text {
   "exact"
 }
 
+spec fn shows(cells_shown: [Text], row: Row) -> Bool {
+  cells_shown is [name, wages, rentals, charges, estimate, _]
+    and name == row.name
+    and reads_as(wages, row.wages)
+    and reads_as(rentals, row.rentals)
+    and reads_as(charges, row.charges)
+    and reads_as(estimate, row.estimate)
+}
+
 fn cells(row: Row) -> List<Text> {
+  claim shows(result, row)
+
   [
     row.name,
     shown(row.wages),
@@ -31,6 +53,14 @@ fn cells(row: Row) -> List<Text> {
 }
 
 fn shown_comparison(heading: Str, comparison: Comparison) -> Text {
+  // Below its headings, the table has the comparison's rows and then its total, so it adds up too.
+  claim any unicode.format_table(printed, _) returned text {
+    result == text
+      and printed.size == comparison.rows.size + 2
+      and (every at, row in comparison.rows { shows(printed[at + 1], row) })
+      and shows(printed[printed.size - 1], comparison.production)
+  }
+
   var rows: List<List<Text>> = [[heading, "Wages", "Rentals", "Charges", "Estimate", "Result"]]
   for row in comparison.rows { rows.push(cells(row)) }
   rows.push(cells(comparison.production))
