@@ -1,0 +1,119 @@
+// These tests read the printed text back, as the accountant would.
+import time { Date }
+import ./samples { Cents, SmallCharge, SmallLine, charge, wages }
+
+// Returns the cells of one section, without its title and headings. Columns are two spaces apart.
+fn section(printed: Str, number: Size) -> List<List<Text>> {
+  text = printed.split_text("\n\n").get(number) else panic("the report has that section")
+  rows = text.lines()
+  rows[min(2, rows.size)..].map(row => {
+    row.split_text("  ").filter(cell => not cell.is_empty()).map(cell => Text(cell.trim()))
+  })
+}
+
+fn cents(cell: Str) -> Int {
+  cell.replace(",", "").replace(".", "").to_int() else panic("it's an amount")
+}
+
+// How far the result says that the estimate is above the charges.
+fn excess(result_cell: Str) -> Int {
+  match result_cell.words().list() {
+    ["overcharged", "by", amount] => cents(amount)
+    ["undercharged", "by", amount] => -cents(amount)
+    ["exact"] => 0
+    else => panic("it's a result")
+  }
+}
+
+fn report_on(lines: [Line], charges: [Charge], old_charges: [Amount], flat: Percent) -> Text {
+  write(lines, charges, costing.cost(lines, charges), old_charges, flat)
+}
+
+test "each printed table has everyone's own charges, and its columns add up" (
+  small_lines: List<(SmallLine, Cents)>,
+  small_charges: List<SmallCharge>,
+  flat: Percent,
+) {
+  lines = small_lines.map(((small, _)) => small.line())
+  charges = small_charges.map(small => small.charge())
+  old_charges: List<Amount> = small_lines.map(((_, old_cents)) => Money.units(old_cents))
+  capped = costing.cost(lines, charges)
+  printed = write(lines, charges, capped, old_charges, flat)
+
+  for number in 0..3 {
+    var rows = section(printed, number)
+    production = rows.pop() else panic("there's a total")
+    expect production[0] == "Production" and cents(production[3]) == capped.total.units
+    for column in 1..=4 {
+      expect rows.sum(row => cents(row[column])) == cents(production[column])
+    }
+
+    for row in rows + [production] { expect excess(row[5]) == cents(row[4]) - cents(row[3]) }
+
+    names = lines.map(line => if number == 2 { line.person } else { line.department })
+    owed = if number == 2 { capped.by_person } else { capped.by_department }
+    expect rows.map(row => row[0]) == Set.of(names).keys().sorted()
+    for row in rows {
+      expect cents(row[3]) == (owed.get(row[0]) else 0).units
+      expect cents(row[4])
+        == if number == 0 {
+          (cents(row[1]) * flat.units + 500_000) / 1_000_000
+        } else {
+          small_lines.sum(((small, old_cents)) => {
+            name = if number == 2 { small.person.name } else { small.department.name }
+            if name == row[0] { old_cents } else { 0 }
+          })
+        }
+    }
+  }
+}
+
+// Turns "A to C, E" back into each week's Monday.
+fn mondays(cell: Str) -> List<Date> {
+  cell.split_text(", ").list().flat_map(run => {
+    (first, last) = run.cut_text(" to ")
+    start = Date.read(first) else panic("it's a date")
+    end = Date.read(last else first) else panic("it's a date")
+    start.through(end).filter(day => day.weekday() == 1)
+  })
+}
+
+test "each ceiling that's reached is printed once, with all of its weeks" (
+  small_lines: List<SmallLine>,
+  small_charges: List<SmallCharge>,
+) {
+  lines = small_lines.map(small => small.line())
+  var charges = small_charges.map(small => small.charge())
+  for at, edit numbered in charges { numbered.name = "Charge {at}" }
+  printed = report_on(lines, charges, List.filled(lines.size, 0), 0)
+
+  reached = costing.cost(lines, charges).reached.sorted_by(found => found.person)
+  expect section(printed, 3).map(row => (row[0], row[1], mondays(row[3]))) == reached.map(
+    found => (found.person, found.charge.name, found.weeks.map(week => monday_of(week)))
+  )
+}
+
+test "a department that owes nothing is listed, and one named Production isn't taken for the total" {
+  lines = [wages("Ann", "Production", 1, 1, 1000), wages("Ann", "Sound", 2, 2, 500)]
+  expect section(report_on(lines, [charge(10, :production(800))], [80, 50], 10), 1) == [
+    ["Production", "1,000.00", "0.00", "80.00", "80.00", "exact"],
+    ["Sound", "500.00", "0.00", "0.00", "50.00", "overcharged by 50.00"],
+    ["Production", "1,500.00", "0.00", "80.00", "130.00", "overcharged by 50.00"],
+  ]
+}
+
+test "the largest budget that's accepted is shared out and printed" {
+  charges = [charge(100, :unlimited)]
+  lines = budget.read(
+    """
+      person,department,job,kind,start,weeks,weekly_pay
+      Ann,Art,,wages,2027-03-01,1,46116860184273879.03
+      Ann,Props,,wages,2027-03-01,1,46116860184273879.04
+      """,
+    charges,
+  )
+
+  printed = report_on(lines, charges, lines.map(line => line.weekly_pay), 100)
+  expect section(printed, each(0, 1)).map(row => row[3])
+    == ["46,116,860,184,273,879.03", "46,116,860,184,273,879.04", "92,233,720,368,547,758.07"]
+}
