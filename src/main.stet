@@ -41,6 +41,17 @@ fn load<T: Owned>(file: cli.File, parse: fn(Str) -> T fails Invalid) -> T {
 }
 
 fn run(options: Options) {
+  // The report gets the costing just as it was worked out, whatever the old function answered.
+  claim before report.write(lines_shown, charges_shown, shown, _, _) {
+    any costing.cost(lines_costed, charges_costed) returned found {
+      lines_costed == lines_shown and charges_costed == charges_shown and identical(found, shown)
+    }
+  }
+
+  claim before io.write_stdout(text) {
+    any report.write returned written { text == written }
+  }
+
   charges = load(options.rates, text => rates.read(text))
   lines = load(options.budget, text => budget.read(text, charges))
   capped = costing.cost(lines, charges)
