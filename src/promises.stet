@@ -62,6 +62,8 @@ pub proof fn splitting_changes_nothing(
   }
 
   rules.order_is_ignored(person, after, split, charges)
+
+  // So the person owes the same, and is still in the budget if they were before.
   prove rules.owed_by(person, after, charges) == rules.owed_by(person, before, charges)
   prove after.any(line => line.person == person) == before.any(line => line.person == person)
 }

@@ -18,7 +18,6 @@ fn shown(amount: Amount) -> Text {
   claim reads_as(result, amount)
 
   proof decimal_without_commas(amount.units / 100)
-  proof number_reads_back(amount.units % 100, 2)
   "{(amount.units / 100).with_commas()}.{(amount.units % 100).zero_pad(2)}"
 }
 
@@ -82,11 +81,8 @@ fn runs_of(rising: [Week]) -> List<(Week, Week)> {
   }
 
   var runs = List<(Week, Week)>()
-  for at, week in rising {
+  for week in rising {
     invariant every run in runs { run.0 <= run.1 }
-    invariant every done: Week {
-      rising[..at].has(done) == runs.any(run => run.0 <= done <= run.1)
-    }
 
     if edit runs.last() is some(run) and run.1 + 1 == week {
       run.1 = week

@@ -208,7 +208,6 @@ proof fn order_changes_no_share_before(
 
   if end > 0 {
     order_changes_no_share_before(department, a, b, charge, end - 1, rounding)
-    only_weekly_pay_matters(a, b, charge, end)
     only_weekly_pay_matters(a, b, charge, end - 1)
   }
 }
@@ -234,9 +233,6 @@ pub proof fn order_changes_no_week(a: [Line], b: [Line]) {
     every week in 0..week_count {
       reaches_ceiling(a, charge, week) == reaches_ceiling(b, charge, week)
     }
-  } by {
-    only_weekly_pay_matters(a, b, charge, week)
-    only_weekly_pay_matters(a, b, charge, week + 1)
   }
 }
 
@@ -244,7 +240,6 @@ pub proof fn order_changes_no_charge_reached(a: [Line], b: [Line], charges: [Cha
   require is_permutation(a, b)
   claim identical(charges_reached(a, charges), charges_reached(b, charges))
 
-  order_changes_no_week(a, b)
   filter_same(
     charges,
     charge => ever_reaches_ceiling(a, charge),
