@@ -60,6 +60,14 @@ test "pay is refused if a total could overflow" {
     == "line 3: the pay is too large to add up"
 }
 
+test "each of a line's weeks counts toward that limit" {
+  seventh = "Ann,Art,,wages,2027-03-01,7,13176245766935394.01\n"  // Seven of these are the most.
+  expect refusal(seventh) == "accepted"
+  expect refusal(seventh.replace(".01", ".02")) == "line 2: the pay is too large to add up"
+  expect refusal(seventh + "Bo,Art,,wages,2027-03-01,1,0.01")
+    == "line 3: the pay is too large to add up"
+}
+
 test "a line's union has to be in the rates" {
   charges = rates.read("charge,percent,ceiling,per,rentals,union\nDues,2,,,excluded,Camera Guild")
   start = "{header.trim()},union\nAnn,Art,,wages,2027-03-01,1,1,"

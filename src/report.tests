@@ -102,6 +102,15 @@ test "a department that owes nothing is listed, and one named Production isn't t
   ]
 }
 
+test "a union's charge is listed at the end only if it applies to no line" {
+  lines = [Line { ..wages("Ann", "Art", 1, 1, 100), union: "painters" }]
+  used = Charge { ..charge(1, :unlimited), name: "Dues", union: "painters" }
+  unused = Charge { ..used, name: "Health", union: "paintres" }
+  expect report_on(lines, [used], [0], 0).ends_with("\nNobody reaches a ceiling.\n")
+  expect report_on(lines, [used, unused], [0], 0)
+    .ends_with("\nCharges that apply to no line\nHealth\n")
+}
+
 test "the largest budget that's accepted is shared out and printed" {
   charges = [charge(100, :unlimited)]
   lines = budget.read(
