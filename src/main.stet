@@ -41,6 +41,12 @@ fn load<T: Owned>(file: cli.File, parse: fn(Str) -> T fails Invalid) -> T {
 }
 
 fn run(options: Options) {
+  // All that was read is costed.
+  claim before costing.cost(lines_costed, charges_costed) {
+    (any rates.read returned charges_read { charges_read == charges_costed })
+      and any budget.read returned lines_read { lines_read == lines_costed }
+  }
+
   // The report gets the costing just as it was worked out, whatever the old function answered.
   claim before report.write(lines_shown, charges_shown, shown, _, _) {
     any costing.cost(lines_costed, charges_costed) returned found {
