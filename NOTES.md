@@ -6,6 +6,7 @@
 - **Does the flat percentage apply to rentals?** It's taken on wages alone.
 - **Who owes a union's charge?** The spec doesn't say how membership is given. A rate may name a union, and then applies only to lines that name it too.
 - **Does a ceiling start again in a new tax year?** No. The spec has only weekly and whole-production ceilings.
+- **What if a department is named Production?** Many films have one, and each table's total has that name too. They're kept apart, and the total is always the last row.
 
 ## Rules that must always hold
 1. Splitting a wage line in two never changes the total charges for that person.
@@ -14,6 +15,8 @@
 4. Pay under a ceiling is always charged, and a rental is never charged where the rates exclude it.
 5. The week shown for a ceiling is the week in which the person's pay reaches it.
 6. The older function's figures are only for comparison, and never change a charge.
+7. No share is negative, and a department bears a person's charge only for pay of its own that the charge covers.
+8. The printed rows of each table add up to its printed total.
 
 ## Other rules
 - A charge with a weekly ceiling is rounded for each person and week. Any other is rounded once for each person. Half a cent rounds up.

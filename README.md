@@ -44,21 +44,46 @@ Both are CSV in UTF-8, with a row of headings. Write amounts as 2500 or 2500.50,
 | union (optional) | If given, only that union's lines are charged |
 
 ## What's proved
-These hold for the calculation on any budget and rates, once they've been read.
+These hold for any budget and rates, once they've been read, whenever the calculation gives an
+answer. src/rules.stet has the definitions.
+
+**The charges**
 - Splitting a line in two, by amount or by weeks, never changes anyone's total, even if a part moves
   to another job or department.
 - No charge is applied to pay above its ceiling. Each person owes exactly each charge's percentage
   of their pay up to the ceiling, rounded to the cent, leaving out excluded rentals and lines that
-  aren't under the charge's union. src/rules.stet has the definition.
+  aren't under the charge's union.
 - The departments' shares add up exactly to the production's total, and so do the people's charges.
-- The weeks found for a person and a charge are exactly those in which their pay reaches its ceiling.
+- What a week adds to a person's charge is shared by the departments that paid them that week, in
+  proportion to the pay that the charge covers. A department's total lies between the sum of those
+  shares rounded down to the cent, and their sum rounded up. No share is negative, and a department
+  bears none of a person's charge unless it paid them something that the charge covers.
+- The list that the report is given has each ceiling that a person reaches, once, and no other. Its
+  weeks are exactly those in which their pay reaches it. Joining them into runs, as in "A to B",
+  drops and adds no week, and the Monday given for a date's week is the one on or before that date.
+
+**The three tables**
+- Each department or person in the budget has one row, with its own wages, rentals and charges. The
+  old function's answer changes none of those.
+- Wages, Rentals, Charges and Estimate each add up to the Production row, whose Charges is the
+  production's total.
+- A department's flat estimate is the percentage of its wages, rounded to the cent. An estimate by
+  the old function is the sum of what it gave for that department's or person's lines.
+- Each of those amounts is written correctly in its cell, apart from where the commas go. The proof
+  stops where the cells are handed to the library that lines them up.
 
 ## What's only tested or checked
-- How a charge is divided among departments, and gathering everyone's ceilings into one list, are
-  tested against a plain model on generated budgets.
-- Reading the files, matching names, turning dates into weeks, refusing pay that's too large to add
-  up, the flat estimate and the printed report are tested by examples. A script checks every
-  person's charges in a 50,000-line budget, which takes about a second.
-- Nothing is proved about the Python function. It's tested to agree with the new calculation for
-  someone who has just one line. Every run checks that it gives one amount for each line, between
-  zero and what rates of 100% would give.
+- **Reading the files.** Generated budgets are written out as CSV, with rows split, shuffled, started
+  in midweek and with names typed in other ways, and have to cost the same. Examples test what's
+  refused, including pay that's too large to add up. That the calculation can't overflow or crash on
+  what's accepted is only tested.
+- **Which department gets an odd cent** is tested against a plain model on generated budgets.
+- **The rest of the report:** the Result column, the order of rows, which table goes under which
+  title, and the text of the list of ceilings. Tests read these back from the printed text, on
+  generated budgets. Examples test the headings, the commas, the amount shown for a ceiling, the
+  list of unused charges, and that the command passes on `--flat` and the old function's answer.
+- **Size.** A script checks every person's charges in a 50,000-line budget, which takes about a
+  second.
+- **The Python function.** Nothing is proved about it. It's tested to agree with the new calculation
+  for someone who has just one line. Every run checks that it gives one amount for each line,
+  between zero and what rates of 100% would give.
