@@ -43,3 +43,7 @@ test "a cell that doesn't fit its column is refused" {
   row = each("A,-1,,,included", "A,1,-5,week,included", "A,1,5,year,included", "A,1,,,", "A,1")
   expect refusal(header + row).starts_with("line 2: ")
 }
+
+test "an invisible character in the union heading doesn't turn a union's charge into everyone's" {
+  expect read("{header.trim()},union\u{200b}\nDues,2,,,excluded,guild")[0].union == "guild"
+}
