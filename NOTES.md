@@ -25,6 +25,6 @@
 - Pay that exactly equals a ceiling has reached it. A week is shown by its Monday.
 - A rental that a charge excludes uses up none of that charge's ceiling.
 - Names that differ only in case, in spacing or in characters that can't be seen are the same, and a person or a department is shown as it was first spelled. Two people with one name need to be told apart in the budget.
-- Other columns and empty rows are ignored. A union that only looks blank, such as a no-break space, is no union.
+- Headings are matched as names are. Other columns and empty rows are ignored. A union that only looks blank, such as a no-break space, is no union.
 - These are refused: negative pay, a fraction of a cent, a ceiling of 0, a charge that's listed twice, a line whose union has no charge, and a budget whose pay, times the number of charges, is over about 92 quadrillion.
 - The report ends by listing any charge that applies to no line.

@@ -13,7 +13,7 @@ pub fn each_row<T: csv.Csv + Owned>(text: Str, optional_columns: [Str], handle: 
     fails Invalid {
   {
     var reader = csv.named_reader(text, ',')
-    reader.rename_columns(name => unicode.name_key(name))
+    reader.rename_columns(name => key_of(name))
     for column in csv.column_names<T>() {
       if optional_columns.has(column) { continue }
       if not reader.names.has(column) { fail Invalid { message: "there's no {column} column" } }
