@@ -1,3 +1,6 @@
+import ./samples
+import ./costing
+
 const header = "person,department,job,kind,start,weeks,weekly_pay\n"
 
 fn refusal(rows: Str, charges: [Charge] = []) -> Text {
@@ -77,4 +80,19 @@ test "a line's union has to be in the rates" {
   expect read(start + "Camera Gild", charges) fails Invalid {
     message: "line 2: the rates have no charge for the union Camera Gild",
   }
+}
+
+test "someone whose name is retyped or pasted doesn't get a second ceiling" {
+  (first, second) = each(
+    ("Sean O'Brien", "Sean O\u{2019}Brien"),
+    ("Mary-Jo Lee", "Mary\u{2011}Jo Lee"),
+    ("J. R. Lee", "J.R. Lee"),
+    ("Ann Lee", "Ann Lee\u{1f}"),
+    ("Işık", "IŞIK"),
+    ("İpek", "ipek"),
+  )
+
+  rows = "{first},Art,,wages,2027-03-01,1,1000\n{second},Art,,wages,2027-03-08,1,1000"
+  charges = [samples.charge(10, :production(1000))]
+  expect costing.cost(read(header + rows, charges), charges).total == 100
 }
