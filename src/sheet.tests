@@ -51,3 +51,51 @@ test "no invisible character hides a column" (choice: u16, place: u8) {
     with_marked_headings(budget_rows, mark, place),
   ) == read_plainly()
 }
+
+// Someone who's taken for two people is charged above their ceilings.
+fn is_one_person(first: Str, second: Str) -> Bool {
+  var people = Spellings.new()
+  people.settle(first) == people.settle(second)
+}
+
+test "no letter makes a second person by its case" {
+  letters = chars_where(char => unicode.is_upper(char) or unicode.is_lower(char))
+  expect letters.filter(letter => {
+    name = "An{letter}a"
+    not is_one_person(name, unicode.upper(name)) or not is_one_person(name, unicode.lower(name))
+  }) == []
+}
+
+test "no character that takes up no room makes a second person" {
+  unseen = chars_where(char => unicode.category(char) is :control | :format and not char.is_space())
+  expect (unseen + invisible).filter(char => not is_one_person("Ann", "{char}A{char}nn")) == []
+}
+
+test "no kind of space makes a second person, and nor does one beside punctuation" {
+  spaces = chars_where(char => char.is_space()) + ['\u{2800}']  // That's a blank in Braille.
+  expect spaces.filter(space => not is_one_person("Ann Lee", "{space}Ann{space}Lee{space}")) == []
+
+  marks = chars_where(char => unicode.category(char).label.starts_with("P"))
+  expect marks.filter(mark => not is_one_person("J{mark}R", "J {mark} R")) == []
+}
+
+test "no style of dash, apostrophe or quotation mark makes a second person" {
+  dashes = chars_where(char => unicode.category(char) is :dash_punctuation) + ['\u{2212}']
+  expect dashes.filter(dash => not is_one_person("Mary-Jo", "Mary{dash}Jo")) == []
+
+  quotes = chars_where(char => unicode.category(char) is :initial_punctuation | :final_punctuation)
+    + "\"`\u{b4}\u{2bb}\u{2bc}\u{201a}\u{201e}\u{2032}".char_list()
+  expect quotes.filter(quote => not is_one_person("O'Brien", "O{quote}Brien")) == []
+}
+
+// Two people who are taken for one share their ceilings, so they're charged too little.
+test "names that read differently are different people" {
+  names = [
+    "Li Na", "Lina", "Li-Na", "Li'Na", "Li.Na", "Lina*", "Lina 1", "Lina 11", "Lina 1 1", "Lína",
+    "Lena", "李娜", "李那", "राम", "रमा",
+  ]
+
+  for first in names {
+    for second in names { expect is_one_person(first, second) == (first == second) }
+  }
+}
