@@ -42,11 +42,47 @@ pub fn each_row<T: csv.Csv + Owned>(text: Str, optional_columns: [Str], handle: 
 
 fn single_spaced(typed: Str) -> Text { unicode.words(typed).join(" ") }
 
-// Ignores case, spacing and characters that can't be seen, or a slip of the keyboard would make a
-// second person with new ceilings.
+fn is_unseen(char: Char) -> Bool {
+  unicode.is_default_ignorable(char)
+    or (unicode.category(char) is :control | :format and not char.is_space())
+}
+
+// Keyboards and word processors differ in which dash or apostrophe they give.
+fn plain_form(char: Char) -> Char {
+  match unicode.category(char) {
+    :dash_punctuation => '-'
+    :initial_punctuation | :final_punctuation => '\''
+    else => match char {
+      '\u{2212}' => '-'
+      '"' | '`' | '\u{b4}' | '\u{2bb}' | '\u{2bc}' | '\u{201a}' | '\u{201e}' | '\u{2032}' => '\''
+      '\u{2800}' => ' '
+      else => char
+    }
+  }
+}
+
+// Turkish pairs I with ı and İ with i, so ignoring case means taking all four for one letter.
+fn without_case(name: Str) -> Text {
+  unicode.name_key(name.replace("ı", "i")).replace("i\u{307}", "i")
+}
+
+// Ignores how a name was typed, or a slip of the keyboard would make a second person with new
+// ceilings. A space counts only between two words, where it tells Li Na from Lina.
 pub fn key_of(name: Str) -> Text {
-  visible = unicode.split_where(name, unicode.is_default_ignorable).join("")
-  unicode.name_key(single_spaced(visible))
+  var key = "", is_after_word = false, is_after_space = false
+  for typed in without_case(unicode.split_where(name, is_unseen).join("")).chars {
+    char = plain_form(typed)
+    if not char.is_space() {
+      is_in_word = not unicode.is_punctuation_or_symbol(char)
+      if is_after_word and is_after_space and is_in_word { key.push(' ') }
+      key.push_char(char)
+      is_after_word = is_in_word
+    }
+
+    is_after_space = char.is_space()
+  }
+
+  key
 }
 
 // A cell can look blank and not be empty, as when a spreadsheet leaves a no-break space in it.
