@@ -96,3 +96,9 @@ test "someone whose name is retyped or pasted doesn't get a second ceiling" {
   charges = [samples.charge(10, :production(1000))]
   expect costing.cost(read(header + rows, charges), charges).total == 100
 }
+
+test "an empty row is ignored, even if it's short or comes before the headings" {
+  row = "Ann,Art,,wages,2027-03-01,1,1\n"
+  expect read(",,,,,,\n" + header + row, []) == read(header + row, [])
+  expect refusal(each("  \n", ",,\n", "\u{200e},,,,,,\n") + row) == "accepted"
+}
