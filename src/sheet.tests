@@ -99,3 +99,43 @@ test "names that read differently are different people" {
     for second in names { expect is_one_person(first, second) == (first == second) }
   }
 }
+
+table Blank     | typed: Str {
+  nothing       | ""
+  spaces        | " \t"
+  no_break      | "\u{a0}"
+  invisible     | "\u{200e}"
+  quoted        | "\"\""
+  quoted_return | "\"\n\""
+}
+
+data EmptyRow { place: u8, cells: List<Blank> }
+
+fn with_empty_rows(rows: [Text], empty_rows: [EmptyRow], ending: Str) -> Text {
+  var all_rows = copy rows
+  for empty in empty_rows {
+    typed = empty.cells.map(cell => cell.typed).join(",")
+    all_rows.insert(Int(empty.place) % (all_rows.size + 1), typed)
+  }
+
+  all_rows.join(ending)
+}
+
+test "empty rows of any width, anywhere, change nothing but the line numbers" (
+  empty_rows: List<EmptyRow>,
+) {
+  ending = each("\n", "\r\n")
+  rates_text = with_empty_rows(rates_rows, empty_rows, ending)
+  expect read_both(rates_text, with_empty_rows(budget_rows, empty_rows, ending)) == read_plainly()
+
+  // A row with anything in it is still refused if it's short, long or wrong.
+  mistake: Text = each("Cy", "Cy,Art,,wages,2027-03-01,1,2,500,", "Cy,,,,,,,")
+  budget_text = with_empty_rows(budget_rows + [mistake], empty_rows, ending)
+  line_number = budget_text.cut_text("Cy").0.count("\n") + 1
+  _ = read_both(rates_text, budget_text) catch e {
+    expect e.message.starts_with("line {line_number}: ")
+    return
+  }
+
+  panic("the mistake was accepted")
+}
