@@ -27,5 +27,5 @@
 - A rental that a charge excludes uses up none of that charge's ceiling.
 - Names are the same if they differ only in case, in characters that can't be seen, in the style of a dash, apostrophe or quotation mark, or in spacing that doesn't join two words. Turkish's dotted and dotless i count as one letter. A person or a department is shown as it was first spelled. Two people with one name need to be told apart in the budget.
 - Headings are matched as names are. Other columns and empty rows are ignored. A union that only looks blank, such as a no-break space, is no union.
-- These are refused: negative pay, a fraction of a cent, a ceiling of 0, a charge that's listed twice, a line whose union has no charge, and a budget whose pay, times the number of charges, is over about 92 quadrillion.
+- These are refused: negative pay, a fraction of a cent, a ceiling of 0, a charge that's listed twice, two columns with one heading (even ones that aren't used), a row with more or fewer cells than the headings, a line whose union has no charge, and a budget whose pay, times the number of charges, is over about 92 quadrillion.
 - The report ends by listing any charge that applies to no line.

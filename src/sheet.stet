@@ -7,12 +7,25 @@ pub data Invalid { message: Text }
 
 fn on_line(line: Int, message: Str) -> Invalid { Invalid { message: "line {line}: {message}" } }
 
+// Makes each empty row a blank line, which a reader skips wherever it is, but still counts.
+fn with_empty_rows_cleared(text: Str) -> Text {
+  var lines = text.split('\n').list(), reader = csv.reader(text, ',')
+  while reader.next() {
+    if reader.row.any(cell => key_unless_blank(cell) is not none) { continue }
+    line_breaks = reader.row.sum(cell => cell.count("\n"))
+    for number in reader.line..=reader.line + line_breaks { lines[number - 1] = "" }
+  }
+
+  lines.join("\n")
+}
+
 // Passes each row to `handle`, and adds the line's number to any failure. Other columns and empty
 // rows are ignored, since a spreadsheet often has them.
 pub fn each_row<T: csv.Csv + Owned>(text: Str, optional_columns: [Str], handle: fn(T) fails Invalid)
     fails Invalid {
   {
-    var reader = csv.named_reader(text, ',')
+    cleared = with_empty_rows_cleared(text)
+    var reader = csv.named_reader(cleared, ',')
     reader.rename_columns(name => key_of(name))
     for column in csv.column_names<T>() {
       if optional_columns.has(column) { continue }
@@ -20,7 +33,6 @@ pub fn each_row<T: csv.Csv + Owned>(text: Str, optional_columns: [Str], handle: 
     }
 
     while reader.next() {
-      if reader.row.all(cell => cell.is_blank()) { continue }
       row = reader.decode<T>(csv.RecordOptions {
         trim_cells: true,
         allow_missing: optional_columns,
