@@ -126,3 +126,9 @@ test "the largest budget that's accepted is shared out and printed" {
   expect section(printed, each(0, 1)).map(row => row[3])
     == ["46,116,860,184,273,879.03", "46,116,860,184,273,879.04", "92,233,720,368,547,758.07"]
 }
+
+test "a department named Production is the only row with that name" {
+  lines = [wages("Ann", "Production", 1, 1, 1000), wages("Bo", "Art", 1, 1, 500)]
+  printed = report_on(lines, [charge(10, :unlimited)], [100, 50], 10)
+  expect section(printed, each(0, 1)).count(row => row[0] == "Production") == 1
+}
