@@ -14,6 +14,9 @@ pub type Comparison { pub readonly rows: List<Row>, pub readonly production: Row
   claim @rows.sum(row => row.charges.units) == @production.charges.units
   claim @rows.sum(row => row.estimate.units) == @production.estimate.units
 
+  // No department or person can be taken for the total.
+  claim every row in @rows { row.name != @production.name }
+
 // What the budget and the old function say about a department or a person.
 data Account { name: Text, wages: Money = 0, rentals: Money = 0, old_charges: Money = 0 }
 
