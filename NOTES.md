@@ -7,7 +7,6 @@
 - **Who owes a union's charge?** The spec doesn't say how membership is given. A rate may name a union, and then applies only to lines that name it too.
 - **Does a ceiling start again in a new tax year?** No. The spec has only weekly and whole-production ceilings.
 - **Should names that are nearly the same be one person?** The budget has no crew numbers, so people are matched by name. Zoé and Zoe, Li Na and Lina, or a Latin and a Cyrillic A make two people, each with their own ceilings and their own row. Matching more loosely could merge two real people. A column of crew numbers would settle it.
-- **What if a department is named Production?** Many films have one, and each table's total has that name too. They're kept apart, and the total is always the last row.
 
 ## Rules that must always hold
 1. Splitting a wage line in two never changes the total charges for that person.
@@ -28,4 +27,5 @@
 - Names are the same if they differ only in case, in characters that can't be seen, in the style of a dash, apostrophe or quotation mark, or in spacing that doesn't join two words. Turkish's dotted and dotless i count as one letter. A person or a department is shown as it was first spelled. Two people with one name need to be told apart in the budget.
 - Headings are matched as names are. Other columns and empty rows are ignored. A union that only looks blank, such as a no-break space, is no union.
 - These are refused: negative pay, a fraction of a cent, a ceiling of 0, a charge that's listed twice, two columns with one heading (even ones that aren't used), a row with more or fewer cells than the headings, a line whose union has no charge, and a budget whose pay, times the number of charges, is over about 92 quadrillion.
+- Each table's last row is its total, named Film total, with a * added if another row has that name.
 - The report ends by listing any charge that applies to no line.

@@ -65,8 +65,8 @@ answer. src/rules.stet has the definitions.
 **The three tables**
 - Each department or person in the budget has one row, with its own wages, rentals and charges. The
   old function's answer changes none of those.
-- Wages, Rentals, Charges and Estimate each add up to the Production row, whose Charges is the
-  production's total.
+- Wages, Rentals, Charges and Estimate each add up to the Film total row, whose Charges is the
+  production's total. No other row has the same name as that one.
 - A department's flat estimate is the percentage of its wages, rounded to the cent. An estimate by
   the old function is the sum of what it gave for that department's or person's lines.
 - Each of those amounts is written correctly in its cell, apart from where the commas go. The proof

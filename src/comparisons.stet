@@ -101,6 +101,13 @@ spec fn Comparison.lists(
     }
 }
 
+// It isn't Production, since most films have a department of that name.
+fn name_for_total(rows: [Row]) -> Text {
+  var name = "Film total"
+  while rows.any(row => row.name == name) { name += "*" }
+  name
+}
+
 fn comparison(
   accounts_shown: [Account],
   charges_by_name: Map<Text, Money>,
@@ -133,7 +140,7 @@ fn comparison(
   })
 
   production = Row {
-    name: "Production",
+    name: name_for_total(rows),
     wages: rows.sum(row => row.wages),
     rentals: rows.sum(row => row.rentals),
     charges: total,

@@ -37,20 +37,20 @@ test "the report compares each department with both estimates, and dates the cei
     art          2,000.00      0.00    360.00    300.00  undercharged by 60.00
     Camera       8,000.00      0.00    460.00  1,200.00  overcharged by 740.00
     Lighting     8,000.00  1,000.00  1,200.00  1,200.00  exact
-    Production  18,000.00  1,000.00  2,020.00  2,700.00  overcharged by 680.00
+    Film total  18,000.00  1,000.00  2,020.00  2,700.00  overcharged by 680.00
 
     Departments, against the old function
     Department      Wages   Rentals   Charges  Estimate  Result
     art          2,000.00      0.00    360.00    360.00  exact
     Camera       8,000.00      0.00    460.00    880.00  overcharged by 420.00
     Lighting     8,000.00  1,000.00  1,200.00  1,200.00  exact
-    Production  18,000.00  1,000.00  2,020.00  2,440.00  overcharged by 420.00
+    Film total  18,000.00  1,000.00  2,020.00  2,440.00  overcharged by 420.00
 
     People, against the old function
     Person          Wages   Rentals   Charges  Estimate  Result
     Ann         16,000.00  1,000.00  1,660.00  2,080.00  overcharged by 420.00
     Bo           2,000.00      0.00    360.00    360.00  exact
-    Production  18,000.00  1,000.00  2,020.00  2,440.00  overcharged by 420.00
+    Film total  18,000.00  1,000.00  2,020.00  2,440.00  overcharged by 420.00
 
     Ceilings reached
     Person  Charge                Ceiling  Reached in the week of
@@ -83,7 +83,7 @@ test "the flat estimate is rounded for each department, and the production's is 
     Art         100.04     0.00    18.00     12.51  undercharged by 5.49
     Camera      100.04     0.00    18.00     12.51  undercharged by 5.49
     Props       100.03    50.00    19.00     12.50  undercharged by 6.50
-    Production  300.11    50.00    55.00     37.52  undercharged by 17.48
+    Film total  300.11    50.00    55.00     37.52  undercharged by 17.48
 
     """
 
@@ -96,7 +96,7 @@ test "a budget with no lines comes to nothing" with scenarios {
   with_files("person,department,job,kind,start,weeks,weekly_pay", () => {
     outcome = run_command("budget rates --flat 15")
     expect outcome.exit_code == 0
-    expect outcome.stdout.contains("Production   0.00     0.00     0.00      0.00  exact\n")
+    expect outcome.stdout.contains("Film total   0.00     0.00     0.00      0.00  exact\n")
     expect outcome.stdout.contains("\nNobody reaches a ceiling.\n")
     expect outcome.stdout.ends_with("apply to no line\nPension\nUnemployment\nInsurance\n")
   })
@@ -127,7 +127,7 @@ test "a damaged budget is refused or costed, with no panic" (position: u16, new_
   lines = budget.read(bytes.utf8_lossy(), charges) catch _ { return }
   capped = costing.cost(lines, charges)
   expect report.write(lines, charges, capped, old_method.ask(lines, charges), 15)
-    .contains("Production")
+    .contains("Film total")
 }
 
 test "if the old function fails, there's no report" with scenarios {
@@ -144,6 +144,6 @@ test "the old function's answer changes only the estimates" with scenarios {
   OldMethod.line_charges.answer_next(:ok([0, 0, 0, 0]))
   with_files(budget_file, () => {
     expect run_command("budget rates --flat 15").stdout
-      .contains("Production  18,000.00  1,000.00  2,020.00      0.00  undercharged by 2,020.00\n")
+      .contains("Film total  18,000.00  1,000.00  2,020.00      0.00  undercharged by 2,020.00\n")
   })
 }

@@ -43,7 +43,7 @@ test "each printed table has everyone's own charges, and its columns add up" (
   for number in 0..3 {
     var rows = section(printed, number)
     production = rows.pop() else panic("there's a total")
-    expect production[0] == "Production" and cents(production[3]) == capped.total.units
+    expect production[0] == "Film total" and cents(production[3]) == capped.total.units
     for column in 1..=4 {
       expect rows.sum(row => cents(row[column])) == cents(production[column])
     }
@@ -98,7 +98,7 @@ test "a department that owes nothing is listed, and one named Production isn't t
   expect section(report_on(lines, [charge(10, :production(800))], [80, 50], 10), 1) == [
     ["Production", "1,000.00", "0.00", "80.00", "80.00", "exact"],
     ["Sound", "500.00", "0.00", "0.00", "50.00", "overcharged by 50.00"],
-    ["Production", "1,500.00", "0.00", "80.00", "130.00", "overcharged by 50.00"],
+    ["Film total", "1,500.00", "0.00", "80.00", "130.00", "overcharged by 50.00"],
   ]
 }
 
@@ -131,4 +131,9 @@ test "a department named Production is the only row with that name" {
   lines = [wages("Ann", "Production", 1, 1, 1000), wages("Bo", "Art", 1, 1, 500)]
   printed = report_on(lines, [charge(10, :unlimited)], [100, 50], 10)
   expect section(printed, each(0, 1)).count(row => row[0] == "Production") == 1
+}
+
+test "the total's name is starred if a row has it" {
+  printed = report_on([wages("Ann", "Film total", 1, 1, 1000)], [], [0], 10)
+  expect section(printed, 0).map(row => row[0]) == ["Film total", "Film total*"]
 }

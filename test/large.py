@@ -61,7 +61,7 @@ def owed(pay):
 
 
 def charges_column(section):
-    rows = [line.split() for line in section.splitlines()[2:]]
+    rows = [re.split(" {2,}", line) for line in section.splitlines()[2:]]
     return {row[0]: int(re.sub("[,.]", "", row[3])) for row in rows}
 
 
@@ -72,6 +72,6 @@ report = subprocess.run(command, check=True, stdout=subprocess.PIPE, text=True, 
 against_flat, against_old, people = map(charges_column, report.split("\n\n")[:3])
 
 total = sum(expected.values())
-assert people == {**expected, "Production": total}
+assert people == {**expected, "Film total": total}
 assert against_flat == against_old
-assert against_flat.pop("Production") == sum(against_flat.values()) == total
+assert against_flat.pop("Film total") == sum(against_flat.values()) == total
