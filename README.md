@@ -69,6 +69,8 @@ answer. src/rules.stet has the definitions.
   production's total. No other row has the same name as that one.
 - A department's flat estimate is the percentage of its wages, rounded to the cent. An estimate by
   the old function is the sum of what it gave for that department's or person's lines.
+- Result says overcharged when the estimate is above the charges, and undercharged when it's below,
+  by the difference. Otherwise it says exact.
 - Each of those amounts is written correctly in its cell, apart from where the commas go. The proof
   stops where the cells are handed to the library that lines them up.
 
@@ -78,7 +80,7 @@ answer. src/rules.stet has the definitions.
   refused, including pay that's too large to add up. That the calculation can't overflow or crash on
   what's accepted is only tested.
 - **Which department gets an odd cent** is tested against a plain model on generated budgets.
-- **The rest of the report:** the Result column, the order of rows, which table goes under which
+- **The rest of the report:** the order of rows, which table goes under which
   title, and the text of the list of ceilings. Tests read these back from the printed text, on
   generated budgets. Examples test the headings, the commas, the amount shown for a ceiling, the
   list of unused charges, and that the command passes on `--flat` and the old function's answer.

@@ -10,12 +10,12 @@ import ./sheet
 import ./weeks { Week, monday_of }
 
 // Without its commas, the cell is the amount written to two decimal places.
-spec fn reads_as(cell: [u8], amount: Money) -> Bool {
-  cell.filter(byte => byte != ',') == fixed_point_text(amount.units, 2)
+spec fn reads_as(cell: [u8], cents: Int) -> Bool {
+  cell.filter(byte => byte != ',') == fixed_point_text(cents, 2)
 }
 
 fn shown(amount: Amount) -> Text {
-  claim reads_as(result, amount)
+  claim reads_as(result, amount.units)
 
   proof decimal_without_commas(amount.units / 100)
   "{(amount.units / 100).with_commas()}.{(amount.units % 100).zero_pad(2)}"
@@ -23,19 +23,34 @@ fn shown(amount: Amount) -> Text {
 
 fn shown_percent(percent: Percent) -> Text { "{percent.text().without_trailing_zeros()}%" }
 
+spec fn says(cell: [u8], words: [u8], cents: Int) -> Bool {
+  cell.starts_with(words) and reads_as(cell[words.size..], cents)
+}
+
+// Whoever was billed more than they owe was overcharged, by the difference.
+spec fn judges(cell: [u8], billed: Money, owed: Money) -> Bool {
+  excess = billed.units - owed.units
+  (excess > 0 and says(cell, "overcharged by ", excess))
+    or (excess < 0 and says(cell, "undercharged by ", -excess))
+    or (excess == 0 and cell == "exact")
+}
+
 fn verdict(estimate: Money, charges: Money) -> Text {
+  claim judges(result, estimate, charges)
+
   if estimate > charges { return "overcharged by {shown(estimate - charges)}" }
   if estimate < charges { return "undercharged by {shown(charges - estimate)}" }
   "exact"
 }
 
 spec fn shows(cells_shown: [Text], row: Row) -> Bool {
-  cells_shown is [name, wages, rentals, charges, estimate, _]
+  cells_shown is [name, wages, rentals, charges, estimate, outcome]
     and name == row.name
-    and reads_as(wages, row.wages)
-    and reads_as(rentals, row.rentals)
-    and reads_as(charges, row.charges)
-    and reads_as(estimate, row.estimate)
+    and reads_as(wages, row.wages.units)
+    and reads_as(rentals, row.rentals.units)
+    and reads_as(charges, row.charges.units)
+    and reads_as(estimate, row.estimate.units)
+    and judges(outcome, row.estimate, row.charges)
 }
 
 fn cells(row: Row) -> List<Text> {
