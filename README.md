@@ -63,6 +63,8 @@ answer. src/rules.stet has the definitions.
   drops and adds no week, and the Monday given for a date's week is the one on or before that date.
 
 **The three tables**
+- The report has all three, made from the lines and rates that were read, the `--flat` that was
+  given, and the old function's answer for that same budget.
 - Each department or person in the budget has one row, with its own wages, rentals and charges. The
   old function's answer changes none of those.
 - Wages, Rentals, Charges and Estimate each add up to the Film total row, whose Charges is the
@@ -81,9 +83,9 @@ answer. src/rules.stet has the definitions.
   what's accepted is only tested.
 - **Which department gets an odd cent** is tested against a plain model on generated budgets.
 - **The rest of the report:** the order of rows, which table goes under which
-  title, and the text of the list of ceilings. Tests read these back from the printed text, on
+  title, and the printing of the list of ceilings. Tests read these back from the printed text, on
   generated budgets. Examples test the headings, the commas, the amount shown for a ceiling, the
-  list of unused charges, and that the command passes on `--flat` and the old function's answer.
+  list of unused charges, and the exit codes.
 - **Size.** A script checks every person's charges in a 50,000-line budget, which takes about a
   second.
 - **The Python function.** Nothing is proved about it. It's tested to agree with the new calculation

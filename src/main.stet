@@ -54,9 +54,18 @@ fn run(options: Options) {
     }
   }
 
+  // Its estimates are the user's percentage, and the old function's answer for the same budget.
+  claim before report.write(lines_shown, charges_shown, _, old_shown, flat_shown) {
+    flat_shown == options.flat and any old_method.ask(lines_asked, charges_asked) returned answer {
+      lines_asked == lines_shown and charges_asked == charges_shown and answer == old_shown
+    }
+  }
+
   claim before io.write_stdout(text) {
     any report.write returned written { text == written }
   }
+
+  claim if succeeds { io.write_stdout returned _ }
 
   charges = load(options.rates, text => rates.read(text))
   lines = load(options.budget, text => budget.read(text, charges))

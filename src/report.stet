@@ -141,6 +141,12 @@ pub fn write(
   require old_charges.size == lines.size
   proved require capped.is_balanced() and capped.has_only_names_in(lines)
 
+  // The report has all three tables, for just the figures that it was given.
+  spec given = comparisons.compare(lines, capped, old_charges, flat)
+  claim result.contains(shown_comparison("Department", given.against_flat))
+  claim result.contains(shown_comparison("Department", given.against_old))
+  claim result.contains(shown_comparison("Person", given.people))
+
   tables = comparisons.compare(lines, capped, old_charges, flat)
   var sections: List<Text> = [
     "Departments, against the flat {shown_percent(flat)} of wages\n"
