@@ -80,7 +80,7 @@ answer. src/rules.stet has the definitions.
 - **Reading the files.** Generated budgets are written out as CSV, with rows split, shuffled, started
   in midweek and with names typed in other ways, and have to cost the same. Examples test what's
   refused, including pay that's too large to add up. That the calculation can't overflow or crash on
-  what's accepted is only tested.
+  what's accepted is tested on generated budgets, with their pay raised to that limit.
 - **Which department gets an odd cent** is tested against a plain model on generated budgets.
 - **The rest of the report:** the order of rows, which table goes under which
   title, and the printing of the list of ceilings. Tests read these back from the printed text, on

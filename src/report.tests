@@ -1,6 +1,7 @@
 // These tests read the printed text back, as the accountant would.
 import time { Date }
 import ./samples { Cents, SmallCharge, SmallLine, charge, wages }
+import ./old_method
 
 // Returns the cells of one section, without its title and headings. Columns are two spaces apart.
 fn section(printed: Str, number: Size) -> List<List<Text>> {
@@ -136,4 +137,37 @@ test "a department named Production is the only row with that name" {
 test "the total's name is starred if a row has it" {
   printed = report_on([wages("Ann", "Film total", 1, 1, 1000)], [], [0], 10)
   expect section(printed, 0).map(row => row[0]) == ["Film total", "Film total*"]
+}
+
+// The budget with each line's pay multiplied, or none if that's refused.
+fn read_scaled(small_lines: [SmallLine], charges: [Charge], factor: Int) -> List<Line>? {
+  var text = "person,department,job,kind,start,weeks,weekly_pay\n"
+  for small in small_lines {
+    pay = Money.units(try factor.checked_mul(small.cents + 1))
+    text.add("{small.person.name},{small.department.name},,{small.kind.name},")
+    text.add("{monday_of(small.first_week)},{small.more_weeks + 1},{pay}\n")
+  }
+
+  budget.read(text, charges) catch _ { none }
+}
+
+test "any budget is costed and printed, with its pay raised until no more is accepted" (
+  small_lines: List<SmallLine>,
+  full_charges: samples.Few,
+  small_charges: List<SmallCharge>,
+) {
+  full = Charge { ..charge(100, :unlimited), includes_rentals: true }
+  charges = List.filled(full_charges, full) + small_charges.map(small => small.charge())
+  var factor = 0
+  for bit in reverse 0..63 {
+    if read_scaled(small_lines, charges, factor + (1 << bit)) is not none { factor += 1 << bit }
+  }
+
+  expect factor > 1_000_000
+  lines = read_scaled(small_lines, charges, factor) else panic("that was accepted")
+  printed = report_on(lines, charges, old_method.ask(lines, charges), 100)
+  total = section(printed, 0).last() else panic("there's a total")
+  pay = factor * small_lines.sum(small => (small.cents + 1) * (small.more_weeks + 1))
+  expect cents(total[1]) + cents(total[2]) == pay
+  expect pay * full_charges <= cents(total[3]) <= pay * charges.size
 }
