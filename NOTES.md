@@ -7,6 +7,8 @@
 - **Who owes a union's charge?** The spec doesn't say how membership is given. A rate may name a union, and then applies only to lines that name it too.
 - **Does a ceiling start again in a new tax year?** No. The spec has only weekly and whole-production ceilings.
 - **Should names that are nearly the same be one person?** The budget has no crew numbers, so people are matched by name. Zoé and Zoe, Li Na and Lina, or a Latin and a Cyrillic A make two people, each with their own ceilings and their own row. Matching more loosely could merge two real people. A column of crew numbers would settle it.
+- **Should an unknown column be refused?** It's ignored, so that a sheet can have notes. But if both files head their union column Unions or Guild, a union's charge falls on everyone, with no warning. Requiring the union column would stop that, and refuse today's files that have none.
+- **Should valid CSV that's probably a slip be refused?** It's read as written. 2.500 is two and a half. A ditto mark (") typed as the job on two rows of a text file makes them one row, and the pay of one is lost. A start in the year 0027 is accepted, and uses up a ceiling first.
 
 ## Rules that must always hold
 1. Splitting a wage line in two never changes the total charges for that person.

@@ -81,13 +81,15 @@ answer. src/rules.stet has the definitions.
   in midweek and with names typed in other ways, and have to cost the same. Examples test what's
   refused, including pay that's too large to add up. That the calculation can't overflow or crash on
   what's accepted is tested on generated budgets, with their pay raised to that limit.
+- **Which names are one person.** The proofs take that as given. Tests try each cased letter,
+  invisible character, space, dash and quotation mark in a name. NOTES.md has the rule.
 - **Which department gets an odd cent** is tested against a plain model on generated budgets.
 - **The rest of the report:** the order of rows, which table goes under which
   title, and the printing of the list of ceilings. Tests read these back from the printed text, on
   generated budgets. Examples test the headings, the commas, the amount shown for a ceiling, the
   list of unused charges, and the exit codes.
 - **Size.** A script checks every person's charges in a 50,000-line budget, which takes about a
-  second.
+  second. The time for one person grows with their lines times the weeks that they work.
 - **The Python function.** Nothing is proved about it. It's tested to agree with the new calculation
   for someone who has just one line. Every run checks that it gives one amount for each line,
   between zero and what rates of 100% would give.
