@@ -1,14 +1,8 @@
 # Notes
 
 ## Open questions about the spec
-- **Which department pays when someone reaches a ceiling?** The spec doesn't say. Earlier weeks use up a ceiling first, so a department that hires someone late may pay nothing on them. Departments that pay someone in the same week share that week's charge in proportion to what each paid.
-- **What are the departments compared with?** The spec names both a flat percentage and the accountant's function, so the report compares with each.
-- **Does the flat percentage apply to rentals?** It's taken on wages alone.
-- **Who owes a union's charge?** The spec doesn't say how membership is given. A rate may name a union, and then applies only to lines that name it too.
-- **Does a ceiling start again in a new tax year?** No. The spec has only weekly and whole-production ceilings.
-- **Should names that are nearly the same be one person?** The budget has no crew numbers, so people are matched by name. Zoé and Zoe, Li Na and Lina, or a Latin and a Cyrillic A make two people, each with their own ceilings and their own row. Matching more loosely could merge two real people. A column of crew numbers would settle it.
 - **Should an unknown column be refused?** It's ignored, so that a sheet can have notes. But if both files head their union column Unions or Guild, a union's charge falls on everyone, with no warning. Requiring the union column would stop that, and refuse today's files that have none.
-- **Should valid CSV that's probably a slip be refused?** It's read as written. 2.500 is two and a half. A ditto mark (") typed as the job on two rows of a text file makes them one row, and the pay of one is lost. A start in the year 0027 is accepted, and uses up a ceiling first.
+- **Should valid CSV that's probably a slip be refused?** It's read as written. 2.500 is two and a half. A ditto mark (") typed as the job on two rows of a text file makes them one row, and the pay of one is lost.
 
 ## Rules that must always hold
 1. Splitting a wage line in two never changes the total charges for that person.
@@ -21,6 +15,13 @@
 8. The printed rows of each table add up to its printed total.
 
 ## Other rules
+- Earlier weeks use up a ceiling first, so a department that hires someone late may pay nothing on them. Departments that pay someone in the same week share that week's charge in proportion to what each paid.
+- Departments are compared with both the flat percentage and the accountant's function.
+- The flat percentage is taken on wages alone, and not on rentals.
+- Union membership goes by line. A rate that names a union applies only to lines that name it too.
+- A ceiling doesn't start again in a new tax year.
+- A start date is taken as written, whatever its year.
+- People are matched by name, with no crew numbers. Zoé and Zoe, Li Na and Lina, or a Latin and a Cyrillic A make two people.
 - A charge with a weekly ceiling is rounded for each person and week. Any other is rounded once for each person. Half a cent rounds up.
 - When departments share a week's charge, odd cents go to the largest remainders, and in a tie to the first department by name. The order of the budget's lines changes no amount.
 - The flat estimate is rounded for each department, and the production's is the sum of those.

@@ -43,6 +43,11 @@ Both are CSV in UTF-8, with a row of headings. Write amounts as 2500 or 2500.50,
 | rentals | `included` or `excluded` |
 | union (optional) | If given, only that union's lines are charged |
 
+Check the names and dates yourself:
+- **A misspelled name makes a second person,** with their own ceilings and their own row.
+- **A mistyped year isn't noticed.** A line that starts in 0027 is costed then, and uses up a ceiling
+  before the person's other lines.
+
 ## What's proved
 These hold for any budget and rates, once they've been read, whenever the calculation gives an
 answer. src/rules.stet has the definitions.
