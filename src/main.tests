@@ -147,3 +147,74 @@ test "the old function's answer changes only the estimates" with scenarios {
       .contains("Film total  18,000.00  1,000.00  2,020.00      0.00  undercharged by 2,020.00\n")
   })
 }
+
+fn expect_outcome(budget_text: Str, rates_text: Str, expected: CommandResult) {
+  files = [("budget.csv", budget_text.bytes), ("rates.csv", rates_text.bytes)]
+  scenarios.run(main, autostart: false, files: files, () => {
+    expect run_command("budget.csv rates.csv --flat 20") == expected
+  })
+}
+
+fn refused(message: Str) -> CommandResult {
+  CommandResult { exit_code: 1, stderr: "fringes: {message}\n" }
+}
+
+test "a union column that's headed Unions is refused, in either file" with scenarios {
+  budget_text = """
+    person,department,job,kind,start,weeks,weekly_pay,Unions
+    Ann,Camera,,wages,2027-03-01,1,1000,Guild
+    Bo,Office,,wages,2027-03-01,1,1000,
+
+    """
+
+  (heading, message) = each(
+    (
+      "Unions",
+      `rates.csv: the heading "Unions" isn't one of charge, percent, ceiling, per, rentals, union, notes`,
+    ),
+    ("union", "budget.csv: there's no union column"),
+  )
+
+  rates_text = "charge,percent,ceiling,per,rentals,{heading}\nPension,10,,,excluded,Guild\n"
+  expect_outcome(budget_text, rates_text, refused(message))
+}
+
+test "a budget's union column may be all blank" with scenarios {
+  budget_text = """
+    person,department,job,kind,start,weeks,weekly_pay,Union
+    Bo,Office,,wages,2027-03-01,1,1000,
+
+    """
+
+  rates_text = """
+    charge,percent,ceiling,per,rentals,union
+    Pension,10,,,excluded,Guild
+    Accident,3.125,,,included,
+
+    """
+
+  expected = """
+    Departments, against the flat 20% of wages
+    Department     Wages  Rentals  Charges  Estimate  Result
+    Office      1,000.00     0.00    31.25    200.00  overcharged by 168.75
+    Film total  1,000.00     0.00    31.25    200.00  overcharged by 168.75
+
+    Departments, against the old function
+    Department     Wages  Rentals  Charges  Estimate  Result
+    Office      1,000.00     0.00    31.25     31.25  exact
+    Film total  1,000.00     0.00    31.25     31.25  exact
+
+    People, against the old function
+    Person         Wages  Rentals  Charges  Estimate  Result
+    Bo          1,000.00     0.00    31.25     31.25  exact
+    Film total  1,000.00     0.00    31.25     31.25  exact
+
+    Nobody reaches a ceiling.
+
+    Charges that apply to no line
+    Pension
+
+    """
+
+  expect_outcome(budget_text, rates_text, CommandResult { stdout: expected })
+}
