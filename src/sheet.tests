@@ -52,6 +52,48 @@ test "no invisible character hides a column" (choice: u16, place: u8) {
   ) == read_plainly()
 }
 
+type Slip =
+  | unchanged
+  | dropped(u8)
+  | doubled(u8)
+  | added(u8, Char)
+  | replaced(u8, Char)
+  | other_word(Text)
+
+fn union_heading(slip: Slip) -> Text {
+  var chars = "union".char_list()
+  match slip {
+    :unchanged => {}
+    :dropped(at) => _ = chars.remove(at % 5)
+    :doubled(at) => chars.insert(at % 5, chars[at % 5])
+    :added(at, char) => chars.insert(at % 6, char)
+    :replaced(at, char) => chars[at % 5] = char
+    :other_word(word) => return "Guild{word}"
+  }
+
+  chars.map(char => "{char}").join("")
+}
+
+fn with_union_heading(rows: [Text], heading: Str) -> Text {
+  rows.join("\n").replace("union", "\"{heading.replace("\"", "\"\"")}\"")
+}
+
+// Charges and lines are the same only if each has the same union, so nobody's charges can differ.
+test "however the union headings are misspelled, the files are refused or mean the same" (
+  in_rates: Slip,
+  in_budget: Slip,
+) {
+  found = read_both(
+    with_union_heading(rates_rows, union_heading(in_rates)),
+    with_union_heading(budget_rows, union_heading(in_budget)),
+  ) catch _ {
+    expect in_rates != :unchanged or in_budget != :unchanged
+    return
+  }
+
+  expect found == read_plainly()
+}
+
 // Someone who's taken for two people is charged above their ceilings.
 fn is_one_person(first: Str, second: Str) -> Bool {
   var people = Spellings.new()
