@@ -34,7 +34,7 @@ Both are CSV in UTF-8, with a row of headings. Write amounts as 2500 or 2500.50,
 | kind | `wages`, or `rental` for equipment |
 | start | Any date in the line's first week, such as 2027-03-01. Weeks run from Monday to Sunday. |
 | weeks, weekly_pay | How many whole weeks it runs, and the pay for each |
-| union (optional) | The union that the work is done under |
+| union | The union that the work is done under, or blank. The column is optional unless a charge names a union. |
 
 | Rates column | Holds |
 |-|-|
@@ -42,6 +42,11 @@ Both are CSV in UTF-8, with a row of headings. Write amounts as 2500 or 2500.50,
 | ceiling, per | The most of one person's pay that's charged, per `week` or `production`. Leave both blank for no ceiling. |
 | rentals | `included` or `excluded` |
 | union (optional) | If given, only that union's lines are charged |
+| notes (optional) | Anything. It's ignored. |
+
+These are refused, since each could be a slip that changes the charges:
+- **Any other heading in the rates,** or a budget with no union column when a charge names a union.
+  The budget's other columns are ignored, and so is a column with a blank heading in either file.
 
 Check the names and dates yourself:
 - **A misspelled name makes a second person,** with their own ceilings and their own row.

@@ -55,10 +55,17 @@ fn Row.read_union(self, charges: [Charge]) -> Text? {
 
 // Refuses a budget whose totals could overflow, so the code that adds them up needn't check.
 pub fn read(text: Str, charges: [Charge]) -> List<Line> {
+  // If the union column were missing or misspelled, a union's charges would fall on nobody.
+  needs_union = charges.any(charge => charge.union is not none)
+  columns = sheet.Columns {
+    optional: if needs_union { [] } else { ["union"] },
+    allows_others: true,
+  }
+
   // No charge is over 100%, so no total is more than all of the pay, once for each charge.
   var cents_left = Int.max_value() / max(charges.size, 1)
   var lines = List<Line>(), people = Spellings.new(), departments = Spellings.new()
-  sheet.each_row<Row>(text, ["union"], row => {
+  sheet.each_row<Row>(text, columns, row => {
     person = people.settle(row.person) else fail Invalid { message: "the person is blank" }
     department = departments.settle(row.department)
       else fail Invalid { message: "the department is blank" }

@@ -102,3 +102,11 @@ test "an empty row is ignored, even if it's short or comes before the headings" 
   expect read(",,,,,,\n" + header + row, []) == read(header + row, [])
   expect refusal(each("  \n", ",,\n", "\u{200e},,,,,,\n") + row) == "accepted"
 }
+
+test "a union's charge needs a union column, even in a budget with no lines" {
+  everyones = samples.charge(10, :unlimited)
+  rows = each("", "Ann,Art,,wages,2027-03-01,1,1")
+  expect refusal(rows, [everyones]) == "accepted"
+  expect refusal(rows, [everyones, Charge { ..everyones, union: "guild" }])
+    == "there's no union column"
+}

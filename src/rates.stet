@@ -25,6 +25,7 @@ data Row {
   per: Period?,
   rentals: Rentals,
   union: Text?,
+  notes: Text?,  // This is only for whoever keeps the file.
 }
 
 Row is csv.Csv
@@ -48,8 +49,10 @@ fn Row.read_ceiling(self) -> Ceiling {
 }
 
 pub fn read(text: Str) -> List<Charge> {
+  // If other columns were ignored, a misspelled union heading would put its charges on everyone.
+  columns = sheet.Columns { optional: ["union", "notes"], allows_others: false }
   var charges = List<Charge>(), names = Set<Text>()
-  sheet.each_row<Row>(text, ["union"], row => {
+  sheet.each_row<Row>(text, columns, row => {
     key = sheet.key_unless_blank(row.charge) else fail Invalid { message: "the charge has no name" }
     if not names.add(key) { fail Invalid { message: "{row.charge} is listed twice" } }
     charges.push(Charge {

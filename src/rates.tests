@@ -16,7 +16,7 @@ test "each kind of ceiling is read" {
 
 test "a spreadsheet's headings, spaces, notes and empty rows are accepted" {
   text =
-    "\u{feff}Rentals, Charge ,Note,Percent,Ceiling,Per\r\n,,,,,\r\nincluded, Cover ,new, 3 ,,\r\n"
+    "\u{feff}Rentals, Charge ,Notes,Percent,Ceiling,Per\r\n,,,,,\r\nincluded, Cover ,new, 3 ,,\r\n"
   expect read(text)
     == [Charge { name: "Cover", percent: 3, ceiling: :unlimited, includes_rentals: true }]
 }
@@ -46,4 +46,17 @@ test "a cell that doesn't fit its column is refused" {
 
 test "an invisible character in the union heading doesn't turn a union's charge into everyone's" {
   expect read("{header.trim()},union\u{200b}\nDues,2,,,excluded,guild")[0].union == "guild"
+}
+
+test "any other heading is refused, and named as it was typed" {
+  heading = each("Note", " Trade  UNION ", "weekly_pay", "union.", "?")
+  known = header.trim()
+  expect refusal(each("{heading},{known}", "{known},union,notes,{heading}"))
+    == "the heading \"{heading}\" isn't one of charge, percent, ceiling, per, rentals, union, notes"
+}
+
+test "the notes, and a column with a blank heading, are ignored whatever they hold" {
+  heading = each("notes", " NOTES\u{200b}", "", " ", "\u{a0}")
+  expect read("{header.trim()},{heading}\nCover,3,,,included,{each("", "Guild", "7.000")}")
+    == read(header + "Cover,3,,,included")
 }

@@ -141,11 +141,11 @@ test "the total's name is starred if a row has it" {
 
 // The budget with each line's pay multiplied, or none if that's refused.
 fn read_scaled(small_lines: [SmallLine], charges: [Charge], factor: Int) -> List<Line>? {
-  var text = "person,department,job,kind,start,weeks,weekly_pay\n"
+  var text = "person,department,job,kind,start,weeks,weekly_pay,union\n"
   for small in small_lines {
     pay = Money.units(try factor.checked_mul(small.cents + 1))
     text.add("{small.person.name},{small.department.name},,{small.kind.name},")
-    text.add("{monday_of(small.first_week)},{small.more_weeks + 1},{pay}\n")
+    text.add("{monday_of(small.first_week)},{small.more_weeks + 1},{pay},\n")
   }
 
   budget.read(text, charges) catch _ { none }

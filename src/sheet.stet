@@ -19,23 +19,40 @@ fn with_empty_rows_cleared(text: Str) -> Text {
   lines.join("\n")
 }
 
-// Passes each row to `handle`, and adds the line's number to any failure. Other columns and empty
-// rows are ignored, since a spreadsheet often has them.
-pub fn each_row<T: csv.Csv + Owned>(text: Str, optional_columns: [Str], handle: fn(T) fails Invalid)
+// What a file's columns have to be, beyond what its row's type says.
+pub data Columns {
+  optional: List<Str>,
+  allows_others: Bool,  // A column with a blank heading is always allowed.
+}
+
+fn check_headings(headings: [Text], known: [Text], columns: Columns) {
+  keys = headings.map(heading => key_of(heading))
+  for column in known {
+    if columns.optional.has(column) { continue }
+    if not keys.has(column) { fail Invalid { message: "there's no {column} column" } }
+  }
+
+  if columns.allows_others { return }
+  for at, key in keys {
+    if key.is_empty() or known.has(key) { continue }
+    fail Invalid { message: "the heading \"{headings[at]}\" isn't one of {known.join(", ")}" }
+  }
+}
+
+// Passes each row to `handle`, and adds the line's number to any failure. Empty rows are ignored,
+// since a spreadsheet often has them.
+pub fn each_row<T: csv.Csv + Owned>(text: Str, columns: Columns, handle: fn(T) fails Invalid)
     fails Invalid {
   {
     cleared = with_empty_rows_cleared(text)
     var reader = csv.named_reader(cleared, ',')
+    check_headings(reader.names, csv.column_names<T>(), columns)
     reader.rename_columns(name => key_of(name))
-    for column in csv.column_names<T>() {
-      if optional_columns.has(column) { continue }
-      if not reader.names.has(column) { fail Invalid { message: "there's no {column} column" } }
-    }
 
     while reader.next() {
       row = reader.decode<T>(csv.RecordOptions {
         trim_cells: true,
-        allow_missing: optional_columns,
+        allow_missing: columns.optional,
       })
 
       handle(row) catch e { fail on_line(reader.line, e.message) }
