@@ -218,3 +218,77 @@ test "a budget's union column may be all blank" with scenarios {
 
   expect_outcome(budget_text, rates_text, CommandResult { stdout: expected })
 }
+
+const split_row = "a cell has a line break in it: a stray quotation mark may be the cause"
+
+test "ditto marks in the budget are refused, at the first of them" with scenarios {
+  budget_text = """
+    person,department,job,kind,start,weeks,weekly_pay
+    Ann,Camera,Operator,wages,2027-03-01,1,1000
+    Bo,Camera,",wages,2027-03-01,2,2000
+    Cy,Camera,",wages,2027-03-01,3,3000
+
+    """
+
+  rates_text = "charge,percent,ceiling,per,rentals\nPension,10,,,excluded\n"
+  expect_outcome(budget_text, rates_text, refused("budget.csv: line 3: {split_row}"))
+}
+
+test "ditto marks in the rates' notes are refused" with scenarios {
+  budget_text = """
+    person,department,job,kind,start,weeks,weekly_pay
+    Ann,Camera,,wages,2027-03-01,1,1000
+
+    """
+
+  rates_text = """
+    charge,percent,ceiling,per,rentals,notes
+    Pension,10,,,excluded,checked
+    Accident,3,,,included,checked
+    Health,5,,,excluded,"
+    Unemployment,4,7000,production,excluded,"
+
+    """
+
+  expect_outcome(budget_text, rates_text, refused("rates.csv: line 4: {split_row}"))
+}
+
+test "quoted cells on one line, notes, empty rows and a long percentage are read" with scenarios {
+  budget_text = """
+    person,department,job,kind,start,weeks,weekly_pay,account
+    Ann,Camera,"Operator, ""B"" camera",wages,2027-03-01,4,2500.5,3301
+
+    ,,,,,,,
+
+    """
+
+  rates_text = """
+    charge,percent,ceiling,per,rentals,Notes,
+    Pension,6.2000,7000.00,production,excluded,"checked, in March",
+
+    """
+
+  expected = """
+    Departments, against the flat 20% of wages
+    Department      Wages  Rentals  Charges  Estimate  Result
+    Camera      10,002.00     0.00   434.00  2,000.40  overcharged by 1,566.40
+    Film total  10,002.00     0.00   434.00  2,000.40  overcharged by 1,566.40
+
+    Departments, against the old function
+    Department      Wages  Rentals  Charges  Estimate  Result
+    Camera      10,002.00     0.00   434.00    434.00  exact
+    Film total  10,002.00     0.00   434.00    434.00  exact
+
+    People, against the old function
+    Person          Wages  Rentals  Charges  Estimate  Result
+    Ann         10,002.00     0.00   434.00    434.00  exact
+    Film total  10,002.00     0.00   434.00    434.00  exact
+
+    Ceilings reached
+    Person  Charge           Ceiling  Reached in the week of
+    Ann     Pension  7,000.00 in all  2027-03-15
+
+    """
+
+  expect_outcome(budget_text, rates_text, CommandResult { stdout: expected })
+}
