@@ -1,5 +1,6 @@
 // However a file was typed or exported, it has to mean what it looks like.
 import ./budget { Line }
+import ./money { Money }
 import ./rates { Charge }
 
 const rates_rows: List<Text> = [
@@ -180,4 +181,63 @@ test "empty rows of any width, anywhere, change nothing but the line numbers" (
   }
 
   panic("the mistake was accepted")
+}
+
+table Remark   | typed: Str         | is_on_one_line: Bool {
+  empty        | ""                 | true
+  word         | "checked"          | true
+  with_comma   | "\"Operator, B\""  | true
+  with_quotes  | "\"a 5\"\" lens\"" | true
+  ditto        | "\""               | false
+  spaced_ditto | "\" "              | false
+  two_lines    | "\"one\ntwo\""     | false
+  with_return  | "\"one\rtwo\""     | false
+}
+
+type SomeRemarks = List<Remark> where it.size > 0
+
+// Writes a file with a column of remarks in it. The first remark is that column's heading.
+fn with_remarks(headings: Str, rows: [Text], remarks: [Remark], place: u8, ending: Str) -> Text {
+  var text = ""
+  for at, remark in remarks {
+    var cells = (if at == 0 { headings } else { rows[at - 1] }).split(',').map(cell => Text(cell))
+    cells.insert(Int(place) % (cells.size + 1), remark.typed)
+    text.add(cells.join(",") + ending)
+  }
+
+  text
+}
+
+// The file has to be refused at the first row that runs past its line, and otherwise accepted.
+fn expect_first_split_row(message: Str, remarks: [Remark]) {
+  at = remarks.find_where(remark => not remark.is_on_one_line) else panic("refused: {message}")
+  is_never_closed = remarks[at..].sum(remark => remark.typed.count("\"")) == 1
+  split_row = "a cell has a line break in it: a stray quotation mark may be the cause"
+  reason = if is_never_closed { "a quote isn't closed" } else { split_row }
+  expect message == "line {at + 1}: {reason}"
+}
+
+test "each line of a budget is counted for its own person, or the first split row is refused" (
+  remarks: SomeRemarks,
+  place: u8,
+) {
+  pay = List.filled_by(remarks.size - 1, at => ("P{at}", at + 1))
+  rows = pay.map(((person, cents)) => "{person},Art,,wages,2027-03-01,1,{Money.units(cents)},")
+  text = with_remarks(budget_rows[0], rows, remarks, place, each("\n", "\r\n"))
+  lines = budget.read(text, []) catch e { return expect_first_split_row(e.message, remarks) }
+  expect lines.map(line => (line.person, line.weekly_pay.units)) == pay
+  expect remarks.all(remark => remark.is_on_one_line)
+}
+
+test "each line of the rates is a charge, or the first split row is refused" (
+  notes: List<Remark>,
+  place: u8,
+) {
+  names = List.filled_by(notes.size, at => "Charge {at}")
+  remarks: List<Remark> = [:empty] + notes
+  rows = names.map(name => "{name},1,,,included,")
+  text = with_remarks(rates_rows[0], rows, remarks, place, each("\n", "\r\n"))
+  charges = rates.read(text) catch e { return expect_first_split_row(e.message, remarks) }
+  expect charges.map(charge => charge.name) == names
+  expect remarks.all(remark => remark.is_on_one_line)
 }
