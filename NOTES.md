@@ -1,7 +1,7 @@
 # Notes
 
 ## Open questions about the spec
-- **Should valid CSV that's probably a slip be refused?** It's read as written. 2.500 is two and a half. A ditto mark (") typed as the job on two rows of a text file makes them one row, and the pay of one is lost.
+- **Should valid CSV that's probably a slip be refused?** It's read as written. 2.500 is two and a half.
 
 ## Rules that must always hold
 1. Splitting a wage line in two never changes the total charges for that person.
@@ -13,6 +13,7 @@
 7. No share is negative, and a department bears a person's charge only for pay of its own that the charge covers.
 8. The printed rows of each table add up to its printed total.
 9. A misspelled union heading never changes who is charged.
+10. In a report, every line of the budget file that has pay on it is counted, for its own person.
 
 ## Other rules
 - Earlier weeks use up a ceiling first, so a department that hires someone late may pay nothing on them. Departments that pay someone in the same week share that week's charge in proportion to what each paid.
@@ -28,7 +29,8 @@
 - Pay that exactly equals a ceiling has reached it. A week is shown by its Monday.
 - A rental that a charge excludes uses up none of that charge's ceiling.
 - Names are the same if they differ only in case, in characters that can't be seen, in the style of a dash, apostrophe or quotation mark, or in spacing that doesn't join two words. Turkish's dotted and dotless i count as one letter. A person or a department is shown as it was first spelled. Two people with one name need to be told apart in the budget.
-- Headings are matched as names are. Empty rows are ignored. A union that only looks blank, such as a no-break space, is no union.
+- Headings are matched as names are. Empty rows are ignored, even with a line break in a cell. A union that only looks blank, such as a no-break space, is no union.
+- A line break in a cell is a line feed or a carriage return. Other characters, such as Unicode's line separator, can't end a row, and are read as spaces.
 - These are refused: negative pay, a fraction of a cent, a ceiling of 0, a charge that's listed twice, two columns with one heading (even ones that aren't used), a row with more or fewer cells than the headings, a line whose union has no charge, and a budget whose pay, times the number of charges, is over about 92 quadrillion.
 - Each table's last row is its total, named Film total, with a * added if another row has that name.
 - The report ends by listing any charge that applies to no line.

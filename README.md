@@ -47,6 +47,8 @@ Both are CSV in UTF-8, with a row of headings. Write amounts as 2500 or 2500.50,
 These are refused, since each could be a slip that changes the charges:
 - **Any other heading in the rates,** or a budget with no union column when a charge names a union.
   The budget's other columns are ignored, and so is a column with a blank heading in either file.
+- **A line break inside a cell,** even in a note or a heading. Each row has to be on one line, since
+  two ditto marks (") would otherwise join their rows into one.
 
 Check the names and dates yourself:
 - **A misspelled name makes a second person,** with their own ceilings and their own row.

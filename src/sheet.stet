@@ -7,13 +7,27 @@ pub data Invalid { message: Text }
 
 fn on_line(line: Int, message: Str) -> Invalid { Invalid { message: "line {line}: {message}" } }
 
-// Makes each empty row a blank line, which a reader skips wherever it is, but still counts.
-fn with_empty_rows_cleared(text: Str) -> Text {
+fn split_row(line: Int) -> Invalid {
+  on_line(line, "a cell has a line break in it: a stray quotation mark may be the cause")
+}
+
+// Refuses a row that isn't on one line, since its quotation marks may have swallowed other rows.
+// Makes each empty row blank lines, which a reader skips wherever they are, but still counts.
+fn with_one_row_per_line(text: Str) -> Text {
   var lines = text.split('\n').list(), reader = csv.reader(text, ',')
-  while reader.next() {
-    if reader.row.any(cell => key_unless_blank(cell) is not none) { continue }
-    line_breaks = reader.row.sum(cell => cell.count("\n"))
-    for number in reader.line..=reader.line + line_breaks { lines[number - 1] = "" }
+  {
+    while reader.next() {
+      if reader.row.all(cell => key_unless_blank(cell) is none) {
+        line_breaks = reader.row.sum(cell => cell.count("\n"))
+        for number in reader.line..=reader.line + line_breaks { lines[number - 1] = "" }
+      } else if reader.row.any(cell => cell.has('\n') or cell.has('\r')) {
+        fail split_row(reader.line)
+      }
+    }
+  } catch csv.ParseError(bad) {
+    // A stray quotation mark runs on to the next quoted cell, which isn't the one to blame.
+    if bad.line > reader.line { fail split_row(reader.line) }
+    fail bad
   }
 
   lines.join("\n")
@@ -44,7 +58,7 @@ fn check_headings(headings: [Text], known: [Text], columns: Columns) {
 pub fn each_row<T: csv.Csv + Owned>(text: Str, columns: Columns, handle: fn(T) fails Invalid)
     fails Invalid {
   {
-    cleared = with_empty_rows_cleared(text)
+    cleared = with_one_row_per_line(text)
     var reader = csv.named_reader(cleared, ',')
     check_headings(reader.names, csv.column_names<T>(), columns)
     reader.rename_columns(name => key_of(name))

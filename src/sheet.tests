@@ -241,3 +241,15 @@ test "each line of the rates is a charge, or the first split row is refused" (
   expect charges.map(charge => charge.name) == names
   expect remarks.all(remark => remark.is_on_one_line)
 }
+
+test "a misplaced quotation mark is reported where its row begins, below any empty rows" {
+  (job, reason) = each(
+    ("5\" lens", "an unquoted cell contains a quote"),
+    ("\"B\" camera", "there's text after a cell's closing quote"),
+    ("\"", "a cell has a line break in it: a stray quotation mark may be the cause"),
+  )
+
+  above = each("\n\n", ",,\r\n\r\n", "\"\n\"\n")
+  rows = "{above}Ann,Art,{job},wages,2027-03-01,1,1,\nBo,Art,\"Grip, key\",wages,2027-03-01,1,1,"
+  expect budget.read("{budget_rows[0]}\n{rows}", []) fails Invalid { message: "line 4: {reason}" }
+}
