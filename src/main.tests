@@ -292,3 +292,16 @@ test "quoted cells on one line, notes, empty rows and a long percentage are read
 
   expect_outcome(budget_text, rates_text, CommandResult { stdout: expected })
 }
+
+test "a point between the thousands is refused, in a ceiling or a weekly pay" with scenarios {
+  (pay, ceiling, place) = each(
+    ("10000", "7.000,production", "rates.csv: line 2: ceiling"),
+    ("2.500", ",", "budget.csv: line 2: weekly_pay"),
+  )
+
+  expect_outcome(
+    "person,department,job,kind,start,weeks,weekly_pay\nAnn,Camera,,wages,2027-03-01,1,{pay}\n",
+    "charge,percent,ceiling,per,rentals\nPension,10,{ceiling},excluded\n",
+    refused("{place}: has more than two digits after the point: write seven thousand as 7000"),
+  )
+}
