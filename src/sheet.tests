@@ -253,3 +253,43 @@ test "a misplaced quotation mark is reported where its row begins, below any emp
   rows = "{above}Ann,Art,{job},wages,2027-03-01,1,1,\nBo,Art,\"Grip, key\",wages,2027-03-01,1,1,"
   expect budget.read("{budget_rows[0]}\n{rows}", []) fails Invalid { message: "line 4: {reason}" }
 }
+
+// Extra zeros are the likeliest way to get a wrong amount accepted, so they're drawn often.
+type Digit = Int where 0 <= it <= 9
+type Digits = List<Digit> where it.size <= 3
+type Zeros = Int where 0 <= it <= 4
+
+table Dressing | before: Str | after: Str {
+  bare         | ""          | ""
+  signed       | "+"         | ""
+  padded       | " "         | "\t"
+  quoted       | "\""        | "\""
+  exponent     | ""          | "e-0"
+}
+
+test "an amount is read as written with up to two digits after the point, and refused with more" (
+  whole: u16,
+  digits: Digits,
+  zeros: Zeros,
+  dressing: Dressing,
+) {
+  fraction = digits.map(digit => "{digit}").join("") + "0".repeat(zeros)
+  typed = "{dressing.before}{Int(whole) + 1}.{fraction}{dressing.after}"
+  is_ceiling = each(true, false)
+  (ceiling, pay) = if is_ceiling { (typed, "1") } else { ("1", typed) }
+  (charges, lines) = read_both(
+    "{rates_rows[0]}\nPension,6.2000,{ceiling},{each("week", "production")},excluded,",
+    "{budget_rows[0]}\nAnn,Art,2.500,wages,2027-03-01,1,{pay},",
+  ) catch e {
+    expect fraction.size > 2
+    expect e.message.starts_with(
+      if is_ceiling { "line 2: ceiling: " } else { "line 2: weekly_pay: " }
+    )
+    return
+  }
+
+  expect fraction.size <= 2
+  (:weekly(limit) | :production(limit)) = charges[0].ceiling else panic("there's a ceiling")
+  found: Money = if is_ceiling { limit } else { lines[0].weekly_pay }
+  expect "{found}" == "{Int(whole) + 1}.{fraction.pad_end(2, '0')}"
+}
