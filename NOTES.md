@@ -1,7 +1,7 @@
 # Notes
 
 ## Open questions about the spec
-- **Should valid CSV that's probably a slip be refused?** It's read as written. 2.500 is two and a half.
+None.
 
 ## Rules that must always hold
 1. Splitting a wage line in two never changes the total charges for that person.
@@ -14,6 +14,7 @@
 8. The printed rows of each table add up to its printed total.
 9. A misspelled union heading never changes who is charged.
 10. In a report, every line of the budget file that has pay on it is counted, for its own person.
+11. No weekly pay or ceiling with three or more digits after the point is ever costed.
 
 ## Other rules
 - Earlier weeks use up a ceiling first, so a department that hires someone late may pay nothing on them. Departments that pay someone in the same week share that week's charge in proportion to what each paid.

@@ -49,6 +49,8 @@ These are refused, since each could be a slip that changes the charges:
   The budget's other columns are ignored, and so is a column with a blank heading in either file.
 - **A line break inside a cell,** even in a note or a heading. Each row has to be on one line, since
   two ditto marks (") would otherwise join their rows into one.
+- **More than two digits after the point** in a weekly pay or a ceiling, even if they're zeros, since
+  7.000 may mean seven thousand.
 
 Check the names and dates yourself:
 - **A misspelled name makes a second person,** with their own ceilings and their own row.

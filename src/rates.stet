@@ -50,7 +50,12 @@ fn Row.read_ceiling(self) -> Ceiling {
 
 pub fn read(text: Str) -> List<Charge> {
   // If other columns were ignored, a misspelled union heading would put its charges on everyone.
-  columns = sheet.Columns { optional: ["union", "notes"], allows_others: false }
+  columns = sheet.Columns {
+    optional: ["union", "notes"],
+    amounts: ["ceiling"],
+    allows_others: false,
+  }
+
   var charges = List<Charge>(), names = Set<Text>()
   sheet.each_row<Row>(text, columns, row => {
     key = sheet.key_unless_blank(row.charge) else fail Invalid { message: "the charge has no name" }

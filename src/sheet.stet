@@ -36,6 +36,7 @@ fn with_one_row_per_line(text: Str) -> Text {
 // What a file's columns have to be, beyond what its row's type says.
 pub data Columns {
   optional: List<Str>,
+  amounts: List<Str>,   // These may have at most two digits after the point.
   allows_others: Bool,  // A column with a blank heading is always allowed.
 }
 
@@ -53,6 +54,14 @@ fn check_headings(headings: [Text], known: [Text], columns: Columns) {
   }
 }
 
+const digit_set = ascii_set("0123456789")
+
+// Decoding drops extra zeros, so only the text can tell 7.000, which may be seven thousand, from 7.
+fn has_extra_digits(amount: Str) -> Bool {
+  (_, some(fraction)) = amount.cut('.') else return false
+  fraction.bytes.skip(0, digit_set) > 2
+}
+
 // Passes each row to `handle`, and adds the line's number to any failure. Empty rows are ignored,
 // since a spreadsheet often has them.
 pub fn each_row<T: csv.Csv + Owned>(text: Str, columns: Columns, handle: fn(T) fails Invalid)
@@ -68,6 +77,13 @@ pub fn each_row<T: csv.Csv + Owned>(text: Str, columns: Columns, handle: fn(T) f
         trim_cells: true,
         allow_missing: columns.optional,
       })
+
+      for column in columns.amounts {
+        if reader.get(column) is some(amount) and has_extra_digits(amount) {
+          reason = "has more than two digits after the point: write seven thousand as 7000"
+          fail on_line(reader.line, "{column}: {reason}")
+        }
+      }
 
       handle(row) catch e { fail on_line(reader.line, e.message) }
     }
