@@ -1,7 +1,7 @@
 # Notes
 
 ## Open questions about the spec
-None.
+- **Should a union's name in an ignored column be refused?** It's ignored, as the rules for headings say. So a rate whose union is under a blank heading, or under notes, falls on everyone. A budget with a blank union column, and its unions in another column, charges nobody for them.
 
 ## Rules that must always hold
 1. Splitting a wage line in two never changes the total charges for that person.
@@ -31,7 +31,7 @@ None.
 - A rental that a charge excludes uses up none of that charge's ceiling.
 - Names are the same if they differ only in case, in characters that can't be seen, in the style of a dash, apostrophe or quotation mark, or in spacing that doesn't join two words. Turkish's dotted and dotless i count as one letter. A person or a department is shown as it was first spelled. Two people with one name need to be told apart in the budget.
 - Headings are matched as names are. Empty rows are ignored, even with a line break in a cell. A union that only looks blank, such as a no-break space, is no union.
-- A line break in a cell is a line feed or a carriage return. Other characters, such as Unicode's line separator, can't end a row, and are read as spaces.
+- A line break in a cell is a line feed or a carriage return. Other characters, such as Unicode's line separator, can't end a row, and are accepted.
 - These are refused: negative pay, a fraction of a cent, a ceiling of 0, a charge that's listed twice, two columns with one heading (even ones that aren't used), a row with more or fewer cells than the headings, a line whose union has no charge, and a budget whose pay, times the number of charges, is over about 92 quadrillion.
 - Each table's last row is its total, named Film total, with a * added if another row has that name.
 - The report ends by listing any charge that applies to no line.

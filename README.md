@@ -95,6 +95,9 @@ answer. src/rules.stet has the definitions.
   in midweek and with names typed in other ways, and have to cost the same. Examples test what's
   refused, including pay that's too large to add up. That the calculation can't overflow or crash on
   what's accepted is tested on generated budgets, with their pay raised to that limit.
+- **The three slips that are refused.** Generated files have misspelled union headings, ditto marks
+  and quoted cells in any column, and amounts with extra digits. Each has to be refused, or else read
+  with the same unions, every line under its own person, and each amount as it was written.
 - **Which names are one person.** The proofs take that as given. Tests try each cased letter,
   invisible character, space, dash and quotation mark in a name. NOTES.md has the rule.
 - **Which department gets an odd cent** is tested against a plain model on generated budgets.
