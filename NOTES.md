@@ -1,7 +1,7 @@
 # Notes
 
 ## Open questions about the spec
-- **Should a union's name in an ignored column be refused?** It's ignored, as the rules for headings say. So a rate whose union is under a blank heading, or under notes, falls on everyone. A budget with a blank union column, and its unions in another column, charges nobody for them.
+- **Should a later row be able to lift a charge's ceiling, or give it its first?** Both are refused. A row with no ceiling has a blank per, and a charge's rows may not differ in per. A very large ceiling has the same effect as none, but under a weekly or yearly one the charge is rounded for each week or year.
 
 ## Rules that must always hold
 1. Splitting a wage line in two never changes the total charges for that person.
@@ -15,23 +15,32 @@
 9. A misspelled union heading never changes who is charged.
 10. In a report, every line of the budget file that has pay on it is counted, for its own person.
 11. No weekly pay or ceiling with three or more digits after the point is ever costed.
+12. A row of the rates never changes what's owed for the weeks before it starts.
+13. Repeating the terms already in force, from a later date, changes nobody's charges.
+14. The table by charge adds up, across and down, to the departments' total charges.
 
 ## Other rules
 - Earlier weeks use up a ceiling first, so a department that hires someone late may pay nothing on them. Departments that pay someone in the same week share that week's charge in proportion to what each paid.
 - Departments are compared with both the flat percentage and the accountant's function.
 - The flat percentage is taken on wages alone, and not on rentals.
 - Union membership goes by line. A rate that names a union applies only to lines that name it too.
-- A ceiling doesn't start again in a new tax year.
-- A start date is taken as written, whatever its year.
+- A row of the rates is in force from the week that holds its from date, or from the beginning if that's blank, until the charge's next row starts. Before its earliest row a charge isn't owed, and that pay uses none of its ceiling.
+- A charge takes its spelling and its place from its first row in the file.
+- A yearly ceiling restarts in the week that holds 1 January, or the day given by --year-starts. A tax year is named by that day's calendar year. A production ceiling never restarts, and a new row restarts no ceiling.
+- A week's pay is charged at that week's percent, so far as pay to date stays within that week's ceiling. Pay to date includes pay that was above an earlier ceiling, so raising a ceiling charges no earlier pay, and lowering one refunds none.
+- The old function gets each line with the rows in force in its first week, and takes a yearly ceiling for a production one.
+- A start or from date is taken as written, whatever its year. One before 0000-01-03, the calendar's first Monday, is refused.
 - People are matched by name, with no crew numbers. Zoé and Zoe, Li Na and Lina, or a Latin and a Cyrillic A make two people.
-- A charge with a weekly ceiling is rounded for each person and week. Any other is rounded once for each person. Half a cent rounds up.
+- A charge with a weekly ceiling is rounded for each person and week. For any other, a person's exact charge to date is rounded, across all of its rows, and a week costs what it adds to that. A yearly ceiling starts this afresh each year. Half a cent rounds up.
 - When departments share a week's charge, odd cents go to the largest remainders, and in a tie to the first department by name. The order of the budget's lines changes no amount.
 - The flat estimate is rounded for each department, and the production's is the sum of those.
 - Pay that exactly equals a ceiling has reached it. A week is shown by its Monday.
+- A yearly or production ceiling is reached in a week when pay to date goes from below that week's ceiling to at or above it, so a lowered one that was already passed isn't listed. The list has a row for each person, charge and amount of ceiling, and a charge's rows go by first week.
+- The table by charge has a column for each tax year in which any line has a week, even if nothing is owed in it. What a week costs goes to that week's year.
 - A rental that a charge excludes uses up none of that charge's ceiling.
 - Names are the same if they differ only in case, in characters that can't be seen, in the style of a dash, apostrophe or quotation mark, or in spacing that doesn't join two words. Turkish's dotted and dotless i count as one letter. A person or a department is shown as it was first spelled. Two people with one name need to be told apart in the budget.
-- Headings are matched as names are. Empty rows are ignored, even with a line break in a cell. A union that only looks blank, such as a no-break space, is no union.
+- Headings are matched as names are. Empty rows are ignored, even with a line break in a cell. A union that only looks blank, such as a no-break space, is no union. A union's name in an ignored column is ignored.
 - A line break in a cell is a line feed or a carriage return. Other characters, such as Unicode's line separator, can't end a row, and are accepted.
-- These are refused: negative pay, a fraction of a cent, a ceiling of 0, a charge that's listed twice, two columns with one heading (even ones that aren't used), a row with more or fewer cells than the headings, a line whose union has no charge, and a budget whose pay, times the number of charges, is over about 92 quadrillion.
+- These are refused: negative pay, a fraction of a cent, a ceiling of 0, two rows of a charge that differ in per, rentals or union, start in the same week or are both undated, two columns with one heading (even ones that aren't used), a row with more or fewer cells than the headings, a line whose union has no charge, and a budget whose pay, times the number of charges, is over about 92 quadrillion.
 - Each table's last row is its total, named Film total, with a * added if another row has that name.
-- The report ends by listing any charge that applies to no line.
+- The report ends by listing any charge that covers no line while it's in force.
