@@ -56,7 +56,7 @@ test "a line can't leave the calendar" {
 
 test "pay is refused if a total could overflow" {
   most = "Ann,Art,,wages,2027-03-01,1,92233720368547758.07\n"
-  charge = Charge { name: "All", percent: 100, ceiling: :unlimited, includes_rentals: true }
+  charge = Charge { ..samples.charge(100, :unlimited), includes_rentals: true }
   expect refusal(most, [charge]) == "accepted"
   expect refusal(most, [charge, charge]) == "line 2: the pay is too large to add up"
   expect refusal(most + "Bo,Art,,wages,2027-03-01,1,0.01")

@@ -1,7 +1,7 @@
 // Follows one person's pay week by week under one charge, so that a ceiling is used up only once.
 import ./budget { Line }
-import ./money { Amount, Money, percent_of }
-import ./rates { Ceiling, Charge }
+import ./money { Amount, Money, Unrounded, exact_percent_of, rounded }
+import ./rates { Charge, Rate }
 import ./rules
 import ./weeks { Week, week_count }
 
@@ -55,22 +55,25 @@ fn pay_by_department(lines: [Line], charge: Charge, week: Week) -> Map<Text, Mon
   pay
 }
 
-// Unless the ceiling is weekly, this rounds the charge to date, so that rounding can't build up.
-fn charge_for_week(charge: Charge, earlier_pay: Amount, pay: Amount) -> Amount {
-  percent = charge.percent
-  match charge.ceiling {
-    :weekly(limit) => percent_of(min(pay, limit), percent)
-    :production(limit) => percent_of(min(earlier_pay + pay, limit), percent)
-      - percent_of(min(earlier_pay, limit), percent)
-    :unlimited => percent_of(earlier_pay + pay, percent) - percent_of(earlier_pay, percent)
+// A person's pay and exact charge since the ceiling last started again. The pay includes any that
+// was above the ceiling.
+data ToDate { pay: Amount = 0, charge: Unrounded = 0 }
+
+fn ToDate.plus_week(self, pay: Amount, rate: Rate) -> ToDate {
+  charged = if rate.ceiling is some(limit) {
+    min(@pay + pay, limit) - min(@pay, limit)
+  } else {
+    pay
   }
+
+  ToDate { pay: @pay + pay, charge: @charge + exact_percent_of(charged, rate.percent) }
 }
 
-fn is_reached(ceiling: Ceiling, earlier_pay: Amount, pay: Amount) -> Bool {
-  match ceiling {
-    :weekly(limit) => pay >= limit
-    :production(limit) => earlier_pay < limit <= earlier_pay + pay
-    :unlimited => false
+// Whether a ceiling starts again after one week, by the time of a later one.
+fn restarts_between(charge: Charge, earlier: Week, later: Week) -> Bool {
+  match charge.per {
+    some(:week) => earlier != later
+    some(:production) | none => false
   }
 }
 
@@ -132,10 +135,11 @@ pub fn assess(lines: [Line], charge: Charge) -> Assessment {
   // A week is listed exactly when the pay reaches the ceiling in it.
   claim rules.are_weeks_reached(result.weeks_reached, lines, charge)
 
-  var assessment = Assessment {}, earlier_pay: Money = 0, week = next_week_worked(lines, 0)
+  var assessment = Assessment {}, to_date = ToDate {}, week = next_week_worked(lines, 0)
   proof rules.idle_weeks_add_nothing(lines, charge, 0, week)
   while week < week_count {
-    invariant earlier_pay.units == rules.pay_before(lines, charge, week)
+    invariant to_date.pay.units == rules.pay_before(lines, charge, week)
+    invariant to_date.charge == rules.exact_before(lines, charge, week)
     invariant assessment.total.units == rules.owed_before(lines, charge, week)
     invariant every reached in assessment.weeks_reached { reached < week }
     invariant every department: Text {
@@ -144,15 +148,25 @@ pub fn assess(lines: [Line], charge: Charge) -> Assessment {
         <= rules.share_before(department, lines, charge, week, :up)
     }
 
-    payers = pay_by_department(lines, charge, week)
-    pay = payers.values().sum()
-    due = charge_for_week(charge, earlier_pay, pay)
-    assessment.total += due
-    share_out(edit assessment.by_department, due, payers)
-    if is_reached(charge.ceiling, earlier_pay, pay) { assessment.weeks_reached.push(week) }
-    earlier_pay += pay
-    proof rules.idle_weeks_add_nothing(lines, charge, week + 1, next_week_worked(lines, week + 1))
-    week = next_week_worked(lines, week + 1)
+    if charge.rate_in(week) is some(rate) {
+      payers = pay_by_department(lines, charge, week)
+      after = to_date.plus_week(payers.values().sum(), rate)
+
+      // Rounding the charge to date keeps half cents from building up.
+      due = rounded(after.charge) - rounded(to_date.charge)
+      assessment.total += due
+      share_out(edit assessment.by_department, due, payers)
+      if rate.ceiling is some(limit) and to_date.pay < limit <= after.pay {
+        assessment.weeks_reached.push(week)
+      }
+
+      to_date = after
+    }
+
+    next = next_week_worked(lines, week + 1)
+    proof rules.idle_weeks_add_nothing(lines, charge, week + 1, next)
+    if next < week_count and restarts_between(charge, week, next) { to_date = ToDate {} }
+    week = next
   }
 
   assessment

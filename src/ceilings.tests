@@ -1,4 +1,4 @@
-import ./samples { charge, wages }
+import ./samples { changing, charge, rate, wages }
 
 fn Assessment.share(self, department: Str) -> Money { @by_department.get(department) else 0 }
 
@@ -73,4 +73,29 @@ test "a union's charge and its ceiling count only that union's lines" {
   found = assess(lines, Charge { ..charge(10, :production(1000)), union: "camera guild" })
   expect found.total == 100 and found.share("Camera") == 100 and found.weeks_reached == [3]
   expect assess(lines, charge(10, :unlimited)).total == 300
+}
+
+test "a raised ceiling doesn't restart, and counts the pay that was above the earlier one" {
+  lines = [wages("Ann", "Art", 1, 4, 2000), wages("Ann", "Camera", 5, 8, 2000)]
+  found = assess(lines, changing(:production, [rate(5, 12, 11000), rate(none, 10, 5000)]))
+  expect (found.share("Art"), found.share("Camera")) == (500, 360)
+  expect found.weeks_reached == [3, 6]
+}
+
+test "a lowered ceiling that was already passed refunds nothing, and isn't reached" {
+  lowered = changing(:production, [rate(none, 10, 9000), rate(4, 10, each(2000, 3000))])
+  found = assess([wages("Ann", "Art", 1, 6, 1000)], lowered)
+  expect found.total == 300 and found.weeks_reached == []
+}
+
+test "pay before a charge's earliest rate isn't charged, and uses up none of the ceiling" {
+  lines = [wages("Ann", "Art", 1, 2, 1000), wages("Ann", "Props", 3, 6, 1000)]
+  found = assess(lines, changing(:production, [rate(3, 5, 3000)]))
+  expect (found.share("Art"), found.share("Props")) == (0, 150) and found.weeks_reached == [5]
+}
+
+test "the charge to date is rounded across all of a charge's rates" {
+  lines = [wages("Ann", "Art", 1, 2, 0.10)]
+  expect assess(lines, changing(none, [rate(none, 5), rate(2, 15)])).total == 0.02
+  expect assess(lines, changing(:week, [rate(none, 5, 1), rate(2, 15, 1)])).total == 0.03
 }

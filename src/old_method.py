@@ -1,33 +1,42 @@
 """The Python side of old_method.stet, which puts each line in the form that fringes.py takes."""
 
+from functools import cache
+
 from fringes import line_fringes
-from stet import Ceiling, Kind
+from stet import Kind, Period
 
 
-def as_rate(charge):
-    match charge.ceiling:
-        case Ceiling.weekly(amount):
-            ceiling, is_weekly = amount, True
-        case Ceiling.production(amount):
-            ceiling, is_weekly = amount, False
-        case _:
-            ceiling, is_weekly = None, False
+def start_of(rate):
+    return -1 if rate.first_week is None else rate.first_week
+
+
+def rates_in(week, charges):
+    """Returns the union and the rate of each charge that's in force in the week."""
+    found = []
+    for charge in charges:
+        started = [rate for rate in charge.rates if start_of(rate) <= week]
+        if started:
+            found.append((charge.union, as_rate(charge, max(started, key=start_of))))
+    return found
+
+
+def as_rate(charge, rate):
     return dict(
-        percent=charge.percent,
-        ceiling=ceiling,
-        is_weekly=is_weekly,
+        percent=rate.percent,
+        ceiling=rate.ceiling,
+        is_weekly=charge.per == Period.week,
         on_rentals=charge.includes_rentals,
     )
 
 
 def line_charges(lines, charges):
-    rates = [(charge.union, as_rate(charge)) for charge in charges]
+    rates = cache(lambda week: rates_in(week, charges))
     return [
         line_fringes(
             line.weekly_pay,
             line.last_week - line.first_week + 1,
             line.kind == Kind.rental,
-            [rate for union, rate in rates if union in (None, line.union)],
+            [rate for union, rate in rates(line.first_week) if union in (None, line.union)],
         )
         for line in lines
     ]

@@ -1,4 +1,4 @@
-import ./samples { charge, wages }
+import ./samples { changing, charge, rate, wages }
 
 test "the Python function starts a production's ceiling again on each line" {
   lines = [wages("Ann", "Art", 1, 4, 2000), wages("Ann", "Art", 5, 10, 2000)]
@@ -14,6 +14,12 @@ test "it charges a rental only where the rates include it" {
   rental = Line { ..wages("Ann", "Art", 1, 2, 100), kind: :rental }
   on_rentals = Charge { ..charge(3, :unlimited), includes_rentals: true }
   expect ask([rental], [charge(10, :unlimited), on_rentals]) == [6]
+}
+
+test "it gets each line with the rates in force in that line's first week" {
+  lines = [0, 1, 2, 3].map(week => wages("Ann", "Art", week, week + 3, 100))
+  expect ask(lines, [changing(none, [rate(3, 20), rate(1, 10)])]) == [0, 40, 40, 80]
+  expect ask(lines, [changing(none, [rate(none, 20), rate(0, 10)])]) == [40, 40, 40, 40]
 }
 
 test "a failure or an impossible answer is reported" {

@@ -4,7 +4,8 @@
 import ./budget { Line }
 import ./ceilings
 import ./costing
-import ./rates { Charge }
+import ./money { Percent }
+import ./rates { Charge, Limit }
 import ./rules
 import ./weeks { week_count }
 
@@ -102,35 +103,57 @@ proof fn splitting_keeps_weekly_pay(
   })
 }
 
-// However many lines someone has, they cost at most the percentage of one ceiling, to half a cent.
-pub proof fn production_ceiling_holds(lines: [Line], charge: Charge) {
-  claim if charge.ceiling is :production(limit) and ceilings.assess(lines, charge) returns found {
-    found.total.units * 1_000_000 <= limit.units * charge.percent.units + 500_000
+// Whether no rate of the charge has a higher ceiling or percentage than these.
+spec fn is_at_most(charge: Charge, limit: Limit, percent: Percent) -> Bool {
+  every rate in charge.rates {
+    rate.percent <= percent and rate.ceiling is some(ceiling) and ceiling <= limit
+  }
+}
+
+// However many lines someone has, and however often the rate changes, they cost at most the
+// percentage of one ceiling, to half a cent.
+pub proof fn production_ceiling_holds(
+  lines: [Line],
+  charge: Charge,
+  limit: Limit,
+  percent: Percent,
+) {
+  require charge.per is some(:production) and is_at_most(charge, limit, percent)
+  claim if ceilings.assess(lines, charge) returns found {
+    found.total.units * 1_000_000 <= limit.units * percent.units + 500_000
   }
 }
 
 // The same goes for each week that they work.
-pub proof fn weekly_ceiling_holds(lines: [Line], charge: Charge) {
-  claim if charge.ceiling is :weekly(limit) and ceilings.assess(lines, charge) returns found {
+pub proof fn weekly_ceiling_holds(lines: [Line], charge: Charge, limit: Limit, percent: Percent) {
+  require charge.per is some(:week) and is_at_most(charge, limit, percent)
+  claim if ceilings.assess(lines, charge) returns found {
     found.total.units * 1_000_000
-      <= weeks_worked(lines, week_count) * (limit.units * charge.percent.units + 500_000)
+      <= weeks_worked(lines, week_count) * (limit.units * percent.units + 500_000)
   }
 
-  weekly_ceiling_holds_before(lines, charge, week_count)
+  weekly_ceiling_holds_before(lines, charge, limit, percent, week_count)
 }
 
 spec fn weeks_worked(lines: [Line], end: Int) -> Int {
   range_list(0, end).count(week => lines.any(line => line.first_week <= week <= line.last_week))
 }
 
-proof fn weekly_ceiling_holds_before(lines: [Line], charge: Charge, end: Int) {
+proof fn weekly_ceiling_holds_before(
+  lines: [Line],
+  charge: Charge,
+  limit: Limit,
+  percent: Percent,
+  end: Int,
+) {
+  require charge.per is some(:week) and is_at_most(charge, limit, percent)
   decreases end
-  claim if charge.ceiling is :weekly(limit) {
-    rules.owed_before(lines, charge, end) * 1_000_000
-      <= weeks_worked(lines, end) * (limit.units * charge.percent.units + 500_000)
-  }
+  claim rules.owed_before(lines, charge, end) * 1_000_000
+    <= weeks_worked(lines, end) * (limit.units * percent.units + 500_000)
 
-  if end > 0 { weekly_ceiling_holds_before(lines, charge, end - 1) }
+  if end > 0 {
+    weekly_ceiling_holds_before(lines, charge, limit, percent, end - 1)
+  }
 }
 
 spec fn pays_toward(department: Str, lines: [Line], charge: Charge) -> Bool {

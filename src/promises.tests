@@ -73,14 +73,10 @@ fn rates_file(charges: [Charge]) -> Text {
   var text = "charge,percent,ceiling,per,rentals,union\n"
   for union in Union.all { text.add("{union.name},0,,,excluded,{union.name}\n") }
   for at, charge in charges {
-    ceiling: Text = match charge.ceiling {
-      :weekly(limit) => "{limit},week"
-      :production(limit) => "{limit},production"
-      :unlimited => ","
-    }
-
+    rate = charge.rates[0]
+    ceiling = "{rate.ceiling?.text() else ""},{charge.per?.name else ""}"
     rentals = if charge.includes_rentals { "included" } else { "excluded" }
-    text.add("Charge {at},{charge.percent},{ceiling},{rentals},{charge.union else ""}\n")
+    text.add("Charge {at},{rate.percent},{ceiling},{rentals},{charge.union else ""}\n")
   }
 
   text

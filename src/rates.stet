@@ -1,21 +1,46 @@
 // The employer's charges, as the rates file gives them.
 import csv
 import ./money { Amount, Money, Percent }
+import ./rules
 import ./sheet { Invalid }
+import ./weeks { Week }
 
-// A ceiling limits the pay that's charged, and not the charge itself.
-pub type Ceiling = unlimited | weekly(Limit) | production(Limit)
 pub type Limit = Money where it > 0
+
+// What a charge costs from one week on, until its next rate starts.
+pub data Rate {
+  first_week: Week? = none,  // If there's none, it's in force from the beginning.
+  percent: Percent,
+  ceiling: Limit? = none,  // This limits the pay that's charged, and not the charge itself.
+}
+
+pub type Period = week | production
 
 pub data Charge {
   name: Text,
-  percent: Percent,
-  ceiling: Ceiling,
+  rates: List<Rate>,    // These may be in any order.
+  per: Period? = none,  // How long a ceiling lasts, if the rates have one.
   includes_rentals: Bool,
   union: Text? = none,  // If there's one, only that union's lines are charged.
 }
 
-type Period = week | production
+fn Rate.start(self) -> Int { @first_week else -1 }
+
+// Returns none before the charge's earliest rate.
+pub fn Charge.rate_in(self, week: Week) -> Rate? {
+  claim result == rules.rate_in(@rates, week)
+
+  var latest: Rate? = none
+  for at, rate in @rates {
+    invariant latest == rules.rate_in(@rates[..at], week)
+
+    if rate.start() > week or (latest is some(found) and found.start() >= rate.start()) { continue }
+    latest = rate
+  }
+
+  latest
+}
+
 type Rentals = included | excluded
 
 data Row {
@@ -30,9 +55,9 @@ data Row {
 
 Row is csv.Csv
 
-fn Row.read_ceiling(self) -> Ceiling {
+fn Row.read_ceiling(self) -> Limit? {
   amount = @ceiling else {
-    if @per is none { return :unlimited }
+    if @per is none { return none }
     fail Invalid { message: "per is given, but the ceiling is blank" }
   }
 
@@ -41,11 +66,11 @@ fn Row.read_ceiling(self) -> Ceiling {
     fail Invalid { message: "the ceiling is 0: leave it blank if there's none" }
   }
 
-  match @per {
-    some(:week) => :weekly(amount)
-    some(:production) => :production(amount)
-    none => fail Invalid { message: "a ceiling needs per, which is week or production" }
+  if @per is none {
+    fail Invalid { message: "a ceiling needs per, which is week or production" }
   }
+
+  amount
 }
 
 pub fn read(text: Str) -> List<Charge> {
@@ -62,8 +87,8 @@ pub fn read(text: Str) -> List<Charge> {
     if not names.add(key) { fail Invalid { message: "{row.charge} is listed twice" } }
     charges.push(Charge {
       name: row.charge,
-      percent: row.percent,
-      ceiling: row.read_ceiling(),
+      rates: [Rate { percent: row.percent, ceiling: row.read_ceiling() }],
+      per: row.per,
       includes_rentals: row.rentals is :included,
       union: sheet.key_unless_blank(row.union else ""),
     })

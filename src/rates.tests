@@ -1,3 +1,5 @@
+import ./samples { charge }
+
 const header = "charge,percent,ceiling,per,rentals\n"
 
 fn refusal(text: Str) -> Text {
@@ -8,17 +10,16 @@ fn refusal(text: Str) -> Text {
 test "each kind of ceiling is read" {
   rows = "Pension,7.5,2500,week,excluded\nJobless,0.6,7000,production,excluded\nCover,3,,,included"
   expect read(header + rows) == [
-    Charge { name: "Pension", percent: 7.5, ceiling: :weekly(2500), includes_rentals: false },
-    Charge { name: "Jobless", percent: 0.6, ceiling: :production(7000), includes_rentals: false },
-    Charge { name: "Cover", percent: 3, ceiling: :unlimited, includes_rentals: true },
+    Charge { ..charge(7.5, :weekly(2500)), name: "Pension" },
+    Charge { ..charge(0.6, :production(7000)), name: "Jobless" },
+    Charge { ..charge(3, :unlimited), name: "Cover", includes_rentals: true },
   ]
 }
 
 test "a spreadsheet's headings, spaces, notes and empty rows are accepted" {
   text =
     "\u{feff}Rentals, Charge ,Notes,Percent,Ceiling,Per\r\n,,,,,\r\nincluded, Cover ,new, 3 ,,\r\n"
-  expect read(text)
-    == [Charge { name: "Cover", percent: 3, ceiling: :unlimited, includes_rentals: true }]
+  expect read(text) == [Charge { ..charge(3, :unlimited), name: "Cover", includes_rentals: true }]
 }
 
 test "a union that looks blank is no union, so the charge applies to everyone" {

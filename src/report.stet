@@ -5,7 +5,7 @@ import ./ceilings
 import ./comparisons { Comparison, Row }
 import ./costing { Costing }
 import ./money { Amount, Money, Percent }
-import ./rates { Ceiling, Charge }
+import ./rates { Charge, Limit, Period }
 import ./sheet
 import ./weeks { Week, monday_of }
 
@@ -81,12 +81,17 @@ fn shown_comparison(heading: Str, comparison: Comparison) -> Text {
   unicode.format_table(rows, [:left, :right, :right, :right, :right])
 }
 
-fn shown_ceiling(ceiling: Ceiling) -> Text {
-  match ceiling {
-    :weekly(limit) => "{shown(limit)} a week"
-    :production(limit) => "{shown(limit)} in all"
-    :unlimited => "none"
+fn shown_ceiling(limit: Limit, per: Period?) -> Text {
+  match per {
+    some(:week) => "{shown(limit)} a week"
+    some(:production) | none => "{shown(limit)} in all"
   }
+}
+
+// Sorts the weeks by the amount of the ceiling that's in force in each. The amounts are in order of
+// their first weeks.
+fn weeks_by_ceiling(rising: [Week], charge: Charge) -> Map<Limit?, List<Week>> {
+  rising.group_by(week => charge.rate_in(week)?.ceiling)
 }
 
 // Returns the first and last week of each unbroken run.
@@ -124,8 +129,10 @@ fn ceilings_reached(capped: Costing) -> Text {
   if capped.reached.is_empty() { return "Nobody reaches a ceiling.\n" }
   var rows: List<List<Text>> = [["Person", "Charge", "Ceiling", "Reached in the week of"]]
   for found in capped.reached.sorted_by(reached => sheet.key_of(reached.person)) {
-    ceiling = shown_ceiling(found.charge.ceiling)
-    rows.push([found.person, found.charge.name, ceiling, shown_weeks(found.weeks)])
+    for limit, rising in weeks_by_ceiling(found.weeks, found.charge) {
+      ceiling = shown_ceiling(limit else panic("a ceiling was reached"), found.charge.per)
+      rows.push([found.person, found.charge.name, ceiling, shown_weeks(rising)])
+    }
   }
 
   "Ceilings reached\n" + unicode.format_table(rows, [:left, :left, :right])

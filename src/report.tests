@@ -1,6 +1,6 @@
 // These tests read the printed text back, as the accountant would.
 import time { Date }
-import ./samples { Cents, SmallCharge, SmallLine, charge, wages }
+import ./samples { Cents, SmallCharge, SmallLine, changing, charge, rate, wages }
 import ./old_method
 
 // Returns the cells of one section, without its title and headings. Columns are two spaces apart.
@@ -92,6 +92,15 @@ test "each ceiling that's reached is printed once, with all of its weeks" (
   expect section(printed, 3).map(row => (row[0], row[1], mondays(row[3]))) == reached.map(
     found => (found.person, found.charge.name, found.weeks.map(week => monday_of(week)))
   )
+}
+
+test "each amount of a ceiling has one row, in order of first week" {
+  rates_given = [rate(4, 1, 900), rate(3, 1, 500), rate(1, 2, 900), rate(none, 1, 900)]
+  printed = report_on([wages("Ann", "Art", 0, 4, 1000)], [changing(:week, rates_given)], [0], 0)
+  expect section(printed, 3) == [
+    ["Ann", "Pension", "900.00 a week", "0000-01-03 to 0000-01-17, 0000-01-31"],
+    ["Ann", "Pension", "500.00 a week", "0000-01-24"],
+  ]
 }
 
 test "a department that owes nothing is listed, and one named Production isn't taken for the total" {

@@ -2,7 +2,7 @@
 // and it calls none of the program's code, so that one slip can't change both.
 import ./budget { Line }
 import ./money { Money, Percent }
-import ./rates { Charge }
+import ./rates { Charge, Rate }
 import ./weeks { Week, week_count }
 
 pub spec fn cents_in(amounts: Map<Text, Money>) -> Int {
@@ -22,6 +22,24 @@ pub spec fn is_covered(line: Line, charge: Charge) -> Bool {
     and (charge.union is none or charge.union == line.union)
 }
 
+// An undated rate starts before every week.
+pub spec fn start_of(rate: Rate) -> Int { rate.first_week else -1 }
+
+// The rate that's in force in a week is the latest to have started.
+pub spec fn rate_in(rates: [Rate], week: Int) -> Rate? {
+  claim (result is none) == every rate in rates { start_of(rate) > week }
+  claim if result is some(found) {
+    rates.has(found)
+      and start_of(found) <= week
+      and every rate in rates { start_of(rate) <= start_of(found) or start_of(rate) > week }
+  }
+
+  last = try rates.last()
+  others = rate_in(rates[..rates.size - 1], week)
+  is_latest = if others is some(other) { start_of(other) < start_of(last) } else { true }
+  if start_of(last) <= week and is_latest { last } else { others }
+}
+
 pub spec fn line_pay_in(line: Line, charge: Charge, week: Int) -> Int {
   if is_covered(line, charge) and line.first_week <= week <= line.last_week {
     line.weekly_pay.units
@@ -36,32 +54,56 @@ pub spec fn pay_in(lines: [Line], charge: Charge, week: Int) -> Int {
   lines.sum(line => line_pay_in(line, charge, week))
 }
 
+// Whether pay to date, and the charge to date, start again from nothing in this week.
+pub spec fn restarts_in(charge: Charge, week: Int) -> Bool {
+  week <= 0 or charge.per is some(:week)
+}
+
+// Pay to date as the week begins. It has the pay that was above a ceiling, but none from before the
+// charge was in force.
 pub spec fn pay_before(lines: [Line], charge: Charge, week: Int) -> Int {
   claim result >= 0
 
-  if week <= 0 {
-    0
-  } else {
-    pay_before(lines, charge, week - 1) + pay_in(lines, charge, week - 1)
-  }
+  if week <= 0 or restarts_in(charge, week) { return 0 }
+  pay_before(lines, charge, week - 1)
+    + if rate_in(charge.rates, week - 1) is none { 0 } else { pay_in(lines, charge, week - 1) }
 }
 
-pub spec fn rounded_percent(cents: Int, percent: Percent) -> Int {
-  (cents * percent.units + 500_000) / 1_000_000
+// The exact charge on a week's pay, in millionths of a cent. It's at that week's percent, so far as
+// pay to date stays within that week's ceiling.
+pub spec fn exact_in(lines: [Line], charge: Charge, week: Int) -> Int {
+  claim result >= 0
+
+  rate = rate_in(charge.rates, week) else return 0
+  pay = pay_in(lines, charge, week)
+  ceiling = rate.ceiling else return pay * rate.percent.units
+  min(pay, max(ceiling.units - pay_before(lines, charge, week), 0)) * rate.percent.units
+}
+
+// The exact charge to date as the week begins.
+pub spec fn exact_before(lines: [Line], charge: Charge, week: Int) -> Int {
+  claim result >= 0
+
+  if week <= 0 or restarts_in(charge, week) { return 0 }
+  exact_before(lines, charge, week - 1) + exact_in(lines, charge, week - 1)
+}
+
+pub spec fn rounded(millionths: Int) -> Int { (millionths + 500_000) / 1_000_000 }
+
+pub spec fn rounded_percent(cents: Int, percent: Percent) -> Int { rounded(cents * percent.units) }
+
+// A week costs what it adds to the rounded charge to date.
+pub spec fn owed_in(lines: [Line], charge: Charge, week: Int) -> Int {
+  claim result >= 0
+
+  before = exact_before(lines, charge, week)
+  rounded(before + exact_in(lines, charge, week)) - rounded(before)
 }
 
 // What one person's lines owe under one charge, for the weeks before this one.
 pub spec fn owed_before(lines: [Line], charge: Charge, week: Int) -> Int {
-  match charge.ceiling {
-    :unlimited => rounded_percent(pay_before(lines, charge, week), charge.percent)
-    :production(limit) =>
-      rounded_percent(min(pay_before(lines, charge, week), limit.units), charge.percent)
-    :weekly(limit) => {
-      if week <= 0 { return 0 }
-      owed_before(lines, charge, week - 1)
-        + rounded_percent(min(pay_in(lines, charge, week - 1), limit.units), charge.percent)
-    }
-  }
+  if week <= 0 { return 0 }
+  owed_before(lines, charge, week - 1) + owed_in(lines, charge, week - 1)
 }
 
 pub spec fn owed(lines: [Line], charge: Charge) -> Int { owed_before(lines, charge, week_count) }
@@ -103,7 +145,7 @@ pub spec fn share_before(
 ) -> Int {
   if week <= 0 { return 0 }
   share_before(department, lines, charge, week - 1, rounding) + prorated(
-    owed_before(lines, charge, week) - owed_before(lines, charge, week - 1),
+    owed_in(lines, charge, week - 1),
     department_pay_in(department, lines, charge, week - 1),
     pay_in(lines, charge, week - 1),
     rounding,
@@ -130,12 +172,9 @@ pub spec fn borne_by(
 }
 
 pub spec fn reaches_ceiling(lines: [Line], charge: Charge, week: Int) -> Bool {
-  match charge.ceiling {
-    :unlimited => false
-    :production(limit) =>
-      pay_before(lines, charge, week) < limit.units <= pay_before(lines, charge, week + 1)
-    :weekly(limit) => pay_in(lines, charge, week) >= limit.units
-  }
+  ceiling = rate_in(charge.rates, week)?.ceiling else return false
+  before = pay_before(lines, charge, week)
+  before < ceiling.units <= before + pay_in(lines, charge, week)
 }
 
 // Whether these are just the weeks in which the pay reaches the ceiling, in order and each once.
@@ -160,6 +199,7 @@ pub proof fn idle_weeks_add_nothing(lines: [Line], charge: Charge, start: Int, e
 
   decreases end - start
   claim pay_before(lines, charge, end) == pay_before(lines, charge, start)
+  claim exact_before(lines, charge, end) == exact_before(lines, charge, start)
   claim owed_before(lines, charge, end) == owed_before(lines, charge, start)
   claim every week in start..end { not reaches_ceiling(lines, charge, week) }
   claim every department: Text {
@@ -177,6 +217,7 @@ pub proof fn only_weekly_pay_matters(a: [Line], b: [Line], charge: Charge, end: 
   require every week in 0..end { pay_in(a, charge, week) == pay_in(b, charge, week) }
   decreases end
   claim pay_before(a, charge, end) == pay_before(b, charge, end)
+  claim exact_before(a, charge, end) == exact_before(b, charge, end)
   claim owed_before(a, charge, end) == owed_before(b, charge, end)
 
   if end > 0 { only_weekly_pay_matters(a, b, charge, end - 1) }

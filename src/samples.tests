@@ -1,15 +1,30 @@
 // Short ways to write lines and charges in tests, and small ones for tests to generate.
 import ./budget { Kind, Line }
 import ./money { Amount, Money, Percent }
-import ./rates { Ceiling, Charge }
+import ./rates { Charge, Limit, Rate }
 import ./weeks { Week }
 
 pub fn wages(person: Str, department: Str, first_week: Week, last_week: Week, pay: Amount) -> Line {
   Line { person, department, job: "", kind: :wages, first_week, last_week, weekly_pay: pay }
 }
 
+pub type Ceiling = unlimited | weekly(Limit) | production(Limit)
+
+// A charge with one rate, which is always in force.
 pub fn charge(percent: Percent, ceiling: Ceiling) -> Charge {
-  Charge { name: "Pension", percent, ceiling, includes_rentals: false }
+  match ceiling {
+    :unlimited => changing(none, [Rate { percent }])
+    :weekly(limit) => changing(:week, [Rate { percent, ceiling: limit }])
+    :production(limit) => changing(:production, [Rate { percent, ceiling: limit }])
+  }
+}
+
+pub fn changing(per: rates.Period?, rates_given: [Rate]) -> Charge {
+  Charge { name: "Pension", rates: rates_given, per, includes_rentals: false }
+}
+
+pub fn rate(first_week: Week?, percent: Percent, ceiling: Limit? = none) -> Rate {
+  Rate { first_week, percent, ceiling }
 }
 
 // Few names, few weeks and small amounts make lines overlap, reach ceilings and need rounding.

@@ -289,7 +289,7 @@ test "an amount is read as written with up to two digits after the point, and re
   }
 
   expect fraction.size <= 2
-  (:weekly(limit) | :production(limit)) = charges[0].ceiling else panic("there's a ceiling")
+  limit = charges[0].rates[0].ceiling else panic("there's a ceiling")
   found: Money = if is_ceiling { limit } else { lines[0].weekly_pay }
   expect "{found}" == "{Int(whole) + 1}.{fraction.pad_end(2, '0')}"
 }
