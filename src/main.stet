@@ -16,7 +16,7 @@ import ./sheet { Invalid }
 // departments were overcharged or undercharged.
 data Options {
   budget: cli.File,  // a CSV of person,department,job,kind,start,weeks,weekly_pay[,union]
-  rates: cli.File,   // a CSV of charge,percent,ceiling,per,rentals[,union][,notes]
+  rates: cli.File,   // a CSV of charge,percent,ceiling,per,rentals[,union][,notes][,from]
   flat: Percent,     // the flat percentage of wages that the budget allowed for charges
 }
 

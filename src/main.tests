@@ -148,10 +148,10 @@ test "the old function's answer changes only the estimates" with scenarios {
   })
 }
 
-fn expect_outcome(budget_text: Str, rates_text: Str, expected: CommandResult) {
+fn expect_outcome(budget_text: Str, rates_text: Str, expected: CommandResult, options: Str = "") {
   files = [("budget.csv", budget_text.bytes), ("rates.csv", rates_text.bytes)]
   scenarios.run(main, autostart: false, files: files, () => {
-    expect run_command("budget.csv rates.csv --flat 20") == expected
+    expect run_command("budget.csv rates.csv --flat 20 {options}".trim()) == expected
   })
 }
 
@@ -170,7 +170,7 @@ test "a union column that's headed Unions is refused, in either file" with scena
   (heading, message) = each(
     (
       "Unions",
-      `rates.csv: the heading "Unions" isn't one of charge, percent, ceiling, per, rentals, union, notes`,
+      `rates.csv: the heading "Unions" isn't one of charge, percent, ceiling, per, rentals, union, notes, from`,
     ),
     ("union", "budget.csv: there's no union column"),
   )
@@ -304,4 +304,66 @@ test "a point between the thousands is refused, in a ceiling or a weekly pay" wi
     "charge,percent,ceiling,per,rentals\nPension,10,{ceiling},excluded\n",
     refused("{place}: has more than two digits after the point: write seven thousand as 7000"),
   )
+}
+
+test "a rate and its ceiling rise as someone moves to another department" with scenarios {
+  budget_text = """
+    person,department,job,kind,start,weeks,weekly_pay
+    Ann,Art,Prep,wages,2027-03-01,4,2000
+    Ann,Camera,Shoot,wages,2027-03-29,4,2000
+
+    """
+
+  rates_text = """
+    charge,percent,ceiling,per,rentals,from
+    Health,12,11000,production,excluded,2027-03-31
+    health,10,5000,production,excluded,
+
+    """
+
+  expected = """
+    Departments, against the flat 20% of wages
+    Department      Wages  Rentals  Charges  Estimate  Result
+    Art          8,000.00     0.00   500.00  1,600.00  overcharged by 1,100.00
+    Camera       8,000.00     0.00   360.00  1,600.00  overcharged by 1,240.00
+    Film total  16,000.00     0.00   860.00  3,200.00  overcharged by 2,340.00
+
+    Departments, against the old function
+    Department      Wages  Rentals  Charges  Estimate  Result
+    Art          8,000.00     0.00   500.00    500.00  exact
+    Camera       8,000.00     0.00   360.00    960.00  overcharged by 600.00
+    Film total  16,000.00     0.00   860.00  1,460.00  overcharged by 600.00
+
+    People, against the old function
+    Person          Wages  Rentals  Charges  Estimate  Result
+    Ann         16,000.00     0.00   860.00  1,460.00  overcharged by 600.00
+    Film total  16,000.00     0.00   860.00  1,460.00  overcharged by 600.00
+
+    Ceilings reached
+    Person  Charge           Ceiling  Reached in the week of
+    Ann     Health   5,000.00 in all  2027-03-15
+    Ann     Health  11,000.00 in all  2027-04-05
+
+    """
+
+  expect_outcome(budget_text, rates_text, CommandResult { stdout: expected })
+}
+
+test "two rows of a charge that start in one week are refused" with scenarios {
+  budget_text = """
+    person,department,job,kind,start,weeks,weekly_pay
+    Ann,Camera,Operator,wages,2027-03-01,4,2000
+
+    """
+
+  rates_text = """
+    charge,percent,ceiling,per,rentals,from
+    Pension,9,,,excluded,2027-03-14
+    Accident,3,,,included,
+    Pension,8,,,excluded,2027-03-08
+
+    """
+
+  expected = refused("rates.csv: line 4: Pension is listed twice for the week of 2027-03-08")
+  expect_outcome(budget_text, rates_text, expected)
 }

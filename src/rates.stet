@@ -1,5 +1,6 @@
 // The employer's charges, as the rates file gives them.
 import csv
+import time { Date }
 import ./money { Amount, Money, Percent }
 import ./rules
 import ./sheet { Invalid }
@@ -51,6 +52,7 @@ data Row {
   rentals: Rentals,
   union: Text?,
   notes: Text?,  // This is only for whoever keeps the file.
+  from: Date?,
 }
 
 Row is csv.Csv
@@ -73,26 +75,60 @@ fn Row.read_ceiling(self) -> Limit? {
   amount
 }
 
+fn Row.read_first_week(self) -> Week? {
+  weeks.week_of(try @from)
+    else fail Invalid { message: "from: its week must fall in the years 0 to 9999" }
+}
+
+fn Row.read_rate(self) -> Rate {
+  Rate { first_week: @read_first_week(), percent: @percent, ceiling: @read_ceiling() }
+}
+
+fn Row.read_union(self) -> Text? { sheet.key_unless_blank(@union else "") }
+
+// Adds the rate from another of the charge's rows, which may differ only in percent and ceiling.
+fn Charge.add_row(edit self, row: Row) {
+  first_week = row.read_first_week()
+  if @rates.any(rate => rate.first_week == first_week) {
+    when: Text = first_week.map(week => " for the week of {weeks.monday_of(week)}") else ""
+    fail Invalid { message: "{row.charge} is listed twice{when}" }
+  }
+
+  rate = row.read_rate()
+  for (column, is_same) in [
+    ("per", row.per == @per),
+    ("rentals", (row.rentals is :included) == @includes_rentals),
+    ("union", row.read_union() == @union),
+  ] {
+    if not is_same {
+      fail Invalid { message: "{column}: must be the same in each row of {@name}" }
+    }
+  }
+
+  @rates.push(rate)
+}
+
+// A charge takes its spelling and its place from its first row.
 pub fn read(text: Str) -> List<Charge> {
   // If other columns were ignored, a misspelled union heading would put its charges on everyone.
   columns = sheet.Columns {
-    optional: ["union", "notes"],
+    optional: ["union", "notes", "from"],
     amounts: ["ceiling"],
     allows_others: false,
   }
 
-  var charges = List<Charge>(), names = Set<Text>()
+  var charges = Map<Text, Charge>()
   sheet.each_row<Row>(text, columns, row => {
     key = sheet.key_unless_blank(row.charge) else fail Invalid { message: "the charge has no name" }
-    if not names.add(key) { fail Invalid { message: "{row.charge} is listed twice" } }
-    charges.push(Charge {
+    if edit charges.get(key) is some(charge) { return charge.add_row(row) }
+    charges[key] = Charge {
       name: row.charge,
-      rates: [Rate { percent: row.percent, ceiling: row.read_ceiling() }],
+      rates: [row.read_rate()],
       per: row.per,
       includes_rentals: row.rentals is :included,
-      union: sheet.key_unless_blank(row.union else ""),
-    })
+      union: row.read_union(),
+    }
   })
 
-  charges
+  charges.values()
 }

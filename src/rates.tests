@@ -1,4 +1,4 @@
-import ./samples { charge }
+import ./samples { charge, rate }
 
 const header = "charge,percent,ceiling,per,rentals\n"
 
@@ -53,11 +53,47 @@ test "any other heading is refused, and named as it was typed" {
   heading = each("Note", " Trade  UNION ", "weekly_pay", "union.", "?")
   known = header.trim()
   expect refusal(each("{heading},{known}", "{known},union,notes,{heading}"))
-    == "the heading \"{heading}\" isn't one of charge, percent, ceiling, per, rentals, union, notes"
+    == "the heading \"{heading}\" isn't one of charge, percent, ceiling, per, rentals, union, notes, from"
 }
 
 test "the notes, and a column with a blank heading, are ignored whatever they hold" {
   heading = each("notes", " NOTES\u{200b}", "", " ", "\u{a0}")
   expect read("{header.trim()},{heading}\nCover,3,,,included,{each("", "Guild", "7.000")}")
     == read(header + "Cover,3,,,included")
+}
+
+const dated_header = "charge,percent,ceiling,per,rentals,union,from\n"
+
+test "a charge's rows come in any order, and the first gives its spelling and place" {
+  rows = """
+    Health,12,900,week,excluded,Guild,0000-01-23
+    Cover,3,,,included,,
+    HEALTH,10,500,week,excluded,guild,
+    health,11,500,week,excluded,GUILD,0000-01-03
+    """
+
+  charges = read(dated_header + rows)
+  expect charges.map(found => found.name) == ["Health", "Cover"]
+  expect charges[0].rates == [rate(2, 12, 900), rate(none, 10, 500), rate(0, 11, 500)]
+}
+
+test "two rows of a charge that clash are refused, at the one further down" {
+  above = "A,1,5,week,included,,2027-03-14\nA,1,5,week,included,,\nB,1,,,included,,\n"
+  (row, reason) = each(
+    ("a,2,6,week,included,,2027-03-08", "a is listed twice for the week of 2027-03-08"),
+    ("a,2,6,week,included,,", "a is listed twice"),
+    ("a,1,5,production,included,,2027-03-15", "per: must be the same in each row of A"),
+    ("a,1,,,included,,2027-03-15", "per: must be the same in each row of A"),
+    ("b,1,5,production,included,,2027-03-15", "per: must be the same in each row of B"),
+    ("a,1,5,week,excluded,,2027-03-15", "rentals: must be the same in each row of A"),
+    ("a,1,5,week,included,guild,2027-03-15", "union: must be the same in each row of A"),
+    ("a,1,,week,included,,2027-03-15", "per is given, but the ceiling is blank"),
+  )
+
+  expect refusal(dated_header + above + row) == "line 5: {reason}"
+}
+
+test "a from date has to be a date in the calendar" {
+  date = each("2027-02-30", "1/3/2027", "soon", "0000-01-02")
+  expect refusal(dated_header + "A,1,,,included,,{date}").starts_with("line 2: from: ")
 }

@@ -138,6 +138,11 @@ fn ceilings_reached(capped: Costing) -> Text {
   "Ceilings reached\n" + unicode.format_table(rows, [:left, :left, :right])
 }
 
+// A charge stays in force once it has started, so a line's last week settles this.
+fn is_charged(line: Line, charge: Charge) -> Bool {
+  ceilings.applies_to(charge, line) and charge.rate_in(line.last_week) is not none
+}
+
 pub fn write(
   lines: [Line],
   charges: [Charge],
@@ -163,8 +168,8 @@ pub fn write(
     ceilings_reached(capped),
   ]
 
-  // One of these may have a misspelled union.
-  unused = charges.filter(charge => not lines.any(line => ceilings.applies_to(charge, line)))
+  // One of these may have a misspelled union, or a mistyped from date.
+  unused = charges.filter(charge => not lines.any(line => is_charged(line, charge)))
   if not unused.is_empty() {
     names = unicode.format_table(unused.map(charge => [charge.name]), [])
     sections.push("Charges that apply to no line\n{names}")

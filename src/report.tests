@@ -121,6 +121,13 @@ test "a union's charge is listed at the end only if it applies to no line" {
     .ends_with("\nCharges that apply to no line\nHealth\n")
 }
 
+test "so is a charge that starts after the last line that it covers" {
+  lines = [wages("Ann", "Art", 1, 2, 100), Line { ..wages("Ann", "Art", 1, 9, 5), kind: :rental }]
+  expect report_on(lines, [changing(none, [rate(2, 1)])], [0, 0], 0).ends_with("a ceiling.\n")
+  expect report_on(lines, [changing(none, [rate(3, 1)])], [0, 0], 0)
+    .ends_with("\nCharges that apply to no line\nPension\n")
+}
+
 test "the largest budget that's accepted is shared out and printed" {
   charges = [charge(100, :unlimited)]
   lines = budget.read(
