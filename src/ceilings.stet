@@ -3,6 +3,7 @@ import ./budget { Line }
 import ./money { Amount, Money, Unrounded, exact_percent_of, rounded }
 import ./rates { Charge, Rate }
 import ./rules
+import ./tax_years { YearStart, year_of }
 import ./weeks { Week, week_count }
 
 // What one charge comes to for one person.
@@ -70,9 +71,10 @@ fn ToDate.plus_week(self, pay: Amount, rate: Rate) -> ToDate {
 }
 
 // Whether a ceiling starts again after one week, by the time of a later one.
-fn restarts_between(charge: Charge, earlier: Week, later: Week) -> Bool {
+fn restarts_between(charge: Charge, year_start: YearStart, earlier: Week, later: Week) -> Bool {
   match charge.per {
     some(:week) => earlier != later
+    some(:year) => year_of(earlier, year_start) != year_of(later, year_start)
     some(:production) | none => false
   }
 }
@@ -119,33 +121,33 @@ fn share_out(edit by_department: Map<Text, Money>, due: Amount, pay: Map<Text, M
 }
 
 // The lines are all of one person's, in any order of weeks.
-pub fn assess(lines: [Line], charge: Charge) -> Assessment {
+pub fn assess(lines: [Line], charge: Charge, year_start: YearStart = YearStart {}) -> Assessment {
   // All pay under the ceiling is charged and none above it, and departments bear the whole charge.
-  claim result.total.units == rules.owed(lines, charge)
+  claim result.total.units == rules.owed(lines, charge, year_start)
   claim rules.cents_in(result.by_department) == result.total.units
   claim rules.are_departments_in(result.by_department, lines)
 
   // Each department bears its own part of each week's charge, to the cent below or above.
   claim every department: Text {
-    rules.share(department, lines, charge, :down)
+    rules.share(department, lines, charge, year_start, :down)
       <= rules.cents_for(department, result.by_department)
-      <= rules.share(department, lines, charge, :up)
+      <= rules.share(department, lines, charge, year_start, :up)
   }
 
   // A week is listed exactly when the pay reaches the ceiling in it.
-  claim rules.are_weeks_reached(result.weeks_reached, lines, charge)
+  claim rules.are_weeks_reached(result.weeks_reached, lines, charge, year_start)
 
   var assessment = Assessment {}, to_date = ToDate {}, week = next_week_worked(lines, 0)
-  proof rules.idle_weeks_add_nothing(lines, charge, 0, week)
+  proof rules.idle_weeks_add_nothing(lines, charge, year_start, 0, week)
   while week < week_count {
-    invariant to_date.pay.units == rules.pay_before(lines, charge, week)
-    invariant to_date.charge == rules.exact_before(lines, charge, week)
-    invariant assessment.total.units == rules.owed_before(lines, charge, week)
+    invariant to_date.pay.units == rules.pay_before(lines, charge, year_start, week)
+    invariant to_date.charge == rules.exact_before(lines, charge, year_start, week)
+    invariant assessment.total.units == rules.owed_before(lines, charge, year_start, week)
     invariant every reached in assessment.weeks_reached { reached < week }
     invariant every department: Text {
-      rules.share_before(department, lines, charge, week, :down)
+      rules.share_before(department, lines, charge, year_start, week, :down)
         <= rules.cents_for(department, assessment.by_department)
-        <= rules.share_before(department, lines, charge, week, :up)
+        <= rules.share_before(department, lines, charge, year_start, week, :up)
     }
 
     if charge.rate_in(week) is some(rate) {
@@ -164,8 +166,11 @@ pub fn assess(lines: [Line], charge: Charge) -> Assessment {
     }
 
     next = next_week_worked(lines, week + 1)
-    proof rules.idle_weeks_add_nothing(lines, charge, week + 1, next)
-    if next < week_count and restarts_between(charge, week, next) { to_date = ToDate {} }
+    proof rules.idle_weeks_add_nothing(lines, charge, year_start, week + 1, next)
+    if next < week_count and restarts_between(charge, year_start, week, next) {
+      to_date = ToDate {}
+    }
+
     week = next
   }
 

@@ -99,3 +99,21 @@ test "the charge to date is rounded across all of a charge's rates" {
   expect assess(lines, changing(none, [rate(none, 5), rate(2, 15)])).total == 0.02
   expect assess(lines, changing(:week, [rate(none, 5, 1), rate(2, 15, 1)])).total == 0.03
 }
+
+// Week 51 starts on 0000-12-25, and week 52 on 0001-01-01.
+test "a yearly ceiling restarts in the week that holds the year's first day" {
+  lines = [wages("Ann", "Art", 50, 55, 1000)]
+  yearly = charge(10, :yearly(2000))
+  expect assess(lines, yearly).total == 400
+  expect assess(lines, yearly, YearStart { day: each(1, 7) }).weeks_reached == [51, 53]
+  expect assess(lines, yearly, YearStart { day: 8 }).weeks_reached == [51, 54]
+  expect assess(lines, yearly, YearStart { month: 4, day: 6 }).total == 200
+  expect assess(lines, charge(10, :production(2000))).total == 200
+}
+
+test "it restarts while someone is away too, and so does the rounding" {
+  lines = [0, 51, 200].map(week => wages("Ann", "Art", week, week, 0.10))
+  found = assess(lines, charge(5, :yearly(0.20)))
+  expect found.total == 0.02 and found.weeks_reached == [51]
+  expect assess(lines[1..], charge(5, :yearly(0.20))).total == 0.02
+}

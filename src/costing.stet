@@ -5,6 +5,7 @@ import ./money { Money }
 import ./rates { Charge }
 import ./rules
 import ./sheet
+import ./tax_years { YearStart }
 import ./weeks { Week }
 
 // The weeks in which a person's pay reaches a charge's ceiling. There's at least one.
@@ -28,11 +29,16 @@ pub spec fn Costing.has_only_names_in(self, lines: [Line]) -> Bool {
 }
 
 // Each department bears its own part of what these people owe.
-spec fn Costing.is_fairly_shared(self, lines: [Line], charges: [Charge]) -> Bool {
+spec fn Costing.is_fairly_shared(
+  self,
+  lines: [Line],
+  charges: [Charge],
+  year_start: YearStart,
+) -> Bool {
   every department: Text {
-    rules.borne_by(department, @by_person.keys(), lines, charges, :down)
+    rules.borne_by(department, @by_person.keys(), lines, charges, year_start, :down)
       <= rules.cents_for(department, @by_department)
-      <= rules.borne_by(department, @by_person.keys(), lines, charges, :up)
+      <= rules.borne_by(department, @by_person.keys(), lines, charges, year_start, :up)
   }
 }
 
@@ -67,21 +73,27 @@ fn add_shares(edit totals: Map<Text, Money>, shares: Map<Text, Money>) {
   }
 }
 
-fn Costing.add_person(edit self, person: Str, own_lines: [Line], charges: [Charge]) {
+fn Costing.add_person(
+  edit self,
+  person: Str,
+  own_lines: [Line],
+  charges: [Charge],
+  year_start: YearStart,
+) {
   proved require @is_balanced() and not @by_person.has(person)
   claim @is_balanced()
   claim @by_person.get(person) is some(amount)
-    and amount.units == charges.sum(charge => rules.owed(own_lines, charge))
+    and amount.units == charges.sum(charge => rules.owed(own_lines, charge, year_start))
   claim every other: Text {
     other == person or @by_person.get(other) == (old @by_person).get(other)
   }
 
   claim @by_person.keys() == (old @by_person).keys() + [person]
   claim every department: Text {
-    rules.shares(department, own_lines, charges, :down)
+    rules.shares(department, own_lines, charges, year_start, :down)
       <= rules.cents_for(department, @by_department)
         - rules.cents_for(department, old @by_department)
-      <= rules.shares(department, own_lines, charges, :up)
+      <= rules.shares(department, own_lines, charges, year_start, :up)
   }
 
   claim every department, _ in @by_department {
@@ -91,42 +103,48 @@ fn Costing.add_person(edit self, person: Str, own_lines: [Line], charges: [Charg
   claim every name: Text {
     charges_listed(@reached, name)
       == charges_listed(old @reached, name)
-        + if name == person { rules.charges_reached(own_lines, charges) } else { [] }
+        + if name == person { rules.charges_reached(own_lines, charges, year_start) } else { [] }
   }
 
   claim every found in @reached {
     (old @reached).has(found)
-      or (found.person == person and rules.are_weeks_reached(found.weeks, own_lines, found.charge))
+      or (found.person == person
+        and rules.are_weeks_reached(found.weeks, own_lines, found.charge, year_start))
   }
 
   var owed: Money = 0
   for at, charge in charges {
-    invariant owed.units == charges[..at].sum(done => rules.owed(own_lines, done))
+    invariant owed.units == charges[..at].sum(done => rules.owed(own_lines, done, year_start))
     invariant every department: Text {
-      rules.shares(department, own_lines, charges[..at], :down)
+      rules.shares(department, own_lines, charges[..at], year_start, :down)
         <= rules.cents_for(department, @by_department)
           - rules.cents_for(department, old @by_department)
-        <= rules.shares(department, own_lines, charges[..at], :up)
+        <= rules.shares(department, own_lines, charges[..at], year_start, :up)
     }
 
     invariant every name: Text {
       charges_listed(@reached, name)
         == charges_listed(old @reached, name)
-          + if name == person { rules.charges_reached(own_lines, charges[..at]) } else { [] }
+          + if name == person {
+            rules.charges_reached(own_lines, charges[..at], year_start)
+          } else {
+            []
+          }
     }
 
     invariant every found in @reached {
       (old @reached).has(found)
         or (found.person == person
-          and rules.are_weeks_reached(found.weeks, own_lines, found.charge))
+          and rules.are_weeks_reached(found.weeks, own_lines, found.charge, year_start))
     }
 
-    assessment = ceilings.assess(own_lines, charge)
+    assessment = ceilings.assess(own_lines, charge, year_start)
     owed += assessment.total
     add_shares(edit @by_department, assessment.by_department)
     prove assessment.weeks_reached.is_empty()
-      or rules.reaches_ceiling(own_lines, charge, assessment.weeks_reached[0])
-    prove assessment.weeks_reached.is_empty() != rules.ever_reaches_ceiling(own_lines, charge)
+      or rules.reaches_ceiling(own_lines, charge, year_start, assessment.weeks_reached[0])
+    prove assessment.weeks_reached.is_empty()
+      != rules.ever_reaches_ceiling(own_lines, charge, year_start)
     if not assessment.weeks_reached.is_empty() {
       @reached.push(Reached { person, charge, weeks: assessment.weeks_reached })
     }
@@ -136,27 +154,32 @@ fn Costing.add_person(edit self, person: Str, own_lines: [Line], charges: [Charg
   @total += owed
 }
 
-pub fn cost(lines: [Line], charges: [Charge]) -> Costing {
+pub fn cost(lines: [Line], charges: [Charge], year_start: YearStart = YearStart {}) -> Costing {
   // Everyone in the budget owes what the rules say, and nobody else is charged.
   claim every person: Text {
     result.by_person.has(person) == lines.any(line => line.person == person)
   }
 
   claim every person, amount in result.by_person {
-    amount.units == rules.owed_by(person, lines, charges)
+    amount.units == rules.owed_by(person, lines, charges, year_start)
   }
 
   claim result.is_balanced() and result.has_only_names_in(lines)
-  claim result.is_fairly_shared(lines, charges)
+  claim result.is_fairly_shared(lines, charges, year_start)
 
   // Each ceiling that a person reaches is listed once, with its weeks, and no other is.
   claim every person: Text {
     charges_listed(result.reached, person)
-      == rules.charges_reached(rules.lines_of(person, lines), charges)
+      == rules.charges_reached(rules.lines_of(person, lines), charges, year_start)
   }
 
   claim every found in result.reached {
-    rules.are_weeks_reached(found.weeks, rules.lines_of(found.person, lines), found.charge)
+    rules.are_weeks_reached(
+      found.weeks,
+      rules.lines_of(found.person, lines),
+      found.charge,
+      year_start,
+    )
   }
 
   // Sorting keeps the order of the budget's lines from deciding which department gets an odd cent.
@@ -166,36 +189,51 @@ pub fn cost(lines: [Line], charges: [Charge]) -> Costing {
   for person, own_lines in lines_by_person {
     invariant costing.is_balanced()
     invariant rules.are_departments_in(costing.by_department, lines)
-    invariant costing.is_fairly_shared(lines, charges)
+    invariant costing.is_fairly_shared(lines, charges, year_start)
     invariant every name: Text {
       costing.by_person.has(name) == (lines_by_person.has(name) and not _rest.has(name))
     }
 
     invariant every name, amount in costing.by_person {
-      amount.units == rules.owed_by(name, lines, charges)
+      amount.units == rules.owed_by(name, lines, charges, year_start)
     }
 
     invariant every name: Text {
       charges_listed(costing.reached, name)
         == if costing.by_person.has(name) {
-          rules.charges_reached(rules.lines_of(name, lines), charges)
+          rules.charges_reached(rules.lines_of(name, lines), charges, year_start)
         } else {
           []
         }
     }
 
     invariant every found in costing.reached {
-      rules.are_weeks_reached(found.weeks, rules.lines_of(found.person, lines), found.charge)
+      rules.are_weeks_reached(
+        found.weeks,
+        rules.lines_of(found.person, lines),
+        found.charge,
+        year_start,
+      )
     }
 
-    proof rules.order_is_ignored(person, sorted, lines, charges)
+    proof rules.order_is_ignored(person, sorted, lines, charges, year_start)
     prove identical(own_lines, sorted.filter(line => line.person == person))
-    prove charges.sum(charge => rules.owed(own_lines, charge))
-      == rules.owed_by(person, sorted, charges)
-    proof rules.order_changes_no_share(own_lines, rules.lines_of(person, lines), charges)
-    proof rules.order_changes_no_week(own_lines, rules.lines_of(person, lines))
-    proof rules.order_changes_no_charge_reached(own_lines, rules.lines_of(person, lines), charges)
-    costing.add_person(person, own_lines, charges)
+    prove charges.sum(charge => rules.owed(own_lines, charge, year_start))
+      == rules.owed_by(person, sorted, charges, year_start)
+    proof rules.order_changes_no_share(
+      own_lines,
+      rules.lines_of(person, lines),
+      charges,
+      year_start,
+    )
+    proof rules.order_changes_no_week(own_lines, rules.lines_of(person, lines), year_start)
+    proof rules.order_changes_no_charge_reached(
+      own_lines,
+      rules.lines_of(person, lines),
+      charges,
+      year_start,
+    )
+    costing.add_person(person, own_lines, charges, year_start)
   }
 
   costing

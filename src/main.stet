@@ -1,4 +1,4 @@
-// fringes BUDGET RATES --flat PERCENT
+// fringes BUDGET RATES --flat PERCENT [--year-starts MM-DD]
 //
 // Reads the two files, works out the charges in the new way and the old, and prints the report.
 import cli
@@ -11,17 +11,22 @@ import ./old_method
 import ./rates
 import ./report
 import ./sheet { Invalid }
+import ./tax_years { YearStart }
 
 // Works out a film's employer charges for each person, up to each ceiling, and shows which
 // departments were overcharged or undercharged.
 data Options {
   budget: cli.File,  // a CSV of person,department,job,kind,start,weeks,weekly_pay[,union]
-  rates: cli.File,   // a CSV of charge,percent,ceiling,per,rentals[,union][,notes][,from]
-  flat: Percent,     // the flat percentage of wages that the budget allowed for charges
+  rates: cli.File,  // a CSV of charge,percent,ceiling,per,rentals[,union][,notes][,from]
+  flat: Percent,  // the flat percentage of wages that the budget allowed for charges
+  year_start: YearStart = YearStart {},  // the day on which each tax year starts
 }
 
 Options is cli.Cli {
-  budget as "BUDGET", rates as "RATES", flat as "--flat PERCENT"
+  budget as "BUDGET",
+  rates as "RATES",
+  flat as "--flat PERCENT",
+  year_start as "--year-starts MM-DD"
 }
 
 table Cause     | exit_code: u8 {
@@ -41,15 +46,16 @@ fn load<T: Owned>(file: cli.File, parse: fn(Str) -> T fails Invalid) -> T {
 }
 
 fn run(options: Options) {
-  // All that was read is costed.
-  claim before costing.cost(lines_costed, charges_costed) {
-    (any rates.read returned charges_read { charges_read == charges_costed })
+  // All that was read is costed, with the user's tax years.
+  claim before costing.cost(lines_costed, charges_costed, year_start) {
+    year_start == options.year_start
+      and (any rates.read returned charges_read { charges_read == charges_costed })
       and any budget.read returned lines_read { lines_read == lines_costed }
   }
 
   // The report gets the costing just as it was worked out, whatever the old function answered.
   claim before report.write(lines_shown, charges_shown, shown, _, _) {
-    any costing.cost(lines_costed, charges_costed) returned found {
+    any costing.cost(lines_costed, charges_costed, _) returned found {
       lines_costed == lines_shown and charges_costed == charges_shown and identical(found, shown)
     }
   }
@@ -69,7 +75,7 @@ fn run(options: Options) {
 
   charges = load(options.rates, text => rates.read(text))
   lines = load(options.budget, text => budget.read(text, charges))
-  capped = costing.cost(lines, charges)
+  capped = costing.cost(lines, charges, options.year_start)
   old_charges = old_method.ask(lines, charges) catch e {
     reason: Text = match e {
       :raised(message) => "failed: {message}"

@@ -367,3 +367,42 @@ test "two rows of a charge that start in one week are refused" with scenarios {
   expected = refused("rates.csv: line 4: Pension is listed twice for the week of 2027-03-08")
   expect_outcome(budget_text, rates_text, expected)
 }
+
+test "two rows of a charge that differ in per are refused" with scenarios {
+  budget_text = """
+    person,department,job,kind,start,weeks,weekly_pay
+    Ann,Camera,Operator,wages,2027-03-01,4,2000
+
+    """
+
+  rates_text = """
+    charge,percent,ceiling,per,rentals,from
+    Social,6,7000,production,excluded,
+    Social,6,7000,year,excluded,2027-03-15
+
+    """
+
+  expected = refused("rates.csv: line 3: per: must be the same in each row of Social")
+  expect_outcome(budget_text, rates_text, expected)
+}
+
+test "a tax year can't start on 29 February" with scenarios {
+  budget_text = """
+    person,department,job,kind,start,weeks,weekly_pay
+    Ann,Camera,Operator,wages,2027-03-01,4,2000
+
+    """
+
+  rates_text = """
+    charge,percent,ceiling,per,rentals
+    Social,6,7000,year,excluded
+
+    """
+
+  expected = CommandResult {
+    exit_code: 2,
+    stderr: "fringes: --year-starts must be a day that every year has, such as 04-06 (see --help)\n",
+  }
+
+  expect_outcome(budget_text, rates_text, expected, "--year-starts 02-29")
+}

@@ -10,6 +10,10 @@ test "it starts a weekly ceiling again too" {
   expect ask(lines, [charge(10, :weekly(1500))]) == [450, 100]
 }
 
+test "it takes a yearly ceiling for a production one" {
+  expect ask([wages("Ann", "Art", 40, 70, 2000)], [charge(6, :yearly(7000))]) == [420]
+}
+
 test "it charges a rental only where the rates include it" {
   rental = Line { ..wages("Ann", "Art", 1, 2, 100), kind: :rental }
   on_rentals = Charge { ..charge(3, :unlimited), includes_rentals: true }

@@ -7,6 +7,7 @@ import ./costing
 import ./money { Percent }
 import ./rates { Charge, Limit }
 import ./rules
+import ./tax_years { YearStart }
 import ./weeks { week_count }
 
 // Either part may move to another job or department.
@@ -35,14 +36,15 @@ pub proof fn splitting_changes_nothing(
   a: Line,
   b: Line,
   charges: [Charge],
+  year_start: YearStart,
   person: Text,
 ) {
   require at < before.size
   require is_part(a, before[at]) and is_part(b, before[at])
   require divides_the_pay(before[at], a, b) or divides_the_weeks(before[at], a, b)
   require is_permutation(after, before.without(at) + [a, b])
-  claim if costing.cost(before, charges) returns first
-      and costing.cost(after, charges) returns second {
+  claim if costing.cost(before, charges, year_start) returns first
+      and costing.cost(after, charges, year_start) returns second {
     second.by_person.get(person) == first.by_person.get(person)
   }
 
@@ -50,7 +52,7 @@ pub proof fn splitting_changes_nothing(
   own_before = before.filter(line => line.person == person)
   own_split = split.filter(line => line.person == person)
   prove every charge in charges {
-    rules.owed(own_before, charge) == rules.owed(own_split, charge)
+    rules.owed(own_before, charge, year_start) == rules.owed(own_split, charge, year_start)
   } by {
     prove every week in 0..week_count {
       rules.pay_in(own_before, charge, week) == rules.pay_in(own_split, charge, week)
@@ -59,13 +61,14 @@ pub proof fn splitting_changes_nothing(
     }
 
     // The split changes no week's pay, and charges depend on nothing else.
-    rules.only_weekly_pay_matters(own_before, own_split, charge, week_count)
+    rules.only_weekly_pay_matters(own_before, own_split, charge, year_start, week_count)
   }
 
-  rules.order_is_ignored(person, after, split, charges)
+  rules.order_is_ignored(person, after, split, charges, year_start)
 
   // So the person owes the same, and is still in the budget if they were before.
-  prove rules.owed_by(person, after, charges) == rules.owed_by(person, before, charges)
+  prove rules.owed_by(person, after, charges, year_start)
+    == rules.owed_by(person, before, charges, year_start)
   prove after.any(line => line.person == person) == before.any(line => line.person == person)
 }
 
@@ -115,24 +118,31 @@ spec fn is_at_most(charge: Charge, limit: Limit, percent: Percent) -> Bool {
 pub proof fn production_ceiling_holds(
   lines: [Line],
   charge: Charge,
+  year_start: YearStart,
   limit: Limit,
   percent: Percent,
 ) {
   require charge.per is some(:production) and is_at_most(charge, limit, percent)
-  claim if ceilings.assess(lines, charge) returns found {
+  claim if ceilings.assess(lines, charge, year_start) returns found {
     found.total.units * 1_000_000 <= limit.units * percent.units + 500_000
   }
 }
 
 // The same goes for each week that they work.
-pub proof fn weekly_ceiling_holds(lines: [Line], charge: Charge, limit: Limit, percent: Percent) {
+pub proof fn weekly_ceiling_holds(
+  lines: [Line],
+  charge: Charge,
+  year_start: YearStart,
+  limit: Limit,
+  percent: Percent,
+) {
   require charge.per is some(:week) and is_at_most(charge, limit, percent)
-  claim if ceilings.assess(lines, charge) returns found {
+  claim if ceilings.assess(lines, charge, year_start) returns found {
     found.total.units * 1_000_000
       <= weeks_worked(lines, week_count) * (limit.units * percent.units + 500_000)
   }
 
-  weekly_ceiling_holds_before(lines, charge, limit, percent, week_count)
+  weekly_ceiling_holds_before(lines, charge, year_start, limit, percent, week_count)
 }
 
 spec fn weeks_worked(lines: [Line], end: Int) -> Int {
@@ -142,17 +152,18 @@ spec fn weeks_worked(lines: [Line], end: Int) -> Int {
 proof fn weekly_ceiling_holds_before(
   lines: [Line],
   charge: Charge,
+  year_start: YearStart,
   limit: Limit,
   percent: Percent,
   end: Int,
 ) {
   require charge.per is some(:week) and is_at_most(charge, limit, percent)
   decreases end
-  claim rules.owed_before(lines, charge, end) * 1_000_000
+  claim rules.owed_before(lines, charge, year_start, end) * 1_000_000
     <= weeks_worked(lines, end) * (limit.units * percent.units + 500_000)
 
   if end > 0 {
-    weekly_ceiling_holds_before(lines, charge, limit, percent, end - 1)
+    weekly_ceiling_holds_before(lines, charge, year_start, limit, percent, end - 1)
   }
 }
 
@@ -164,12 +175,17 @@ spec fn pays_toward(department: Str, lines: [Line], charge: Charge) -> Bool {
 
 // A department bears none of a person's charge unless it paid them something that the charge
 // covers.
-pub proof fn only_employers_bear_a_charge(department: Text, lines: [Line], charge: Charge) {
-  claim if ceilings.assess(lines, charge) returns found {
+pub proof fn only_employers_bear_a_charge(
+  department: Text,
+  lines: [Line],
+  charge: Charge,
+  year_start: YearStart,
+) {
+  claim if ceilings.assess(lines, charge, year_start) returns found {
     pays_toward(department, lines, charge) or rules.cents_for(department, found.by_department) == 0
   }
 
-  shares_need_pay(department, lines, charge, week_count)
+  shares_need_pay(department, lines, charge, year_start, week_count)
 }
 
 // In a whole budget, no department is credited, and one whose pay no charge covers bears nothing.
@@ -177,12 +193,13 @@ pub proof fn no_share_is_negative_or_without_pay(
   department: Text,
   lines: [Line],
   charges: [Charge],
+  year_start: YearStart,
 ) {
-  claim if costing.cost(lines, charges) returns found {
+  claim if costing.cost(lines, charges, year_start) returns found {
     rules.cents_for(department, found.by_department) >= 0
   }
 
-  claim if costing.cost(lines, charges) returns found {
+  claim if costing.cost(lines, charges, year_start) returns found {
     charges.any(charge => pays_toward(department, lines, charge))
       or rules.cents_for(department, found.by_department) == 0
   }
@@ -190,29 +207,37 @@ pub proof fn no_share_is_negative_or_without_pay(
   prove every person: Text {
     own = lines.filter(line => line.person == person)
     every charge in charges {
-      rules.share(department, own, charge, :down) >= 0
+      rules.share(department, own, charge, year_start, :down) >= 0
         and (pays_toward(department, lines, charge)
-          or rules.share(department, own, charge, :up) == 0)
+          or rules.share(department, own, charge, year_start, :up) == 0)
     }
   } by {
     own = lines.filter(line => line.person == person)
     prove every charge in charges {
-      rules.share(department, own, charge, :down) >= 0
-        and (pays_toward(department, own, charge) or rules.share(department, own, charge, :up) == 0)
+      rules.share(department, own, charge, year_start, :down) >= 0
+        and (pays_toward(department, own, charge)
+          or rules.share(department, own, charge, year_start, :up) == 0)
     } by {
-      shares_need_pay(department, own, charge, week_count)
+      shares_need_pay(department, own, charge, year_start, week_count)
     }
   }
 }
 
-proof fn shares_need_pay(department: Str, lines: [Line], charge: Charge, end: Int) {
+proof fn shares_need_pay(
+  department: Str,
+  lines: [Line],
+  charge: Charge,
+  year_start: YearStart,
+  end: Int,
+) {
   decreases end
-  claim rules.share_before(department, lines, charge, end, :down) >= 0
+  claim rules.share_before(department, lines, charge, year_start, end, :down) >= 0
   claim pays_toward(department, lines, charge)
-    or rules.share_before(department, lines, charge, end, :up) == 0
+    or rules.share_before(department, lines, charge, year_start, end, :up) == 0
 
   if end > 0 {
-    shares_need_pay(department, lines, charge, end - 1)
-    prove rules.owed_before(lines, charge, end) >= rules.owed_before(lines, charge, end - 1)
+    shares_need_pay(department, lines, charge, year_start, end - 1)
+    prove rules.owed_before(lines, charge, year_start, end)
+      >= rules.owed_before(lines, charge, year_start, end - 1)
   }
 }

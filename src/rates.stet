@@ -15,7 +15,7 @@ pub data Rate {
   ceiling: Limit? = none,  // This limits the pay that's charged, and not the charge itself.
 }
 
-pub type Period = week | production
+pub type Period = week | year | production
 
 pub data Charge {
   name: Text,
@@ -69,7 +69,7 @@ fn Row.read_ceiling(self) -> Limit? {
   }
 
   if @per is none {
-    fail Invalid { message: "a ceiling needs per, which is week or production" }
+    fail Invalid { message: "a ceiling needs per, which is week, year or production" }
   }
 
   amount

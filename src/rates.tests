@@ -16,6 +16,8 @@ test "each kind of ceiling is read" {
   ]
 }
 
+expect read(header + "Pension,4,7000,year,excluded") == [charge(4, :yearly(7000))]
+
 test "a spreadsheet's headings, spaces, notes and empty rows are accepted" {
   text =
     "\u{feff}Rentals, Charge ,Notes,Percent,Ceiling,Per\r\n,,,,,\r\nincluded, Cover ,new, 3 ,,\r\n"
@@ -31,7 +33,7 @@ test "a doubtful rate is refused, with its line" {
   expect refusal("") == "there's no charge column"
   expect refusal("charge,percent,cap,per,rentals") == "there's no ceiling column"
   expect refusal(header + "A,1,5,,included")
-    == "line 2: a ceiling needs per, which is week or production"
+    == "line 2: a ceiling needs per, which is week, year or production"
   expect refusal(header + "A,1,,week,included") == "line 2: per is given, but the ceiling is blank"
   expect refusal(header + "A,1,0,week,included")
     == "line 2: the ceiling is 0: leave it blank if there's none"
@@ -41,7 +43,7 @@ test "a doubtful rate is refused, with its line" {
 }
 
 test "a cell that doesn't fit its column is refused" {
-  row = each("A,-1,,,included", "A,1,-5,week,included", "A,1,5,year,included", "A,1,,,", "A,1")
+  row = each("A,-1,,,included", "A,1,-5,week,included", "A,1,5,month,included", "A,1,,,", "A,1")
   expect refusal(header + row).starts_with("line 2: ")
 }
 

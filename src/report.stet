@@ -84,6 +84,7 @@ fn shown_comparison(heading: Str, comparison: Comparison) -> Text {
 fn shown_ceiling(limit: Limit, per: Period?) -> Text {
   match per {
     some(:week) => "{shown(limit)} a week"
+    some(:year) => "{shown(limit)} a year"
     some(:production) | none => "{shown(limit)} in all"
   }
 }

@@ -1,8 +1,10 @@
 // What a person owes, in cents, as the claims define it. None of this is built into the program,
 // and it calls none of the program's code, so that one slip can't change both.
+import time
 import ./budget { Line }
 import ./money { Money, Percent }
 import ./rates { Charge, Rate }
+import ./tax_years { YearStart }
 import ./weeks { Week, week_count }
 
 pub spec fn cents_in(amounts: Map<Text, Money>) -> Int {
@@ -54,38 +56,58 @@ pub spec fn pay_in(lines: [Line], charge: Charge, week: Int) -> Int {
   lines.sum(line => line_pay_in(line, charge, week))
 }
 
+// The last year whose first day is on or before the week's Sunday. Week 0 ends on 0000-01-09, which
+// is day -719,520, and the calendar's last week ends on 10000-01-02.
+pub spec fn tax_year(week: Int, start: YearStart) -> Int {
+  opaque
+  if week >= week_count - 1 {
+    return if start.month == 1 and start.day <= 2 { 10_000 } else { 9999 }
+  }
+
+  sunday = time.date_of_epoch_day(7 * max(week, 0) - 719_520)
+  if 32 * start.month + start.day <= 32 * sunday.month + sunday.day {
+    sunday.year
+  } else {
+    sunday.year - 1
+  }
+}
+
 // Whether pay to date, and the charge to date, start again from nothing in this week.
-pub spec fn restarts_in(charge: Charge, week: Int) -> Bool {
-  week <= 0 or charge.per is some(:week)
+pub spec fn restarts_in(charge: Charge, year_start: YearStart, week: Int) -> Bool {
+  match charge.per {
+    some(:week) => true
+    some(:year) => tax_year(week, year_start) != tax_year(week - 1, year_start)
+    some(:production) | none => false
+  }
 }
 
 // Pay to date as the week begins. It has the pay that was above a ceiling, but none from before the
 // charge was in force.
-pub spec fn pay_before(lines: [Line], charge: Charge, week: Int) -> Int {
+pub spec fn pay_before(lines: [Line], charge: Charge, year_start: YearStart, week: Int) -> Int {
   claim result >= 0
 
-  if week <= 0 or restarts_in(charge, week) { return 0 }
-  pay_before(lines, charge, week - 1)
+  if week <= 0 or restarts_in(charge, year_start, week) { return 0 }
+  pay_before(lines, charge, year_start, week - 1)
     + if rate_in(charge.rates, week - 1) is none { 0 } else { pay_in(lines, charge, week - 1) }
 }
 
 // The exact charge on a week's pay, in millionths of a cent. It's at that week's percent, so far as
 // pay to date stays within that week's ceiling.
-pub spec fn exact_in(lines: [Line], charge: Charge, week: Int) -> Int {
+pub spec fn exact_in(lines: [Line], charge: Charge, year_start: YearStart, week: Int) -> Int {
   claim result >= 0
 
   rate = rate_in(charge.rates, week) else return 0
   pay = pay_in(lines, charge, week)
   ceiling = rate.ceiling else return pay * rate.percent.units
-  min(pay, max(ceiling.units - pay_before(lines, charge, week), 0)) * rate.percent.units
+  min(pay, max(ceiling.units - pay_before(lines, charge, year_start, week), 0)) * rate.percent.units
 }
 
 // The exact charge to date as the week begins.
-pub spec fn exact_before(lines: [Line], charge: Charge, week: Int) -> Int {
+pub spec fn exact_before(lines: [Line], charge: Charge, year_start: YearStart, week: Int) -> Int {
   claim result >= 0
 
-  if week <= 0 or restarts_in(charge, week) { return 0 }
-  exact_before(lines, charge, week - 1) + exact_in(lines, charge, week - 1)
+  if week <= 0 or restarts_in(charge, year_start, week) { return 0 }
+  exact_before(lines, charge, year_start, week - 1) + exact_in(lines, charge, year_start, week - 1)
 }
 
 pub spec fn rounded(millionths: Int) -> Int { (millionths + 500_000) / 1_000_000 }
@@ -93,28 +115,30 @@ pub spec fn rounded(millionths: Int) -> Int { (millionths + 500_000) / 1_000_000
 pub spec fn rounded_percent(cents: Int, percent: Percent) -> Int { rounded(cents * percent.units) }
 
 // A week costs what it adds to the rounded charge to date.
-pub spec fn owed_in(lines: [Line], charge: Charge, week: Int) -> Int {
+pub spec fn owed_in(lines: [Line], charge: Charge, year_start: YearStart, week: Int) -> Int {
   claim result >= 0
 
-  before = exact_before(lines, charge, week)
-  rounded(before + exact_in(lines, charge, week)) - rounded(before)
+  before = exact_before(lines, charge, year_start, week)
+  rounded(before + exact_in(lines, charge, year_start, week)) - rounded(before)
 }
 
 // What one person's lines owe under one charge, for the weeks before this one.
-pub spec fn owed_before(lines: [Line], charge: Charge, week: Int) -> Int {
+pub spec fn owed_before(lines: [Line], charge: Charge, year_start: YearStart, week: Int) -> Int {
   if week <= 0 { return 0 }
-  owed_before(lines, charge, week - 1) + owed_in(lines, charge, week - 1)
+  owed_before(lines, charge, year_start, week - 1) + owed_in(lines, charge, year_start, week - 1)
 }
 
-pub spec fn owed(lines: [Line], charge: Charge) -> Int { owed_before(lines, charge, week_count) }
+pub spec fn owed(lines: [Line], charge: Charge, year_start: YearStart) -> Int {
+  owed_before(lines, charge, year_start, week_count)
+}
 
 pub spec fn lines_of(person: Str, lines: [Line]) -> [Line] {
   lines.filter(line => line.person == person)
 }
 
 // What one person in a whole budget owes under all of the charges.
-pub spec fn owed_by(person: Str, lines: [Line], charges: [Charge]) -> Int {
-  charges.sum(charge => owed(lines_of(person, lines), charge))
+pub spec fn owed_by(person: Str, lines: [Line], charges: [Charge], year_start: YearStart) -> Int {
+  charges.sum(charge => owed(lines_of(person, lines), charge, year_start))
 }
 
 pub spec fn department_pay_in(department: Str, lines: [Line], charge: Charge, week: Int) -> Int {
@@ -140,24 +164,37 @@ pub spec fn share_before(
   department: Str,
   lines: [Line],
   charge: Charge,
+  year_start: YearStart,
   week: Int,
   rounding: Rounding,
 ) -> Int {
   if week <= 0 { return 0 }
-  share_before(department, lines, charge, week - 1, rounding) + prorated(
-    owed_in(lines, charge, week - 1),
+  share_before(department, lines, charge, year_start, week - 1, rounding) + prorated(
+    owed_in(lines, charge, year_start, week - 1),
     department_pay_in(department, lines, charge, week - 1),
     pay_in(lines, charge, week - 1),
     rounding,
   )
 }
 
-pub spec fn share(department: Str, lines: [Line], charge: Charge, rounding: Rounding) -> Int {
-  share_before(department, lines, charge, week_count, rounding)
+pub spec fn share(
+  department: Str,
+  lines: [Line],
+  charge: Charge,
+  year_start: YearStart,
+  rounding: Rounding,
+) -> Int {
+  share_before(department, lines, charge, year_start, week_count, rounding)
 }
 
-pub spec fn shares(department: Str, lines: [Line], charges: [Charge], rounding: Rounding) -> Int {
-  charges.sum(charge => share(department, lines, charge, rounding))
+pub spec fn shares(
+  department: Str,
+  lines: [Line],
+  charges: [Charge],
+  year_start: YearStart,
+  rounding: Rounding,
+) -> Int {
+  charges.sum(charge => share(department, lines, charge, year_start, rounding))
 }
 
 // A department's share of all that these people in a whole budget owe.
@@ -166,71 +203,106 @@ pub spec fn borne_by(
   people: [Text],
   lines: [Line],
   charges: [Charge],
+  year_start: YearStart,
   rounding: Rounding,
 ) -> Int {
-  people.sum(person => shares(department, lines_of(person, lines), charges, rounding))
+  people.sum(person => shares(department, lines_of(person, lines), charges, year_start, rounding))
 }
 
-pub spec fn reaches_ceiling(lines: [Line], charge: Charge, week: Int) -> Bool {
+pub spec fn reaches_ceiling(
+  lines: [Line],
+  charge: Charge,
+  year_start: YearStart,
+  week: Int,
+) -> Bool {
   ceiling = rate_in(charge.rates, week)?.ceiling else return false
-  before = pay_before(lines, charge, week)
+  before = pay_before(lines, charge, year_start, week)
   before < ceiling.units <= before + pay_in(lines, charge, week)
 }
 
 // Whether these are just the weeks in which the pay reaches the ceiling, in order and each once.
-pub spec fn are_weeks_reached(listed: [Week], lines: [Line], charge: Charge) -> Bool {
-  (every week in 0..week_count { listed.has(week) == reaches_ceiling(lines, charge, week) })
-    and every at in 1..listed.size { listed[at - 1] < listed[at] }
+pub spec fn are_weeks_reached(
+  listed: [Week],
+  lines: [Line],
+  charge: Charge,
+  year_start: YearStart,
+) -> Bool {
+  (every week in 0..week_count {
+    listed.has(week) == reaches_ceiling(lines, charge, year_start, week)
+  }) and every at in 1..listed.size { listed[at - 1] < listed[at] }
 }
 
-pub spec fn ever_reaches_ceiling(lines: [Line], charge: Charge) -> Bool {
-  any week in 0..week_count { reaches_ceiling(lines, charge, week) }
+pub spec fn ever_reaches_ceiling(lines: [Line], charge: Charge, year_start: YearStart) -> Bool {
+  any week in 0..week_count { reaches_ceiling(lines, charge, year_start, week) }
 }
 
-pub spec fn charges_reached(lines: [Line], charges: [Charge]) -> [Charge] {
-  charges.filter(charge => ever_reaches_ceiling(lines, charge))
+pub spec fn charges_reached(lines: [Line], charges: [Charge], year_start: YearStart) -> [Charge] {
+  charges.filter(charge => ever_reaches_ceiling(lines, charge, year_start))
 }
 
-pub proof fn idle_weeks_add_nothing(lines: [Line], charge: Charge, start: Int, end: Int) {
+pub proof fn idle_weeks_add_nothing(
+  lines: [Line],
+  charge: Charge,
+  year_start: YearStart,
+  start: Int,
+  end: Int,
+) {
   require 0 <= start <= end
   require every line in lines {
     line.last_week < start or end <= line.first_week or start == end
   }
 
   decreases end - start
-  claim pay_before(lines, charge, end) == pay_before(lines, charge, start)
-  claim exact_before(lines, charge, end) == exact_before(lines, charge, start)
-  claim owed_before(lines, charge, end) == owed_before(lines, charge, start)
-  claim every week in start..end { not reaches_ceiling(lines, charge, week) }
+  claim pay_before(lines, charge, year_start, end) == pay_before(lines, charge, year_start, start)
+  claim exact_before(lines, charge, year_start, end)
+    == exact_before(lines, charge, year_start, start)
+  claim owed_before(lines, charge, year_start, end) == owed_before(lines, charge, year_start, start)
+  claim every week in start..end { not reaches_ceiling(lines, charge, year_start, week) }
   claim every department: Text {
     every rounding: Rounding {
-      share_before(department, lines, charge, end, rounding)
-        == share_before(department, lines, charge, start, rounding)
+      share_before(department, lines, charge, year_start, end, rounding)
+        == share_before(department, lines, charge, year_start, start, rounding)
     }
   }
 
-  if start < end { idle_weeks_add_nothing(lines, charge, start, end - 1) }
+  if start < end {
+    idle_weeks_add_nothing(lines, charge, year_start, start, end - 1)
+  }
 }
 
 // Two sets of lines that pay the same in every week owe the same.
-pub proof fn only_weekly_pay_matters(a: [Line], b: [Line], charge: Charge, end: Int) {
+pub proof fn only_weekly_pay_matters(
+  a: [Line],
+  b: [Line],
+  charge: Charge,
+  year_start: YearStart,
+  end: Int,
+) {
   require every week in 0..end { pay_in(a, charge, week) == pay_in(b, charge, week) }
   decreases end
-  claim pay_before(a, charge, end) == pay_before(b, charge, end)
-  claim exact_before(a, charge, end) == exact_before(b, charge, end)
-  claim owed_before(a, charge, end) == owed_before(b, charge, end)
+  claim pay_before(a, charge, year_start, end) == pay_before(b, charge, year_start, end)
+  claim exact_before(a, charge, year_start, end) == exact_before(b, charge, year_start, end)
+  claim owed_before(a, charge, year_start, end) == owed_before(b, charge, year_start, end)
 
-  if end > 0 { only_weekly_pay_matters(a, b, charge, end - 1) }
+  if end > 0 { only_weekly_pay_matters(a, b, charge, year_start, end - 1) }
 }
 
-pub proof fn order_is_ignored(person: Str, a: [Line], b: [Line], charges: [Charge]) {
+pub proof fn order_is_ignored(
+  person: Str,
+  a: [Line],
+  b: [Line],
+  charges: [Charge],
+  year_start: YearStart,
+) {
   require is_permutation(a, b)
-  claim owed_by(person, a, charges) == owed_by(person, b, charges)
+  claim owed_by(person, a, charges, year_start) == owed_by(person, b, charges, year_start)
 
   own_a = a.filter(line => line.person == person)
   own_b = b.filter(line => line.person == person)
-  prove every charge in charges { owed(own_a, charge) == owed(own_b, charge) } by {
-    only_weekly_pay_matters(own_a, own_b, charge, week_count)
+  prove every charge in charges {
+    owed(own_a, charge, year_start) == owed(own_b, charge, year_start)
+  } by {
+    only_weekly_pay_matters(own_a, own_b, charge, year_start, week_count)
   }
 }
 
@@ -239,51 +311,64 @@ proof fn order_changes_no_share_before(
   a: [Line],
   b: [Line],
   charge: Charge,
+  year_start: YearStart,
   end: Int,
   rounding: Rounding,
 ) {
   require is_permutation(a, b)
   decreases end
-  claim share_before(department, a, charge, end, rounding)
-    == share_before(department, b, charge, end, rounding)
+  claim share_before(department, a, charge, year_start, end, rounding)
+    == share_before(department, b, charge, year_start, end, rounding)
 
   if end > 0 {
-    order_changes_no_share_before(department, a, b, charge, end - 1, rounding)
-    only_weekly_pay_matters(a, b, charge, end - 1)
+    order_changes_no_share_before(department, a, b, charge, year_start, end - 1, rounding)
+    only_weekly_pay_matters(a, b, charge, year_start, end - 1)
   }
 }
 
-pub proof fn order_changes_no_share(a: [Line], b: [Line], charges: [Charge]) {
+pub proof fn order_changes_no_share(
+  a: [Line],
+  b: [Line],
+  charges: [Charge],
+  year_start: YearStart,
+) {
   require is_permutation(a, b)
   claim every department: Text {
     every rounding: Rounding {
-      shares(department, a, charges, rounding) == shares(department, b, charges, rounding)
+      shares(department, a, charges, year_start, rounding)
+        == shares(department, b, charges, year_start, rounding)
     }
   } by {
     prove every charge in charges {
-      share(department, a, charge, rounding) == share(department, b, charge, rounding)
+      share(department, a, charge, year_start, rounding)
+        == share(department, b, charge, year_start, rounding)
     } by {
-      order_changes_no_share_before(department, a, b, charge, week_count, rounding)
+      order_changes_no_share_before(department, a, b, charge, year_start, week_count, rounding)
     }
   }
 }
 
-pub proof fn order_changes_no_week(a: [Line], b: [Line]) {
+pub proof fn order_changes_no_week(a: [Line], b: [Line], year_start: YearStart) {
   require is_permutation(a, b)
   claim every charge: Charge {
     every week in 0..week_count {
-      reaches_ceiling(a, charge, week) == reaches_ceiling(b, charge, week)
+      reaches_ceiling(a, charge, year_start, week) == reaches_ceiling(b, charge, year_start, week)
     }
   }
 }
 
-pub proof fn order_changes_no_charge_reached(a: [Line], b: [Line], charges: [Charge]) {
+pub proof fn order_changes_no_charge_reached(
+  a: [Line],
+  b: [Line],
+  charges: [Charge],
+  year_start: YearStart,
+) {
   require is_permutation(a, b)
-  claim identical(charges_reached(a, charges), charges_reached(b, charges))
+  claim identical(charges_reached(a, charges, year_start), charges_reached(b, charges, year_start))
 
   filter_same(
     charges,
-    charge => ever_reaches_ceiling(a, charge),
-    charge => ever_reaches_ceiling(b, charge),
+    charge => ever_reaches_ceiling(a, charge, year_start),
+    charge => ever_reaches_ceiling(b, charge, year_start),
   )
 }

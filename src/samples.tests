@@ -8,13 +8,14 @@ pub fn wages(person: Str, department: Str, first_week: Week, last_week: Week, pa
   Line { person, department, job: "", kind: :wages, first_week, last_week, weekly_pay: pay }
 }
 
-pub type Ceiling = unlimited | weekly(Limit) | production(Limit)
+pub type Ceiling = unlimited | weekly(Limit) | yearly(Limit) | production(Limit)
 
 // A charge with one rate, which is always in force.
 pub fn charge(percent: Percent, ceiling: Ceiling) -> Charge {
   match ceiling {
     :unlimited => changing(none, [Rate { percent }])
     :weekly(limit) => changing(:week, [Rate { percent, ceiling: limit }])
+    :yearly(limit) => changing(:year, [Rate { percent, ceiling: limit }])
     :production(limit) => changing(:production, [Rate { percent, ceiling: limit }])
   }
 }
