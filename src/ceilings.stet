@@ -10,6 +10,7 @@ import ./weeks { Week, week_count }
 pub data Assessment {
   total: Money = 0,
   by_department: Map<Text, Money> = Map(),
+  by_year: Map<Int, Money> = Map(),
   weeks_reached: List<Week> = [],
 }
 
@@ -134,6 +135,14 @@ pub fn assess(lines: [Line], charge: Charge, year_start: YearStart = YearStart {
       <= rules.share(department, lines, charge, year_start, :up)
   }
 
+  // What a week costs goes to that week's tax year.
+  claim every year: Int {
+    rules.cents_for(year, result.by_year) == rules.owed_in_year(year, lines, charge, year_start)
+  }
+
+  claim rules.cents_in(result.by_year) == result.total.units
+  claim rules.are_years_in(result.by_year, lines, year_start)
+
   // A week is listed exactly when the pay reaches the ceiling in it.
   claim rules.are_weeks_reached(result.weeks_reached, lines, charge, year_start)
 
@@ -157,6 +166,10 @@ pub fn assess(lines: [Line], charge: Charge, year_start: YearStart = YearStart {
       // Rounding the charge to date keeps half cents from building up.
       due = rounded(after.charge) - rounded(to_date.charge)
       assessment.total += due
+      if due > 0 {
+        assessment.by_year.get_or_insert(year_of(week, year_start), 0) += due
+      }
+
       share_out(edit assessment.by_department, due, payers)
       if rate.ceiling is some(limit) and to_date.pay < limit <= after.pay {
         assessment.weeks_reached.push(week)

@@ -15,12 +15,15 @@ pub data Costing {
   total: Money = 0,
   by_person: Map<Text, Money> = Map(),
   by_department: Map<Text, Money> = Map(),  // A department that owes nothing may be left out.
+  by_charge: List<Map<Int, Money>>,         // For each charge, what's owed in each tax year.
   reached: List<Reached> = [],
 }
 
-// The departments' shares and the people's charges each add up to the total.
+// The departments' shares, the people's charges and the charges' years each add up to the total.
 pub spec fn Costing.is_balanced(self) -> Bool {
-  rules.cents_in(@by_department) == @total.units and rules.cents_in(@by_person) == @total.units
+  rules.cents_in(@by_department) == @total.units
+    and rules.cents_in(@by_person) == @total.units
+    and @by_charge.sum(by_year => rules.cents_in(by_year)) == @total.units
 }
 
 pub spec fn Costing.has_only_names_in(self, lines: [Line]) -> Bool {
@@ -42,19 +45,39 @@ spec fn Costing.is_fairly_shared(
   }
 }
 
+pub spec fn Costing.has_only_years_in(self, lines: [Line], year_start: YearStart) -> Bool {
+  every by_year in @by_charge { rules.are_years_in(by_year, lines, year_start) }
+}
+
+// Each charge has what these people owe under it, in each tax year.
+spec fn Costing.is_split_by_year(
+  self,
+  lines: [Line],
+  charges: [Charge],
+  year_start: YearStart,
+) -> Bool {
+  @by_charge.size == charges.size and every at, charge in charges {
+    every year: Int {
+      rules.cents_for(year, @by_charge[at])
+        == rules.owed_by_all(year, @by_person.keys(), lines, charge, year_start)
+    }
+  }
+}
+
 // The charges that are listed for a person.
 spec fn charges_listed(reached: [Reached], person: Str) -> [Charge] {
   reached.filter(found => found.person == person).map(found => found.charge)
 }
 
-fn add_shares(edit totals: Map<Text, Money>, shares: Map<Text, Money>) {
+fn add_shares<K: Key + Copy + Owned>(edit totals: Map<K, Money>, shares: Map<K, Money>) {
+  from shares
+
   claim rules.cents_in(totals) == rules.cents_in(old totals) + rules.cents_in(shares)
-  claim every department: Text {
-    rules.cents_for(department, totals)
-      == rules.cents_for(department, old totals) + rules.cents_for(department, shares)
+  claim every key: K {
+    rules.cents_for(key, totals) == rules.cents_for(key, old totals) + rules.cents_for(key, shares)
   }
 
-  claim every department, _ in totals { (old totals).has(department) or shares.has(department) }
+  claim every key, _ in totals { (old totals).has(key) or shares.has(key) }
 
   entries = shares.entry_list()
   for at, entry in entries {
@@ -64,9 +87,9 @@ fn add_shares(edit totals: Map<Text, Money>, shares: Map<Text, Money>) {
       rules.cents_for(done.key, totals) == rules.cents_for(done.key, old totals) + done.value.units
     }
 
-    invariant every department: Text {
-      entries[..at].any(done => done.key == department)
-        or rules.cents_for(department, totals) == rules.cents_for(department, old totals)
+    invariant every key: K {
+      entries[..at].any(done => done.key == key)
+        or rules.cents_for(key, totals) == rules.cents_for(key, old totals)
     }
 
     totals.get_or_insert(entry.key, 0) += entry.value
@@ -141,6 +164,7 @@ fn Costing.add_person(
     assessment = ceilings.assess(own_lines, charge, year_start)
     owed += assessment.total
     add_shares(edit @by_department, assessment.by_department)
+    add_shares(edit @by_charge[at], assessment.by_year)
     prove assessment.weeks_reached.is_empty()
       or rules.reaches_ceiling(own_lines, charge, year_start, assessment.weeks_reached[0])
     prove assessment.weeks_reached.is_empty()
@@ -166,6 +190,8 @@ pub fn cost(lines: [Line], charges: [Charge], year_start: YearStart = YearStart 
 
   claim result.is_balanced() and result.has_only_names_in(lines)
   claim result.is_fairly_shared(lines, charges, year_start)
+  claim result.is_split_by_year(lines, charges, year_start)
+  claim result.has_only_years_in(lines, year_start)
 
   // Each ceiling that a person reaches is listed once, with its weeks, and no other is.
   claim every person: Text {
@@ -184,7 +210,7 @@ pub fn cost(lines: [Line], charges: [Charge], year_start: YearStart = YearStart 
 
   // Sorting keeps the order of the budget's lines from deciding which department gets an odd cent.
   sorted = lines.sorted_by(line => sheet.key_of(line.department))
-  var costing = Costing {}
+  var costing = Costing { by_charge: List.filled(charges.size, Map()) }
   lines_by_person = sorted.group_by(line => line.person)
   for person, own_lines in lines_by_person {
     invariant costing.is_balanced()

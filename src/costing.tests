@@ -1,18 +1,39 @@
 import ./old_method
-import ./samples { Cents, Department, Person, SmallCharge, SmallLine, charge, wages }
+import ./samples {
+  Cents, DatedCharge, DaysIn, Department, Person, SmallCharge, SmallLine, charge, wages,
+}
 
-fn cost_of(lines: [SmallLine], charges: [SmallCharge]) -> Costing {
-  cost(lines.map(line => line.line()), charges.map(small => small.charge()))
+fn cost_of(lines: [SmallLine], charges: [DatedCharge], days: DaysIn) -> Costing {
+  cost(
+    lines.map(line => line.line()),
+    charges.map(dated => dated.charge()),
+    samples.year_start(days),
+  )
 }
 
 // The model's answer for one person and one charge. It shares no code with the program.
-data Modeled { department_cents: [Int; 3] = [0; 3], weeks: List<Week> = [] }
+data Modeled {
+  department_cents: [Int; 3] = [0; 3],
+  year_cents: [Int; 2] = [0; 2],  // These are for the tax years -1 and 0.
+  weeks: List<Week> = [],
+}
 
-fn model(lines: [SmallLine], person: Person, rate: SmallCharge) -> Modeled {
-  ceiling = if rate.period is :week { rate.cents + 1 } else { 4 * rate.cents + 1 }
-  var modeled = Modeled {}, room = ceiling, charged_pay = 0, billed = 0
+fn model(lines: [SmallLine], person: Person, dated: DatedCharge, days: DaysIn) -> Modeled {
+  new_year = (days - 2).floor_div(7)  // Week 0 starts on 3 January.
+  period = dated.first.period
+  var modeled = Modeled {}, paid = 0, exact = 0, billed = 0
+  var in_force = dated.rows().first_where(row => row.0 is none).map(row => row.1)
   for week in 0..9 {
-    if rate.period is :week { (room, charged_pay, billed) = (ceiling, 0, 0) }
+    for (starts, row) in dated.rows() {
+      if starts == week { in_force = row }
+    }
+
+    rate = in_force else continue
+    ceiling = if period is :week { rate.cents + 1 } else { 4 * rate.cents + 1 }
+    if period is :week or (period is :year and week == new_year) {
+      (paid, exact, billed) = (0, 0, 0)
+    }
+
     var pay = [0; 3]
     for line in lines {
       if line.person != person or (line.kind is :rental and not rate.includes_rentals) { continue }
@@ -22,16 +43,17 @@ fn model(lines: [SmallLine], person: Person, rate: SmallCharge) -> Modeled {
 
     whole = pay.sum()
     if whole == 0 { continue }
-    if rate.period is :never_stops {
-      charged_pay += whole
-    } else if room > 0 {
-      if whole >= room { modeled.weeks.push(week) }
-      charged_pay += min(whole, room)
-      room -= min(whole, room)
+    if period is :never_stops {
+      exact += whole * rate.percent.units
+    } else if paid < ceiling {
+      if paid + whole >= ceiling { modeled.weeks.push(week) }
+      exact += min(whole, ceiling - paid) * rate.percent.units
     }
 
-    due = (charged_pay * rate.percent.units + 500_000) / 1_000_000 - billed
+    paid += whole
+    due = (exact + 500_000) / 1_000_000 - billed
     billed += due
+    modeled.year_cents[if week < new_year { 0 } else { 1 }] += due
     odd_cents = due - pay.sum(cents => due * cents / whole)
     for rank, at in [0, 1, 2].sorted_by(each_at => -(due * pay[each_at] % whole)) {
       modeled.department_cents[at] += due * pay[at] / whole + if rank < odd_cents { 1 } else { 0 }
@@ -41,13 +63,17 @@ fn model(lines: [SmallLine], person: Person, rate: SmallCharge) -> Modeled {
   modeled
 }
 
-test "the costing matches a plain model" (lines: List<SmallLine>, charges: List<SmallCharge>) {
-  costing = cost_of(lines, charges)
+test "the costing matches a plain model" (
+  lines: List<SmallLine>,
+  charges: List<DatedCharge>,
+  days: DaysIn,
+) {
+  costing = cost_of(lines, charges, days)
   var department_cents = [0; 3]
   for person in Person.all {
     var person_cents = 0, reached = List<List<Week>>()
-    for rate in charges {
-      modeled = model(lines, person, rate)
+    for dated in charges {
+      modeled = model(lines, person, dated, days)
       person_cents += modeled.department_cents.sum()
       for at in 0..3 { department_cents[at] += modeled.department_cents[at] }
       if not modeled.weeks.is_empty() { reached.push(modeled.weeks) }
@@ -63,19 +89,27 @@ test "the costing matches a plain model" (lines: List<SmallLine>, charges: List<
     share = costing.by_department.get(department.name) else 0
     expect share.units == department_cents[Int(department)]
   }
+
+  for at, dated in charges {
+    for year in -1..=0 {
+      expect (costing.by_charge[at].get(year) else 0).units
+        == Person.all.sum(person => model(lines, person, dated, days).year_cents[year + 1])
+    }
+  }
 }
 
 test "splitting a line by amount or by weeks changes nobody's charges" (
   others: List<SmallLine>,
   whole: SmallLine,
-  charges: List<SmallCharge>,
+  charges: List<DatedCharge>,
+  days: DaysIn,
   department: Department,
   cut: Cents,
 ) {
-  before = cost_of(others + [whole], charges)
+  before = cost_of(others + [whole], charges, days)
   cents = cut % (whole.cents + 1)
   rest = SmallLine { ..whole, department, cents: whole.cents - cents }
-  expect cost_of([SmallLine { ..whole, cents }] + others + [rest], charges).by_person
+  expect cost_of([SmallLine { ..whole, cents }] + others + [rest], charges, days).by_person
     == before.by_person
 
   line = whole.line()
@@ -85,7 +119,11 @@ test "splitting a line by amount or by weeks changes nobody's charges" (
       Line { ..line, last_week: week },
     ]
 
-    after = cost(halves + others.map(other => other.line()), charges.map(small => small.charge()))
+    after = cost(
+      halves + others.map(other => other.line()),
+      charges.map(dated => dated.charge()),
+      samples.year_start(days),
+    )
     expect after.by_person == before.by_person
   }
 }
@@ -107,6 +145,15 @@ test "for someone with just one line, the old Python function agrees" (
 ) {
   charges = rates_given.map(rate => rate.charge())
   expect old_method.ask([small.line()], charges) == [cost([small.line()], charges).total]
+}
+
+test "it agrees on a line of one week, however the rates change" (
+  small: SmallLine,
+  dated: List<DatedCharge>,
+) {
+  lines = [SmallLine { ..small, more_weeks: 0 }.line()]
+  charges = dated.map(each_dated => each_dated.charge())
+  expect old_method.ask(lines, charges) == [cost(lines, charges).total]
 }
 
 test "the two agree on the largest pay too" {

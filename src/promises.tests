@@ -4,7 +4,7 @@ import time { Date }
 import unicode
 import ./costing { Costing }
 import ./money { Money }
-import ./samples { Cents, Department, Person, SmallCharge, SmallLine, Union }
+import ./samples { Cents, DatedCharge, Department, Person, SmallLine, Union }
 import ./weeks { Week }
 
 table full_name(person: Person) -> Str {
@@ -59,6 +59,9 @@ fn date_in(week: Int, days_after_monday: Days) -> Date {
     else panic("that's in 2026 or 2027")
 }
 
+// In the files, 2027 begins in week 2. This starts a tax year there for lines that weren't moved.
+const in_week_two = YearStart { month: 1, day: 17 }
+
 fn row(line: Line, typing: Typing = Typing {}) -> Text {
   person = spelled(line.person, typing.spelling)
   department = spelled(line.department, typing.spelling)
@@ -70,13 +73,15 @@ fn row(line: Line, typing: Typing = Typing {}) -> Text {
 
 // Each union has a charge of 0%, since a line is refused if its union has none.
 fn rates_file(charges: [Charge]) -> Text {
-  var text = "charge,percent,ceiling,per,rentals,union\n"
-  for union in Union.all { text.add("{union.name},0,,,excluded,{union.name}\n") }
+  var text = "charge,percent,ceiling,per,rentals,union,from\n"
+  for union in Union.all { text.add("{union.name},0,,,excluded,{union.name},\n") }
   for at, charge in charges {
-    rate = charge.rates[0]
-    ceiling = "{rate.ceiling?.text() else ""},{charge.per?.name else ""}"
     rentals = if charge.includes_rentals { "included" } else { "excluded" }
-    text.add("Charge {at},{rate.percent},{ceiling},{rentals},{charge.union else ""}\n")
+    for number, rate in charge.rates {
+      ceiling = "{rate.ceiling?.text() else ""},{charge.per?.name else ""}"
+      from = rate.first_week.map(week => "{date_in(week, (at + number) % 7)}") else ""
+      text.add("Charge {at},{rate.percent},{ceiling},{rentals},{charge.union else ""},{from}\n")
+    }
   }
 
   text
@@ -108,7 +113,7 @@ fn splits(whole: Line, cut: Cents) -> List<(Line, Line)> {
   pairs
 }
 
-type SomeCharges = List<SmallCharge> where it.size > 0
+type SomeCharges = List<DatedCharge> where it.size > 0
 
 test "splitting a row of the file changes nobody's charges, however its parts are typed" (
   others: List<SmallLine>,
@@ -135,7 +140,7 @@ test "the files cost what their lines do, however the rows are typed and ordered
   seed: Int,
 ) {
   charges = small_charges.map(small => small.charge())
-  expected = costing.cost(typed.map(((small, _)) => with_full_names(small)), charges)
+  expected = costing.cost(typed.map(((small, _)) => with_full_names(small)), charges, in_week_two)
 
   var rows = typed.map(((small, typing)) => row(with_full_names(small), typing))
   var rng = random.new(seed)

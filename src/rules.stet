@@ -7,12 +7,12 @@ import ./rates { Charge, Rate }
 import ./tax_years { YearStart }
 import ./weeks { Week, week_count }
 
-pub spec fn cents_in(amounts: Map<Text, Money>) -> Int {
+pub spec fn cents_in<K: Key>(amounts: Map<K, Money>) -> Int {
   amounts.values().sum(amount => amount.units)
 }
 
-pub spec fn cents_for(name: Str, amounts: Map<Text, Money>) -> Int {
-  if amounts.get(name) is some(amount) { amount.units } else { 0 }
+pub spec fn cents_for<K: Key>(key: K, amounts: Map<K, Money>) -> Int {
+  if amounts.get(key) is some(amount) { amount.units } else { 0 }
 }
 
 pub spec fn are_departments_in(amounts: Map<Text, Money>, lines: [Line]) -> Bool {
@@ -132,6 +132,35 @@ pub spec fn owed(lines: [Line], charge: Charge, year_start: YearStart) -> Int {
   owed_before(lines, charge, year_start, week_count)
 }
 
+// The part of owed_before that's for the weeks of one tax year.
+pub spec fn owed_in_year_before(
+  year: Int,
+  lines: [Line],
+  charge: Charge,
+  year_start: YearStart,
+  week: Int,
+) -> Int {
+  if week <= 0 { return 0 }
+  owed_in_year_before(year, lines, charge, year_start, week - 1)
+    + if tax_year(week - 1, year_start) == year {
+      owed_in(lines, charge, year_start, week - 1)
+    } else {
+      0
+    }
+}
+
+pub spec fn owed_in_year(year: Int, lines: [Line], charge: Charge, year_start: YearStart) -> Int {
+  owed_in_year_before(year, lines, charge, year_start, week_count)
+}
+
+pub spec fn has_a_week_in(year: Int, line: Line, year_start: YearStart) -> Bool {
+  any week in line.first_week..line.last_week + 1 { tax_year(week, year_start) == year }
+}
+
+pub spec fn are_years_in(amounts: Map<Int, Money>, lines: [Line], year_start: YearStart) -> Bool {
+  every year, _ in amounts { lines.any(line => has_a_week_in(year, line, year_start)) }
+}
+
 pub spec fn lines_of(person: Str, lines: [Line]) -> [Line] {
   lines.filter(line => line.person == person)
 }
@@ -139,6 +168,17 @@ pub spec fn lines_of(person: Str, lines: [Line]) -> [Line] {
 // What one person in a whole budget owes under all of the charges.
 pub spec fn owed_by(person: Str, lines: [Line], charges: [Charge], year_start: YearStart) -> Int {
   charges.sum(charge => owed(lines_of(person, lines), charge, year_start))
+}
+
+// What these people in a whole budget owe under one charge, for one tax year.
+pub spec fn owed_by_all(
+  year: Int,
+  people: [Text],
+  lines: [Line],
+  charge: Charge,
+  year_start: YearStart,
+) -> Int {
+  people.sum(person => owed_in_year(year, lines_of(person, lines), charge, year_start))
 }
 
 pub spec fn department_pay_in(department: Str, lines: [Line], charge: Charge, week: Int) -> Int {

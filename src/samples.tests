@@ -2,6 +2,7 @@
 import ./budget { Kind, Line }
 import ./money { Amount, Money, Percent }
 import ./rates { Charge, Limit, Rate }
+import ./tax_years { YearStart }
 import ./weeks { Week }
 
 pub fn wages(person: Str, department: Str, first_week: Week, last_week: Week, pay: Amount) -> Line {
@@ -45,7 +46,7 @@ pub data SmallLine {
   union: Union?,
 }
 
-pub type Period = never_stops | week | production
+pub type Period = never_stops | week | year | production
 
 pub data SmallCharge {
   percent: Percent,
@@ -68,6 +69,7 @@ pub fn SmallCharge.charge(self) -> Charge {
   ceiling: Ceiling = match @period {
     :never_stops => :unlimited
     :week => :weekly(Money.units(@cents + 1))
+    :year => :yearly(Money.units(4 * @cents + 1))
     :production => :production(Money.units(4 * @cents + 1))
   }
 
@@ -76,4 +78,34 @@ pub fn SmallCharge.charge(self) -> Charge {
     includes_rentals: @includes_rentals,
     union: @union.map(union => Text(union.name)),
   }
+}
+
+pub type SmallWeek = Int where 0 <= it <= 9
+
+pub data SmallChange { week: SmallWeek, percent: Percent, cents: Cents }
+
+// A charge that may start late, and whose other rows come in any order.
+pub data DatedCharge { first: SmallCharge, starts: Few?, changes: List<SmallChange> }
+
+// Leaves out a change in a week that already has a row, since the rates refuse that.
+pub fn DatedCharge.rows(self) -> List<(Week?, SmallCharge)> {
+  var rows: List<(Week?, SmallCharge)> = [(@starts.map(week => Week(week)), @first)]
+  for change in @changes {
+    if rows.any(row => row.0 == change.week) { continue }
+    rows.push((change.week, SmallCharge { ..@first, percent: change.percent, cents: change.cents }))
+  }
+
+  rows
+}
+
+pub fn DatedCharge.charge(self) -> Charge {
+  rates_given = @rows().map(((first_week, row)) => Rate { ..row.charge().rates[0], first_week })
+  Charge { ..@first.charge(), rates: rates_given }
+}
+
+// A tax year that starts on one of the first 59 days of the year, which the generated weeks cover.
+pub type DaysIn = Int where 0 <= it < 59
+
+pub fn year_start(days: DaysIn) -> YearStart {
+  if days < 31 { YearStart { day: days + 1 } } else { YearStart { month: 2, day: days - 30 } }
 }
