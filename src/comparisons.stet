@@ -102,9 +102,9 @@ spec fn Comparison.lists(
 }
 
 // It isn't Production, since most films have a department of that name.
-fn name_for_total(rows: [Row]) -> Text {
+pub fn name_for_total(names: [Text]) -> Text {
   var name = "Film total"
-  while rows.any(row => row.name == name) { name += "*" }
+  while names.has(name) { name += "*" }
   name
 }
 
@@ -140,7 +140,7 @@ fn comparison(
   })
 
   production = Row {
-    name: name_for_total(rows),
+    name: name_for_total(rows.map(row => row.name)),
     wages: rows.sum(row => row.wages),
     rentals: rows.sum(row => row.rentals),
     charges: total,

@@ -1,4 +1,4 @@
-// fringes BUDGET RATES --flat PERCENT [--year-starts MM-DD]
+// fringes BUDGET RATES --flat PERCENT [--year-starts MM-DD] [--by-charge]
 //
 // Reads the two files, works out the charges in the new way and the old, and prints the report.
 import cli
@@ -20,13 +20,15 @@ data Options {
   rates: cli.File,  // a CSV of charge,percent,ceiling,per,rentals[,union][,notes][,from]
   flat: Percent,  // the flat percentage of wages that the budget allowed for charges
   year_start: YearStart = YearStart {},  // the day on which each tax year starts
+  by_charge: Bool,  // add a table of what's owed under each charge, in each tax year
 }
 
 Options is cli.Cli {
   budget as "BUDGET",
   rates as "RATES",
   flat as "--flat PERCENT",
-  year_start as "--year-starts MM-DD"
+  year_start as "--year-starts MM-DD",
+  by_charge as "--by-charge"
 }
 
 table Cause     | exit_code: u8 {
@@ -54,17 +56,22 @@ fn run(options: Options) {
   }
 
   // The report gets the costing just as it was worked out, whatever the old function answered.
-  claim before report.write(lines_shown, charges_shown, shown, _, _) {
+  claim before report.write(lines_shown, charges_shown, shown, _, _, _) {
     any costing.cost(lines_costed, charges_costed, _) returned found {
       lines_costed == lines_shown and charges_costed == charges_shown and identical(found, shown)
     }
   }
 
   // Its estimates are the user's percentage, and the old function's answer for the same budget.
-  claim before report.write(lines_shown, charges_shown, _, old_shown, flat_shown) {
+  claim before report.write(lines_shown, charges_shown, _, old_shown, flat_shown, _) {
     flat_shown == options.flat and any old_method.ask(lines_asked, charges_asked) returned answer {
       lines_asked == lines_shown and charges_asked == charges_shown and answer == old_shown
     }
+  }
+
+  // It has the table by charge just when that's asked for, with the tax years that were costed.
+  claim before report.write(_, _, _, _, _, years) {
+    if options.by_charge { years == options.year_start } else { years is none }
   }
 
   claim before io.write_stdout(text) {
@@ -86,7 +93,10 @@ fn run(options: Options) {
     fail Failure { cause: :python_failed, message: "the old Python function {reason}" }
   }
 
-  io.write_stdout(report.write(lines, charges, capped, old_charges, options.flat)) catch e {
+  years_shown: YearStart? = if options.by_charge { options.year_start } else { none }
+  io.write_stdout(
+    report.write(lines, charges, capped, old_charges, options.flat, years_shown)
+  ) catch e {
     fail Failure { cause: :output_lost, message: "the report is incomplete: {e}" }
   }
 }

@@ -1,12 +1,14 @@
 // Sets the capped charges beside the two older estimates, as text for the accountant.
 import unicode
 import ./budget { Line }
+import ./by_charge
 import ./ceilings
 import ./comparisons { Comparison, Row }
 import ./costing { Costing }
 import ./money { Amount, Money, Percent }
 import ./rates { Charge, Limit, Period }
 import ./sheet
+import ./tax_years { YearStart }
 import ./weeks { Week, monday_of }
 
 // Without its commas, the cell is the amount written to two decimal places.
@@ -81,6 +83,37 @@ fn shown_comparison(heading: Str, comparison: Comparison) -> Text {
   unicode.format_table(rows, [:left, :right, :right, :right, :right])
 }
 
+spec fn shows_years(cells_shown: [Text], row: by_charge.Row) -> Bool {
+  cells_shown.size == row.by_year.size + 2
+    and cells_shown[0] == row.name
+    and (every at, amount in row.by_year { reads_as(cells_shown[at + 1], amount.units) })
+    and reads_as(cells_shown[cells_shown.size - 1], row.total.units)
+}
+
+fn year_cells(row: by_charge.Row) -> List<Text> {
+  claim shows_years(result, row)
+
+  var found: List<Text> = [row.name]
+  for amount in row.by_year { found.push(shown(amount)) }
+  found.push(shown(row.total))
+  found
+}
+
+fn shown_by_charge(figures: by_charge.Table) -> Text {
+  // Below its headings, the table has each charge's row and then the total, so it adds up too.
+  claim any unicode.format_table(printed, _) returned text {
+    result == text
+      and printed.size == figures.rows.size + 2
+      and (every at, row in figures.rows { shows_years(printed[at + 1], row) })
+      and shows_years(printed[printed.size - 1], figures.production)
+  }
+
+  var rows: List<List<Text>> = [["Charge"] + figures.years.map(year => "{year}") + ["Total"]]
+  for row in figures.rows { rows.push(year_cells(row)) }
+  rows.push(year_cells(figures.production))
+  unicode.format_table(rows, [:left] + List.filled(figures.years.size + 1, :right))
+}
+
 fn shown_ceiling(limit: Limit, per: Period?) -> Text {
   match per {
     some(:week) => "{shown(limit)} a week"
@@ -144,21 +177,29 @@ fn is_charged(line: Line, charge: Charge) -> Bool {
   ceilings.applies_to(charge, line) and charge.rate_in(line.last_week) is not none
 }
 
+// There's a table by charge if `years_shown` says when the tax years start.
 pub fn write(
   lines: [Line],
   charges: [Charge],
   capped: Costing,
   old_charges: [Amount],
   flat: Percent,
+  years_shown: YearStart? = none,
 ) -> Text {
   require old_charges.size == lines.size
   proved require capped.is_balanced() and capped.has_only_names_in(lines)
+  proved require if years_shown is some(year_start) {
+    capped.by_charge.size == charges.size and capped.has_only_years_in(lines, year_start)
+  }
 
   // The report has all three tables, for just the figures that it was given.
   spec given = comparisons.compare(lines, capped, old_charges, flat)
   claim result.contains(shown_comparison("Department", given.against_flat))
   claim result.contains(shown_comparison("Department", given.against_old))
   claim result.contains(shown_comparison("Person", given.people))
+  claim if years_shown is some(year_start) {
+    result.contains(shown_by_charge(by_charge.tabulate(lines, charges, capped, year_start)))
+  }
 
   tables = comparisons.compare(lines, capped, old_charges, flat)
   var sections: List<Text> = [
@@ -166,8 +207,14 @@ pub fn write(
       + shown_comparison("Department", tables.against_flat),
     "Departments, against the old function\n" + shown_comparison("Department", tables.against_old),
     "People, against the old function\n" + shown_comparison("Person", tables.people),
-    ceilings_reached(capped),
   ]
+
+  if years_shown is some(year_start) {
+    figures = by_charge.tabulate(lines, charges, capped, year_start)
+    sections.push("Charges, by tax year\n" + shown_by_charge(figures))
+  }
+
+  sections.push(ceilings_reached(capped))
 
   // One of these may have a misspelled union, or a mistyped from date.
   unused = charges.filter(charge => not lines.any(line => is_charged(line, charge)))

@@ -1,6 +1,8 @@
 // These tests read the printed text back, as the accountant would.
 import time { Date }
-import ./samples { Cents, SmallCharge, SmallLine, changing, charge, rate, wages }
+import ./samples {
+  Cents, DatedCharge, DaysIn, SmallCharge, SmallLine, changing, charge, rate, wages,
+}
 import ./old_method
 
 // Returns the cells of one section, without its title and headings. Columns are two spaces apart.
@@ -32,7 +34,7 @@ fn report_on(lines: [Line], charges: [Charge], old_charges: [Amount], flat: Perc
 
 test "each printed table has everyone's own charges, and its columns add up" (
   small_lines: List<(SmallLine, Cents)>,
-  small_charges: List<SmallCharge>,
+  small_charges: List<DatedCharge>,
   flat: Percent,
 ) {
   lines = small_lines.map(((small, _)) => small.line())
@@ -67,6 +69,56 @@ test "each printed table has everyone's own charges, and its columns add up" (
         }
     }
   }
+}
+
+test "the printed table by charge adds up, across and down, to the departments' charges" (
+  small_lines: List<SmallLine>,
+  dated: List<DatedCharge>,
+  days: DaysIn,
+) {
+  lines = small_lines.map(small => small.line())
+  var charges = dated.map(small => small.charge())
+  for at, edit numbered in charges { numbered.name = "Charge {at}" }
+  year_start = samples.year_start(days)
+  capped = costing.cost(lines, charges, year_start)
+  printed = write(lines, charges, capped, List.filled(lines.size, 0), 0, year_start)
+
+  new_year = (days - 2).floor_div(7)  // Week 0 starts on 3 January.
+  var years = List<Int>()
+  if lines.any(line => line.first_week < new_year) { years.push(-1) }
+  if lines.any(line => line.last_week >= new_year) { years.push(0) }
+  headings = printed.cut_text("Charges, by tax year\n").1 else panic("the table is there")
+  expect headings.lines()[0].words().map(word => Text(word))
+    == ["Charge"] + years.map(year => "{year}") + ["Total"]
+
+  var rows = section(printed, 3)
+  for row in rows {
+    expect row[1..=years.size].sum(cell => cents(cell)) == cents(row[years.size + 1])
+  }
+
+  production = rows.pop() else panic("there's a total")
+  for column in 1..production.size {
+    expect rows.sum(row => cents(row[column])) == cents(production[column])
+  }
+
+  expect production[0] == "Film total"
+  expect production.last() == section(printed, 0).last().map(row => row[3])
+  expect rows.map(row => row[0]) == charges.map(each_charge => each_charge.name)
+  for at, row in rows {
+    for column, year in years {
+      expect cents(row[column + 1]) == (capped.by_charge[at].get(year) else 0).units
+    }
+  }
+}
+
+test "a line with no pay has a column for each of its years, and a charge isn't taken for the total" {
+  lines = [wages("Ann", "Art", 50, 110, 0)]
+  charges = [Charge { ..charge(10, :unlimited), name: "Film total" }]
+  expect write(lines, charges, costing.cost(lines, charges), [0], 0, YearStart {}).contains("""
+    Charge          0     1     2  Total
+    Film total   0.00  0.00  0.00   0.00
+    Film total*  0.00  0.00  0.00   0.00
+    """)
 }
 
 // Turns "A to C, E" back into each week's Monday.
@@ -170,7 +222,7 @@ fn read_scaled(small_lines: [SmallLine], charges: [Charge], factor: Int) -> List
 test "any budget is costed and printed, with its pay raised until no more is accepted" (
   small_lines: List<SmallLine>,
   full_charges: samples.Few,
-  small_charges: List<SmallCharge>,
+  small_charges: List<DatedCharge>,
 ) {
   full = Charge { ..charge(100, :unlimited), includes_rentals: true }
   charges = List.filled(full_charges, full) + small_charges.map(small => small.charge())
@@ -181,7 +233,9 @@ test "any budget is costed and printed, with its pay raised until no more is acc
 
   expect factor > 1_000_000
   lines = read_scaled(small_lines, charges, factor) else panic("that was accepted")
-  printed = report_on(lines, charges, old_method.ask(lines, charges), 100)
+  year_start = YearStart { day: 17 }
+  capped = costing.cost(lines, charges, year_start)
+  printed = write(lines, charges, capped, old_method.ask(lines, charges), 100, year_start)
   total = section(printed, 0).last() else panic("there's a total")
   pay = factor * small_lines.sum(small => (small.cents + 1) * (small.more_weeks + 1))
   expect cents(total[1]) + cents(total[2]) == pay

@@ -1,0 +1,84 @@
+// The figures in the table of what's owed under each charge, in each tax year.
+import ./budget { Line }
+import ./comparisons
+import ./costing { Costing }
+import ./money { Money }
+import ./rates { Charge }
+import ./rules
+import ./tax_years { YearStart, year_of }
+
+pub data Row { name: Text, by_year: List<Money>, total: Money }
+
+pub spec fn Row.adds_up(self, years: [Int]) -> Bool {
+  @by_year.size == years.size and @by_year.sum(amount => amount.units) == @total.units
+}
+
+pub type Table {
+  pub readonly years: List<Int>,
+  pub readonly rows: List<Row>,
+  pub readonly production: Row,
+}
+  // Every row adds up across.
+  claim @production.adds_up(@years) and every row in @rows { row.adds_up(@years) }
+
+  // Every column adds up to the production's figure.
+  claim every at, amount in @production.by_year {
+    @rows.sum(row => (row.by_year.get(at) else 0).units) == amount.units
+  }
+
+  claim @rows.sum(row => row.total.units) == @production.total.units
+
+  // No charge can be taken for the total.
+  claim every row in @rows { row.name != @production.name }
+
+fn years_worked(lines: [Line], year_start: YearStart) -> List<Int> {
+  claim every year: Int {
+    result.has(year) == lines.any(line => rules.has_a_week_in(year, line, year_start))
+  }
+
+  claim result.is_sorted() and result.all_distinct(year => year)
+
+  var years = Set<Int>()
+  for line in lines {
+    for week in line.first_week..line.last_week + 1 { _ = years.add(year_of(week, year_start)) }
+  }
+
+  years.keys().sorted()
+}
+
+fn row_for(name: Str, owed: Map<Int, Money>, years: [Int]) -> Row {
+  by_year = years.map(year => owed.get(year) else 0)  // A year is left out if nothing is owed.
+  Row { name, by_year, total: by_year.sum() }
+}
+
+pub fn tabulate(lines: [Line], charges: [Charge], capped: Costing, year_start: YearStart) -> Table {
+  proved require capped.by_charge.size == charges.size
+  proved require capped.is_balanced() and capped.has_only_years_in(lines, year_start)
+
+  // There's a column for each tax year in which a line has a week, earliest first.
+  claim every year: Int {
+    result.years.has(year) == lines.any(line => rules.has_a_week_in(year, line, year_start))
+  }
+
+  claim result.years.is_sorted() and result.years.all_distinct(year => year)
+
+  // There's a row for each charge, in order, with its own amounts.
+  claim result.rows.size == charges.size
+  claim every at, row in result.rows {
+    row.name == charges[at].name and every column, year in result.years {
+      row.by_year[column].units == rules.cents_for(year, capped.by_charge[at])
+    }
+  }
+
+  claim result.production.total == capped.total
+
+  years = years_worked(lines, year_start)
+  rows = List.filled_by(charges.size, at => row_for(charges[at].name, capped.by_charge[at], years))
+  production = Row {
+    name: comparisons.name_for_total(rows.map(row => row.name)),
+    by_year: List.filled_by(years.size, at => rows.sum(row => row.by_year[at])),
+    total: capped.total,
+  }
+
+  Table { years, rows, production }
+}
