@@ -1,5 +1,6 @@
 #!/usr/bin/env python3
-"""Runs the built program on a budget far larger than a film's, and checks every person's charges."""
+"""Runs the built program on a budget far larger than a film's, and checks every person's charges,
+and each charge's in each tax year."""
 
 import os
 import random
@@ -7,16 +8,24 @@ import re
 import subprocess
 from collections import Counter, defaultdict
 from datetime import date, timedelta
+from functools import cache
 
 LINES = 50_000
 
-# Each is a name, a rate in hundredths of a percent, a ceiling in cents, its period, and rentals.
+MONDAY = date(2027, 3, 1)
+YEAR_STARTS = (4, 6)
+
+# Each is a name, a period, rentals and rows. A row is the week that it starts in, a rate in
+# hundredths of a percent, and a ceiling in cents.
 RATES = [
-    ("Pension", 850, 3_000_00, "week", "excluded"),
-    ("Health", 1125, 9_500_50, "week", "included"),
-    ("Social", 620, 168_600_00, "production", "excluded"),
-    ("Unemployment", 60, 7_000_00, "production", "excluded"),
-    ("Accident", 317, None, "", "included"),
+    ("Pension", "week", "excluded", [(None, 850, 3_000_00)]),
+    ("Health", "week", "included", [(None, 1125, 9_500_50)]),
+    ("Social", "production", "excluded", [(None, 620, 168_600_00)]),
+    ("Unemployment", "production", "excluded", [(None, 60, 7_000_00)]),
+    ("Accident", "", "included", [(None, 317, None)]),
+    ("Tax", "year", "excluded", [(57, 575, 42_000_00), (None, 620, 30_000_00), (30, 1, 9_000_00)]),
+    ("Fund", "production", "included", [(80, 333, 150_000_00), (12, 250, 20_000_00)]),
+    ("Dues", "week", "excluded", [(week, 100 + week, 2_000_00 + week) for week in range(3, 100)]),
 ]
 
 
@@ -26,9 +35,12 @@ def hundredths(number):
 
 def write_rates():
     with open("rates.csv", "w") as file:
-        print("charge,percent,ceiling,per,rentals", file=file)
-        for name, rate, ceiling, period, rentals in RATES:
-            print(name, hundredths(rate), hundredths(ceiling), period, rentals, sep=",", file=file)
+        print("charge,percent,ceiling,per,rentals,from", file=file)
+        for name, period, rentals, rows in RATES:
+            for week, rate, ceiling in rows:
+                start = "" if week is None else MONDAY + timedelta(weeks=week, days=week % 7)
+                cells = [name, hundredths(rate), hundredths(ceiling), period, rentals, start]
+                print(*cells, sep=",", file=file)
 
 
 def write_budget():
@@ -43,7 +55,7 @@ def write_budget():
             first = 365_000 if number == 0 else draw.randrange(100)
             weeks, cents = draw.randint(1, 20), draw.randrange(4000_00)
             kind = "rental" if draw.random() < 0.2 else "wages"
-            start = date(2027, 3, 1) + timedelta(weeks=first, days=draw.randrange(7))
+            start = MONDAY + timedelta(weeks=first, days=draw.randrange(7))
             cells = [person, f"D{draw.randrange(40)}", "Crew", kind, start, weeks, hundredths(cents)]
             print(*cells, sep=",", file=file)
             for week in range(first, first + weeks):
@@ -51,27 +63,65 @@ def write_budget():
     return pay
 
 
+@cache
+def tax_year(week):
+    sunday = MONDAY + timedelta(weeks=week, days=6)
+    return sunday.year - (sunday < date(sunday.year, *YEAR_STARTS))
+
+
+@cache
+def terms(number, week):
+    rows = [(-1 if first is None else first, *rest) for first, *rest in RATES[number][3]]
+    return max((row for row in rows if row[0] <= week), default=None)
+
+
 def owed(pay):
-    total = 0
-    for _, rate, ceiling, period, rentals in RATES:
+    """Returns what one person owes, by charge and tax year."""
+    found = Counter()
+    for number, (name, period, rentals, _) in enumerate(RATES):
         by_week = pay["wages"] + pay["rental"] if rentals == "included" else pay["wages"]
-        for cents in by_week.values() if period == "week" else [sum(by_week.values())]:
-            total += (min(cents, ceiling or cents) * rate + 5000) // 10_000
-    return total
+        paid, exact = Counter(), Counter()
+        for week in sorted(week for week in by_week if terms(number, week)):
+            _, rate, ceiling = terms(number, week)
+            span = {"week": week, "year": tax_year(week)}.get(period)
+            cents, billed = by_week[week], (exact[span] + 5000) // 10_000
+            exact[span] += rate * (min(cents, max(ceiling - paid[span], 0)) if ceiling else cents)
+            paid[span] += cents
+            found[name, tax_year(week)] += (exact[span] + 5000) // 10_000 - billed
+    return found
+
+
+def cells_of(section):
+    return [re.split(" {2,}", line) for line in section.splitlines()[1:]]
+
+
+def cents_in(cell):
+    return int(re.sub("[,.]", "", cell))
 
 
 def charges_column(section):
-    rows = [re.split(" {2,}", line) for line in section.splitlines()[2:]]
-    return {row[0]: int(re.sub("[,.]", "", row[3])) for row in rows}
+    return {row[0]: cents_in(row[3]) for row in cells_of(section)[1:]}
 
 
 write_rates()
-expected = {person: owed(pay) for person, pay in write_budget().items()}
-command = [os.environ["PROGRAM"], "budget.csv", "rates.csv", "--flat", "22"]
+owed_by = {person: owed(pay) for person, pay in write_budget().items()}
+command = [os.environ["PROGRAM"], "budget.csv", "rates.csv", "--flat", "22", "--by-charge"]
+command += ["--year-starts", "{:02}-{:02}".format(*YEAR_STARTS)]
 report = subprocess.run(command, check=True, stdout=subprocess.PIPE, text=True, timeout=60).stdout
-against_flat, against_old, people = map(charges_column, report.split("\n\n")[:3])
+sections = report.split("\n\n")
+against_flat, against_old, people = map(charges_column, sections[:3])
 
+expected = {person: found.total() for person, found in owed_by.items()}
 total = sum(expected.values())
 assert people == {**expected, "Film total": total}
 assert against_flat == against_old
 assert against_flat.pop("Film total") == sum(against_flat.values()) == total
+
+by_charge = sum(owed_by.values(), Counter())
+years = sorted({year for _, year in by_charge})
+table = [[by_charge[name, year] for year in years] for name, *_ in RATES]
+table.append([sum(column) for column in zip(*table)])
+headings, *rows = cells_of(sections[3])
+assert headings == ["Charge", *map(str, years), "Total"]
+assert [row[0] for row in rows] == [name for name, *_ in RATES] + ["Film total"]
+assert [list(map(cents_in, row[1:])) for row in rows] == [[*row, sum(row)] for row in table]
