@@ -39,14 +39,32 @@ fn years_worked(lines: [Line], year_start: YearStart) -> List<Int> {
   claim result.is_sorted() and result.all_distinct(year => year)
 
   var years = Set<Int>()
-  for line in lines {
-    for week in line.first_week..line.last_week + 1 { _ = years.add(year_of(week, year_start)) }
+  for at, line in lines {
+    invariant every year: Int {
+      years.has(year) == lines[..at].any(done => rules.has_a_week_in(year, done, year_start))
+    }
+
+    spec earlier = years
+    for week in line.first_week..line.last_week + 1 {
+      invariant every year: Int {
+        years.has(year)
+          == (earlier.has(year)
+            or any done in line.first_week..week { rules.tax_year(done, year_start) == year })
+      }
+
+      _ = years.add(year_of(week, year_start))
+    }
   }
 
   years.keys().sorted()
 }
 
 fn row_for(name: Str, owed: Map<Int, Money>, years: [Int]) -> Row {
+  proved require years.all_distinct(year => year) and every year, _ in owed { years.has(year) }
+  claim result.name == name and result.adds_up(years) and result.total.units == rules.cents_in(owed)
+  claim every at, year in years { result.by_year[at].units == rules.cents_for(year, owed) }
+
+  proof rules.lookups_add_up(years, year => year, owed)
   by_year = years.map(year => owed.get(year) else 0)  // A year is left out if nothing is owed.
   Row { name, by_year, total: by_year.sum() }
 }
@@ -80,5 +98,12 @@ pub fn tabulate(lines: [Line], charges: [Charge], capped: Costing, year_start: Y
     total: capped.total,
   }
 
+  proof sum_by_rows_or_columns(
+    rows,
+    range_list(0, years.size),
+    (row, at) => (row.by_year.get(at) else 0).units,
+    row => row.total.units,
+    at => (production.by_year.get(at) else 0).units,
+  )
   Table { years, rows, production }
 }

@@ -149,9 +149,18 @@ pub fn assess(lines: [Line], charge: Charge, year_start: YearStart = YearStart {
   var assessment = Assessment {}, to_date = ToDate {}, week = next_week_worked(lines, 0)
   proof rules.idle_weeks_add_nothing(lines, charge, year_start, 0, week)
   while week < week_count {
-    invariant to_date.pay.units == rules.pay_before(lines, charge, year_start, week)
-    invariant to_date.charge == rules.exact_before(lines, charge, year_start, week)
+    invariant week == week_count
+      or to_date.pay.units == rules.pay_before(lines, charge, year_start, week)
+    invariant week == week_count
+      or to_date.charge == rules.exact_before(lines, charge, year_start, week)
     invariant assessment.total.units == rules.owed_before(lines, charge, year_start, week)
+    invariant rules.cents_in(assessment.by_year) == assessment.total.units
+    invariant rules.are_years_in(assessment.by_year, lines, year_start)
+    invariant every year: Int {
+      rules.cents_for(year, assessment.by_year)
+        == rules.owed_in_year_before(year, lines, charge, year_start, week)
+    }
+
     invariant every reached in assessment.weeks_reached { reached < week }
     invariant every department: Text {
       rules.share_before(department, lines, charge, year_start, week, :down)
@@ -165,6 +174,9 @@ pub fn assess(lines: [Line], charge: Charge, year_start: YearStart = YearStart {
 
       // Rounding the charge to date keeps half cents from building up.
       due = rounded(after.charge) - rounded(to_date.charge)
+      prove after.charge == to_date.charge + rules.exact_in(lines, charge, year_start, week)
+      prove due.units == rules.owed_in(lines, charge, year_start, week)
+      prove due == 0 or lines.any(line => line.first_week <= week <= line.last_week)
       assessment.total += due
       if due > 0 {
         assessment.by_year.get_or_insert(year_of(week, year_start), 0) += due
@@ -180,6 +192,8 @@ pub fn assess(lines: [Line], charge: Charge, year_start: YearStart = YearStart {
 
     next = next_week_worked(lines, week + 1)
     proof rules.idle_weeks_add_nothing(lines, charge, year_start, week + 1, next)
+    proof rules.tax_years_never_go_back(week, week + 1, year_start)
+    proof rules.tax_years_never_go_back(week + 1, next, year_start)
     if next < week_count and restarts_between(charge, year_start, week, next) {
       to_date = ToDate {}
     }

@@ -147,23 +147,8 @@ fn comparison(
     estimate: rows.sum(row => row.estimate),
   }
 
-  proof lookups_add_up(rows, charges_by_name)
+  proof rules.lookups_add_up(rows, row => row.name, charges_by_name)
   Comparison { rows, production }
-}
-
-// Looking up each name once, and missing none, finds the whole of what's in the map.
-proof fn lookups_add_up(rows: [Row], amounts: Map<Text, Money>) {
-  require rows.all_distinct(row => row.name)
-  require every name, _ in amounts { rows.any(row => row.name == name) }
-  claim rows.sum(row => rules.cents_for(row.name, amounts)) == rules.cents_in(amounts)
-
-  sum_by_rows_or_columns(
-    rows,
-    amounts.entry_list(),
-    (row, entry) => if row.name == entry.key { entry.value.units } else { 0 },
-    row => rules.cents_for(row.name, amounts),
-    entry => entry.value.units,
-  )
 }
 
 pub data Comparisons { against_flat: Comparison, against_old: Comparison, people: Comparison }

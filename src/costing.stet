@@ -70,8 +70,6 @@ spec fn charges_listed(reached: [Reached], person: Str) -> [Charge] {
 }
 
 fn add_shares<K: Key + Copy + Owned>(edit totals: Map<K, Money>, shares: Map<K, Money>) {
-  from shares
-
   claim rules.cents_in(totals) == rules.cents_in(old totals) + rules.cents_in(shares)
   claim every key: K {
     rules.cents_for(key, totals) == rules.cents_for(key, old totals) + rules.cents_for(key, shares)
@@ -104,6 +102,7 @@ fn Costing.add_person(
   year_start: YearStart,
 ) {
   proved require @is_balanced() and not @by_person.has(person)
+  proved require @by_charge.size == charges.size
   claim @is_balanced()
   claim @by_person.get(person) is some(amount)
     and amount.units == charges.sum(charge => rules.owed(own_lines, charge, year_start))
@@ -121,6 +120,22 @@ fn Costing.add_person(
 
   claim every department, _ in @by_department {
     (old @by_department).has(department) or own_lines.any(line => line.department == department)
+  }
+
+  claim @by_charge.size == charges.size
+  claim every at, charge in charges {
+    every year: Int {
+      rules.cents_for(year, @by_charge[at])
+        == rules.cents_for(year, (old @by_charge)[at])
+          + rules.owed_in_year(year, own_lines, charge, year_start)
+    }
+  }
+
+  claim every at, by_year in @by_charge {
+    every year, _ in by_year {
+      (old @by_charge)[at].has(year)
+        or own_lines.any(line => rules.has_a_week_in(year, line, year_start))
+    }
   }
 
   claim every name: Text {
@@ -143,6 +158,27 @@ fn Costing.add_person(
         <= rules.cents_for(department, @by_department)
           - rules.cents_for(department, old @by_department)
         <= rules.shares(department, own_lines, charges[..at], year_start, :up)
+    }
+
+    invariant @by_charge.size == charges.size
+    invariant @by_charge.sum(by_year => rules.cents_in(by_year)) == @total.units + owed.units
+    invariant every place, each_charge in charges {
+      every year: Int {
+        rules.cents_for(year, @by_charge[place])
+          == rules.cents_for(year, (old @by_charge)[place])
+            + if place < at {
+              rules.owed_in_year(year, own_lines, each_charge, year_start)
+            } else {
+              0
+            }
+      }
+    }
+
+    invariant every place, by_year in @by_charge {
+      every year, _ in by_year {
+        (old @by_charge)[place].has(year)
+          or own_lines.any(line => rules.has_a_week_in(year, line, year_start))
+      }
     }
 
     invariant every name: Text {
@@ -216,6 +252,8 @@ pub fn cost(lines: [Line], charges: [Charge], year_start: YearStart = YearStart 
     invariant costing.is_balanced()
     invariant rules.are_departments_in(costing.by_department, lines)
     invariant costing.is_fairly_shared(lines, charges, year_start)
+    invariant costing.is_split_by_year(lines, charges, year_start)
+    invariant costing.has_only_years_in(lines, year_start)
     invariant every name: Text {
       costing.by_person.has(name) == (lines_by_person.has(name) and not _rest.has(name))
     }
@@ -252,6 +290,7 @@ pub fn cost(lines: [Line], charges: [Charge], year_start: YearStart = YearStart 
       charges,
       year_start,
     )
+    proof rules.order_changes_no_year(own_lines, rules.lines_of(person, lines), charges, year_start)
     proof rules.order_changes_no_week(own_lines, rules.lines_of(person, lines), year_start)
     proof rules.order_changes_no_charge_reached(
       own_lines,

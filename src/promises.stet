@@ -126,6 +126,55 @@ pub proof fn production_ceiling_holds(
   claim if ceilings.assess(lines, charge, year_start) returns found {
     found.total.units * 1_000_000 <= limit.units * percent.units + 500_000
   }
+
+  charge_to_date_is_capped(lines, charge, year_start, limit, percent, week_count)
+  production_owes_its_charge_to_date(lines, charge, year_start, week_count)
+}
+
+proof fn charge_to_date_is_capped(
+  lines: [Line],
+  charge: Charge,
+  year_start: YearStart,
+  limit: Limit,
+  percent: Percent,
+  week: Int,
+) {
+  require is_at_most(charge, limit, percent)
+  decreases week
+
+  spec before = rules.exact_before(lines, charge, year_start, week)
+  spec paid = rules.pay_before(lines, charge, year_start, week)
+  claim before <= min(paid, limit.units) * percent.units
+  claim before + rules.exact_in(lines, charge, year_start, week)
+    <= min(
+      paid
+        + if rules.rate_in(charge.rates, week) is none {
+          0
+        } else {
+          rules.pay_in(lines, charge, week)
+        },
+      limit.units,
+    ) * percent.units
+
+  if week > 0 {
+    charge_to_date_is_capped(lines, charge, year_start, limit, percent, week - 1)
+  }
+}
+
+proof fn production_owes_its_charge_to_date(
+  lines: [Line],
+  charge: Charge,
+  year_start: YearStart,
+  end: Int,
+) {
+  require charge.per is some(:production) | none
+  decreases end
+  claim rules.owed_before(lines, charge, year_start, end)
+    == rules.rounded(rules.exact_before(lines, charge, year_start, end))
+
+  if end > 0 {
+    production_owes_its_charge_to_date(lines, charge, year_start, end - 1)
+  }
 }
 
 // The same goes for each week that they work.
@@ -164,6 +213,7 @@ proof fn weekly_ceiling_holds_before(
 
   if end > 0 {
     weekly_ceiling_holds_before(lines, charge, year_start, limit, percent, end - 1)
+    charge_to_date_is_capped(lines, charge, year_start, limit, percent, end - 1)
   }
 }
 

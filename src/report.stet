@@ -177,6 +177,14 @@ fn is_charged(line: Line, charge: Charge) -> Bool {
   ceilings.applies_to(charge, line) and charge.rate_in(line.last_week) is not none
 }
 
+// One of these may have a misspelled union, or a mistyped from date.
+fn charges_unused(lines: [Line], charges: [Charge]) -> Text {
+  unused = charges.filter(charge => not lines.any(line => is_charged(line, charge)))
+  if unused.is_empty() { return "" }
+  "\nCharges that apply to no line\n"
+    + unicode.format_table(unused.map(charge => [charge.name]), [])
+}
+
 // There's a table by charge if `years_shown` says when the tax years start.
 pub fn write(
   lines: [Line],
@@ -202,26 +210,15 @@ pub fn write(
   }
 
   tables = comparisons.compare(lines, capped, old_charges, flat)
-  var sections: List<Text> = [
-    "Departments, against the flat {shown_percent(flat)} of wages\n"
-      + shown_comparison("Department", tables.against_flat),
-    "Departments, against the old function\n" + shown_comparison("Department", tables.against_old),
-    "People, against the old function\n" + shown_comparison("Person", tables.people),
-  ]
-
+  var text = "Departments, against the flat {shown_percent(flat)} of wages\n"
+    + shown_comparison("Department", tables.against_flat)
+  text += "\nDepartments, against the old function\n"
+    + shown_comparison("Department", tables.against_old)
+  text += "\nPeople, against the old function\n" + shown_comparison("Person", tables.people)
   if years_shown is some(year_start) {
-    figures = by_charge.tabulate(lines, charges, capped, year_start)
-    sections.push("Charges, by tax year\n" + shown_by_charge(figures))
+    text += "\nCharges, by tax year\n"
+      + shown_by_charge(by_charge.tabulate(lines, charges, capped, year_start))
   }
 
-  sections.push(ceilings_reached(capped))
-
-  // One of these may have a misspelled union, or a mistyped from date.
-  unused = charges.filter(charge => not lines.any(line => is_charged(line, charge)))
-  if not unused.is_empty() {
-    names = unicode.format_table(unused.map(charge => [charge.name]), [])
-    sections.push("Charges that apply to no line\n{names}")
-  }
-
-  sections.join("\n")
+  text + "\n" + ceilings_reached(capped) + charges_unused(lines, charges)
 }

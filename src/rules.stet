@@ -72,13 +72,29 @@ pub spec fn tax_year(week: Int, start: YearStart) -> Int {
   }
 }
 
+pub proof fn tax_years_never_go_back(earlier: Int, later: Int, start: YearStart) {
+  require earlier <= later
+  claim tax_year(earlier, start) <= tax_year(later, start)
+
+  first = 7 * max(earlier, 0) - 719_520
+  second = 7 * max(later, 0) - 719_520
+  time.date_round_trip_from_day(first)
+  time.date_round_trip_from_day(second)
+  time.epoch_day_is_monotonic(time.date_of_epoch_day(second), time.date_of_epoch_day(first))
+}
+
+// Weeks share a ceiling just when this is the same for them.
+pub spec fn period_of(charge: Charge, year_start: YearStart, week: Int) -> Int {
+  match charge.per {
+    some(:week) => week
+    some(:year) => tax_year(week, year_start)
+    some(:production) | none => 0
+  }
+}
+
 // Whether pay to date, and the charge to date, start again from nothing in this week.
 pub spec fn restarts_in(charge: Charge, year_start: YearStart, week: Int) -> Bool {
-  match charge.per {
-    some(:week) => true
-    some(:year) => tax_year(week, year_start) != tax_year(week - 1, year_start)
-    some(:production) | none => false
-  }
+  period_of(charge, year_start, week) != period_of(charge, year_start, week - 1)
 }
 
 // Pay to date as the week begins. It has the pay that was above a ceiling, but none from before the
@@ -293,9 +309,17 @@ pub proof fn idle_weeks_add_nothing(
   }
 
   decreases end - start
-  claim pay_before(lines, charge, year_start, end) == pay_before(lines, charge, year_start, start)
+
+  spec is_same_period = period_of(charge, year_start, start) == period_of(charge, year_start, end)
+  claim pay_before(lines, charge, year_start, end)
+    == if is_same_period { pay_before(lines, charge, year_start, start) } else { 0 }
   claim exact_before(lines, charge, year_start, end)
-    == exact_before(lines, charge, year_start, start)
+    == if is_same_period { exact_before(lines, charge, year_start, start) } else { 0 }
+  claim every year: Int {
+    owed_in_year_before(year, lines, charge, year_start, end)
+      == owed_in_year_before(year, lines, charge, year_start, start)
+  }
+
   claim owed_before(lines, charge, year_start, end) == owed_before(lines, charge, year_start, start)
   claim every week in start..end { not reaches_ceiling(lines, charge, year_start, week) }
   claim every department: Text {
@@ -307,6 +331,11 @@ pub proof fn idle_weeks_add_nothing(
 
   if start < end {
     idle_weeks_add_nothing(lines, charge, year_start, start, end - 1)
+    tax_years_never_go_back(start, end - 1, year_start)
+    tax_years_never_go_back(end - 1, end, year_start)
+    prove pay_in(lines, charge, end - 1) == 0
+    prove exact_in(lines, charge, year_start, end - 1) == 0
+    prove owed_in(lines, charge, year_start, end - 1) == 0
   }
 }
 
@@ -323,6 +352,10 @@ pub proof fn only_weekly_pay_matters(
   claim pay_before(a, charge, year_start, end) == pay_before(b, charge, year_start, end)
   claim exact_before(a, charge, year_start, end) == exact_before(b, charge, year_start, end)
   claim owed_before(a, charge, year_start, end) == owed_before(b, charge, year_start, end)
+  claim every year: Int {
+    owed_in_year_before(year, a, charge, year_start, end)
+      == owed_in_year_before(year, b, charge, year_start, end)
+  }
 
   if end > 0 { only_weekly_pay_matters(a, b, charge, year_start, end - 1) }
 }
@@ -388,6 +421,17 @@ pub proof fn order_changes_no_share(
   }
 }
 
+pub proof fn order_changes_no_year(a: [Line], b: [Line], charges: [Charge], year_start: YearStart) {
+  require is_permutation(a, b)
+  claim every charge in charges {
+    every year: Int {
+      owed_in_year(year, a, charge, year_start) == owed_in_year(year, b, charge, year_start)
+    }
+  } by {
+    only_weekly_pay_matters(a, b, charge, year_start, week_count)
+  }
+}
+
 pub proof fn order_changes_no_week(a: [Line], b: [Line], year_start: YearStart) {
   require is_permutation(a, b)
   claim every charge: Charge {
@@ -410,5 +454,24 @@ pub proof fn order_changes_no_charge_reached(
     charges,
     charge => ever_reaches_ceiling(a, charge, year_start),
     charge => ever_reaches_ceiling(b, charge, year_start),
+  )
+}
+
+// Looking up each key once, and missing none, finds the whole of what's in the map.
+pub proof fn lookups_add_up<T: Exact, K: Key>(
+  items: [T],
+  key_of: fn(T) -> K,
+  amounts: Map<K, Money>,
+) {
+  require items.all_distinct(key_of)
+  require every key, _ in amounts { items.any(item => key_of(item) == key) }
+  claim items.sum(item => cents_for(key_of(item), amounts)) == cents_in(amounts)
+
+  sum_by_rows_or_columns(
+    items,
+    amounts.entry_list(),
+    (item, entry) => if key_of(item) == entry.key { entry.value.units } else { 0 },
+    item => cents_for(key_of(item), amounts),
+    entry => entry.value.units,
   )
 }
