@@ -5,7 +5,7 @@ import ./budget { Line }
 import ./ceilings
 import ./costing
 import ./money { Percent }
-import ./rates { Charge, Limit }
+import ./rates { Charge, Limit, Rate }
 import ./rules
 import ./tax_years { YearStart }
 import ./weeks { week_count }
@@ -214,6 +214,103 @@ proof fn weekly_ceiling_holds_before(
   if end > 0 {
     weekly_ceiling_holds_before(lines, charge, year_start, limit, percent, end - 1)
     charge_to_date_is_capped(lines, charge, year_start, limit, percent, end - 1)
+  }
+}
+
+// And for each tax year.
+pub proof fn yearly_ceiling_holds(
+  lines: [Line],
+  charge: Charge,
+  year_start: YearStart,
+  limit: Limit,
+  percent: Percent,
+  year: Int,
+) {
+  require charge.per is some(:year) and is_at_most(charge, limit, percent)
+  claim if ceilings.assess(lines, charge, year_start) returns found {
+    rules.cents_for(year, found.by_year) * 1_000_000 <= limit.units * percent.units + 500_000
+  }
+
+  yearly_ceiling_holds_before(lines, charge, year_start, limit, percent, year, week_count)
+}
+
+proof fn yearly_ceiling_holds_before(
+  lines: [Line],
+  charge: Charge,
+  year_start: YearStart,
+  limit: Limit,
+  percent: Percent,
+  year: Int,
+  end: Int,
+) {
+  require charge.per is some(:year) and is_at_most(charge, limit, percent) and end >= 0
+  decreases end
+
+  spec owed = rules.owed_in_year_before(year, lines, charge, year_start, end)
+  claim owed * 1_000_000 <= limit.units * percent.units + 500_000
+  claim if rules.tax_year(end, year_start) < year { owed == 0 }
+  claim if rules.tax_year(end, year_start) == year {
+    owed == rules.rounded(rules.exact_before(lines, charge, year_start, end))
+  }
+
+  if end > 0 {
+    yearly_ceiling_holds_before(lines, charge, year_start, limit, percent, year, end - 1)
+    charge_to_date_is_capped(lines, charge, year_start, limit, percent, end - 1)
+    rules.tax_years_never_go_back(end - 1, end, year_start)
+  }
+}
+
+spec fn all_pay_before(lines: [Line], charge: Charge, end: Int) -> Int {
+  range_list(0, end).sum(week => rules.pay_in(lines, charge, week))
+}
+
+spec fn up_to_ceiling(cents: Int, rate: Rate) -> Int {
+  if rate.ceiling is some(limit) { min(cents, limit.units) } else { cents }
+}
+
+// A rate that never changes or restarts is charged on all of the pay up to its ceiling, and rounded
+// once.
+pub proof fn one_rate_is_its_percentage(
+  lines: [Line],
+  charge: Charge,
+  year_start: YearStart,
+  rate: Rate,
+) {
+  require charge.rates == [rate]
+    and rate.first_week is none
+    and charge.per is some(:production) | none
+  claim if ceilings.assess(lines, charge, year_start) returns found {
+    found.total.units == rules.rounded_percent(
+      up_to_ceiling(all_pay_before(lines, charge, week_count), rate),
+      rate.percent,
+    )
+  }
+
+  one_rate_is_its_percentage_before(lines, charge, year_start, rate, week_count)
+  production_owes_its_charge_to_date(lines, charge, year_start, week_count)
+}
+
+proof fn one_rate_is_its_percentage_before(
+  lines: [Line],
+  charge: Charge,
+  year_start: YearStart,
+  rate: Rate,
+  end: Int,
+) {
+  require charge.rates == [rate]
+    and rate.first_week is none
+    and charge.per is some(:production) | none
+  require end >= 0
+  decreases end
+
+  spec paid = rules.pay_before(lines, charge, year_start, end)
+  claim paid == all_pay_before(lines, charge, end)
+  claim rules.exact_before(lines, charge, year_start, end)
+    == up_to_ceiling(paid, rate) * rate.percent.units
+
+  if end > 0 {
+    one_rate_is_its_percentage_before(lines, charge, year_start, rate, end - 1)
+    prove rules.rate_in(charge.rates, end - 1) == rate
   }
 }
 

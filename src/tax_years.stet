@@ -30,3 +30,15 @@ pub fn year_of(week: Week, start: YearStart) -> Int {
 
   if month < start.month or (month == start.month and day < start.day) { year - 1 } else { year }
 }
+
+// A tax year starts in the week that holds its first day, and is named by that day's year.
+pub proof fn year_starts_in_the_week_of(first_day: Date, week: Week) {
+  spec start = YearStart { month: first_day.month, day: first_day.day }
+  claim if weeks.week_of(first_day) is some(first_week) {
+    (year_of(week, start) >= first_day.year) == (week >= first_week)
+  }
+
+  sunday = 7 * week - 719_520
+  time.date_round_trip_from_day(sunday)
+  time.epoch_day_is_monotonic(time.date_of_epoch_day(sunday), first_day)
+}
