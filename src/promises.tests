@@ -4,7 +4,9 @@ import time { Date }
 import unicode
 import ./costing { Costing }
 import ./money { Money }
-import ./samples { Cents, DatedCharge, Department, Person, SmallLine, Union }
+import ./old_method
+import ./report
+import ./samples { Cents, DatedCharge, Department, Person, SmallChange, SmallLine, Union }
 import ./weeks { Week }
 
 table full_name(person: Person) -> Str {
@@ -87,10 +89,28 @@ fn rates_file(charges: [Charge]) -> Text {
   text
 }
 
-fn cost_of_rows(rows: [Text], charges: [Charge]) -> Costing {
+fn read_rows(rows: [Text], charges: [Charge]) -> (List<Line>, List<Charge>) {
   charges_read = rates.read(rates_file(charges))
   text = "person,department,job,kind,start,weeks,weekly_pay,union\n" + rows.join("\n")
-  costing.cost(budget.read(text, charges_read), charges_read)
+  (budget.read(text, charges_read), charges_read)
+}
+
+fn cost_of_rows(rows: [Text], charges: [Charge]) -> Costing {
+  (lines, charges_read) = read_rows(rows, charges)
+  costing.cost(lines, charges_read)
+}
+
+fn report_on_rows(rows: [Text], charges: [Charge]) -> Text {
+  (lines, charges_read) = read_rows(rows, charges)
+  old_charges = old_method.ask(lines, charges_read)
+  report.write(
+    lines,
+    charges_read,
+    costing.cost(lines, charges_read),
+    old_charges,
+    20,
+    YearStart {},
+  )
 }
 
 // A name is shown as it was first spelled, so a comparison has to undo that spelling.
@@ -157,4 +177,65 @@ fn ceiling_dates(capped: Costing, monday_of: fn(Week) -> Date) -> List<(Text, Li
   capped.reached
     .map(found => (plain(found.person), found.weeks.map(monday_of)))
     .sorted_by(((person, _)) => person)
+}
+
+fn with_row(dated: DatedCharge, row: Rate, place: u8) -> Charge {
+  var charge = dated.charge()
+  charge.rates.insert(Int(place) % (charge.rates.size + 1), row)
+  charge
+}
+
+// The weeks before the row are costed alone, and as the tax year 2026 if the row starts after that.
+test "a row that's added to the file changes nothing for the weeks before it" (
+  small_lines: List<SmallLine>,
+  dated: DatedCharge,
+  change: SmallChange,
+  place: u8,
+) {
+  changed =
+    samples.SmallCharge { ..dated.first, percent: change.percent, cents: change.cents }.charge()
+  lines = small_lines.map(small => with_full_names(small))
+  for week in 0..=9 {
+    if dated.rows().any(given => given.0 == week) { continue }
+    before: List<Charge> = [dated.charge()]
+    after: List<Charge> = [with_row(dated, Rate { ..changed.rates[0], first_week: week }, place)]
+    earlier = lines
+      .filter(line => line.first_week < week)
+      .map(line => row(Line { ..line, last_week: min(line.last_week, week - 1) }))
+    expect amounts_and_weeks(cost_of_rows(earlier, after))
+      == amounts_and_weeks(cost_of_rows(earlier, before))
+    if week < 2 { continue }
+    rows = lines.map(line => row(line))
+    expect cost_of_rows(rows, after).by_charge.map(by_year => by_year.get(2026))
+      == cost_of_rows(rows, before).by_charge.map(by_year => by_year.get(2026))
+  }
+}
+
+// A costing without the copies of the charges, whose rows may differ.
+fn amounts_and_weeks(capped: Costing) -> Costing {
+  reached = capped.reached.map(found => costing.Reached {
+    ..found,
+    charge: Charge { ..found.charge, rates: [] },
+  })
+
+  Costing { ..capped, reached }
+}
+
+test "repeating the terms in force from any later week changes nothing in the report" (
+  small_lines: List<SmallLine>,
+  dated: DatedCharge,
+  place: u8,
+) {
+  rows = small_lines.map(small => row(with_full_names(small)))
+  before = dated.charge()
+  expected = report_on_rows(rows, [before])
+  var current = before.rates.first_where(rate => rate.first_week is none).map(rate => rate)
+  for week in 0..=9 {
+    if before.rates.first_where(rate => rate.first_week == week) is some(starting) {
+      current = starting
+    } else if current is some(rate) {
+      expect report_on_rows(rows, [with_row(dated, Rate { ..rate, first_week: week }, place)])
+        == expected
+    }
+  }
 }
