@@ -256,7 +256,6 @@ proof fn yearly_ceiling_holds_before(
   if end > 0 {
     yearly_ceiling_holds_before(lines, charge, year_start, limit, percent, year, end - 1)
     charge_to_date_is_capped(lines, charge, year_start, limit, percent, end - 1)
-    rules.tax_years_never_go_back(end - 1, end, year_start)
   }
 }
 

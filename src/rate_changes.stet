@@ -66,7 +66,6 @@ pub proof fn a_row_changes_no_earlier_week(
   only_terms_in_force_matter(lines, before, after, year_start, end)
   earlier_years_are_over(lines, before, year_start, end, week_count)
   earlier_years_are_over(lines, after, year_start, end, week_count)
-  rules.tax_years_never_go_back(start, end, year_start)
   if not lines.any(line => line.last_week >= start) {
     rules.idle_weeks_add_nothing(lines, before, year_start, end, week_count)
     rules.idle_weeks_add_nothing(lines, after, year_start, end, week_count)
@@ -98,9 +97,6 @@ pub proof fn repeating_changes_nothing(
   }
 
   only_terms_in_force_matter(own, charges[at], longer, year_start, week_count)
-  sum_with(charges, at, longer, charge => rules.owed(own, charge, year_start))
-  prove rules.owed_by(person, lines, charges.with_item_at(at, longer), year_start)
-    == rules.owed_by(person, lines, charges, year_start)
 }
 
 // A row is either the one in force, or makes no difference to which one is.
@@ -111,12 +107,7 @@ proof fn a_row_waits_for_its_week(rates: [Rate], row: Int, week: Int) {
     or rules.rate_in(rates, week) == rates[row]
 
   others = rates[..rates.size - 1]
-  if row < others.size {
-    a_row_waits_for_its_week(others, row, week)
-    prove identical(rates.without(row)[..others.size - 1], others.without(row))
-  } else {
-    prove identical(rates.without(row), others)
-  }
+  if row < others.size { a_row_waits_for_its_week(others, row, week) }
 }
 
 proof fn a_repeated_row_changes_no_terms(before: Charge, after: Charge, row: Int, week: Int) {
@@ -126,7 +117,6 @@ proof fn a_repeated_row_changes_no_terms(before: Charge, after: Charge, row: Int
   a_row_waits_for_its_week(after.rates, row, week)
   start = rules.start_of(after.rates[row])
   if rules.rate_in(after.rates, week) == after.rates[row] {
-    prove every rate in before.rates { after.rates.has(rate) }
     a_rate_lasts_until_the_next(before.rates, start, week)
   }
 }
@@ -167,12 +157,7 @@ proof fn only_terms_in_force_matter(
       == rules.owed_in_year_before(year, lines, b, year_start, end)
   }
 
-  if end > 0 {
-    only_terms_in_force_matter(lines, a, b, year_start, end - 1)
-    prove rules.pay_in(lines, a, end - 1) == rules.pay_in(lines, b, end - 1)
-    prove rules.exact_in(lines, a, year_start, end - 1)
-      == rules.exact_in(lines, b, year_start, end - 1)
-  }
+  if end > 0 { only_terms_in_force_matter(lines, a, b, year_start, end - 1) }
 }
 
 proof fn earlier_years_are_over(
@@ -192,6 +177,8 @@ proof fn earlier_years_are_over(
 
   if start < end {
     earlier_years_are_over(lines, charge, year_start, start, end - 1)
+
+    // No later week belongs to an earlier year.
     rules.tax_years_never_go_back(start, end - 1, year_start)
   }
 }

@@ -32,9 +32,7 @@ pub fn Charge.rate_in(self, week: Week) -> Rate? {
   claim result == rules.rate_in(@rates, week)
 
   var latest: Rate? = none
-  for at, rate in @rates {
-    invariant latest == rules.rate_in(@rates[..at], week)
-
+  for rate in @rates {
     if rate.start() > week or (latest is some(found) and found.start() >= rate.start()) { continue }
     latest = rate
   }

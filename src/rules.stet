@@ -75,12 +75,6 @@ pub spec fn tax_year(week: Int, start: YearStart) -> Int {
 pub proof fn tax_years_never_go_back(earlier: Int, later: Int, start: YearStart) {
   require earlier <= later
   claim tax_year(earlier, start) <= tax_year(later, start)
-
-  first = 7 * max(earlier, 0) - 719_520
-  second = 7 * max(later, 0) - 719_520
-  time.date_round_trip_from_day(first)
-  time.date_round_trip_from_day(second)
-  time.epoch_day_is_monotonic(time.date_of_epoch_day(second), time.date_of_epoch_day(first))
 }
 
 // Weeks share a ceiling just when this is the same for them.
@@ -331,11 +325,7 @@ pub proof fn idle_weeks_add_nothing(
 
   if start < end {
     idle_weeks_add_nothing(lines, charge, year_start, start, end - 1)
-    tax_years_never_go_back(start, end - 1, year_start)
-    tax_years_never_go_back(end - 1, end, year_start)
     prove pay_in(lines, charge, end - 1) == 0
-    prove exact_in(lines, charge, year_start, end - 1) == 0
-    prove owed_in(lines, charge, year_start, end - 1) == 0
   }
 }
 

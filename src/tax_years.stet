@@ -37,8 +37,4 @@ pub proof fn year_starts_in_the_week_of(first_day: Date, week: Week) {
   claim if weeks.week_of(first_day) is some(first_week) {
     (year_of(week, start) >= first_day.year) == (week >= first_week)
   }
-
-  sunday = 7 * week - 719_520
-  time.date_round_trip_from_day(sunday)
-  time.epoch_day_is_monotonic(time.date_of_epoch_day(sunday), first_day)
 }
