@@ -146,6 +146,26 @@ test "each ceiling that's reached is printed once, with all of its weeks" (
   )
 }
 
+test "each week that's reached is printed once, beside the ceiling that's in force in it" (
+  small_lines: List<SmallLine>,
+  dated: DatedCharge,
+) {
+  lines = small_lines.map(small => Line { ..small.line(), person: "Ann" })
+  charges = [dated.charge()]
+  rows = section(report_on(lines, charges, List.filled(lines.size, 0), 0), 3)
+  expect Set.of(rows.map(row => row[2])).size == rows.size
+  expect rows.map(row => mondays(row[3])[0]).is_sorted()
+
+  printed = rows.flat_map(row => mondays(row[3]).map(monday => (monday, cents(row[2].cut(' ').0))))
+  expected = costing.cost(lines, charges).reached.flat_map(found => found.weeks.map(week => {
+    started = charges[0].rates.filter(given => (given.first_week else -1) <= week)
+    limit = started.max_by(given => given.first_week else -1)?.ceiling else panic("it was reached")
+    (monday_of(week), limit.units)
+  }))
+
+  expect printed.sorted() == expected
+}
+
 test "each amount of a ceiling has one row, in order of first week" {
   rates_given = [rate(4, 1, 900), rate(3, 1, 500), rate(1, 2, 900), rate(none, 1, 900)]
   printed = report_on([wages("Ann", "Art", 0, 4, 1000)], [changing(:week, rates_given)], [0], 0)
