@@ -1,5 +1,6 @@
 """The Python side of old_method.stet, which puts each line in the form that fringes.py takes."""
 
+from bisect import bisect_right
 from functools import cache
 
 from fringes import line_fringes
@@ -30,13 +31,19 @@ def as_rate(charge, rate):
 
 
 def line_charges(lines, charges):
-    rates = cache(lambda week: rates_in(week, charges))
+    changes = sorted({-1, *(start_of(rate) for charge in charges for rate in charge.rates)})
+    rates_from = cache(lambda change: rates_in(change, charges))
+
+    def rates_for(line):
+        latest_change = changes[bisect_right(changes, line.first_week) - 1]
+        return [rate for union, rate in rates_from(latest_change) if union in (None, line.union)]
+
     return [
         line_fringes(
             line.weekly_pay,
             line.last_week - line.first_week + 1,
             line.kind == Kind.rental,
-            [rate for union, rate in rates(line.first_week) if union in (None, line.union)],
+            rates_for(line),
         )
         for line in lines
     ]
