@@ -1,10 +1,11 @@
 # fringes
 
 Works out a film's employer charges (pension, insurance and union charges) for each person, across
-their jobs, weeks and departments, stopping at each weekly or whole-production ceiling. It shows
-which departments were overcharged or undercharged by the budget's flat percentage, and by the
-accountant's older Python function, which restarts every ceiling on every budget line. It also shows
-the week in which each person reaches each ceiling.
+their jobs, weeks and departments, at the rates in force each week, stopping at each weekly, yearly
+or whole-production ceiling. It shows which departments were overcharged or undercharged by the
+budget's flat percentage, and by the accountant's older Python function, which restarts every
+ceiling on every budget line. It also shows the week in which each person reaches each ceiling, and
+can show what's owed under each charge in each tax year.
 
 ## Running it
 Building needs Stet, Python 3.11 or later and a C compiler.
@@ -25,6 +26,43 @@ Charges is what's really owed, and Estimate is what the table's older method giv
 It exits with 1 for a mistake in a file, 2 for a wrong option or a file that can't be read, 3 if the
 report couldn't be written, and 4 if the Python function failed.
 
+## A film that crosses a year
+[example/winter](example/winter) runs from November to February. In its rates, Unemployment's
+ceiling restarts each tax year, Pension rises on 1 January, and a levy begins later that month:
+
+    charge,percent,ceiling,per,rentals,from
+    Unemployment,4,7000,year,excluded,
+    Pension,8.5,3000,week,excluded,
+    Pension,9,3500,week,excluded,2027-01-01
+    Training levy,0.5,,,included,2027-01-18
+
+`--by-charge` adds a table of what each fund is owed:
+
+    tmp/main example/winter/budget.csv example/winter/rates.csv --flat 12 --by-charge
+
+That prints [example/winter/report.txt](example/winter/report.txt), which ends:
+
+    Charges, by tax year
+    Charge             2026      2027     Total
+    Unemployment     560.00    560.00  1,120.00
+    Pension        2,312.00  2,677.50  4,989.50
+    Training levy      0.00    118.00    118.00
+    Film total     2,872.00  3,355.50  6,227.50
+
+    Ceilings reached
+    Person      Charge                Ceiling  Reached in the week of
+    Ines Okoro  Unemployment  7,000.00 a year  2026-12-14, 2027-02-01
+    Mara Quill  Unemployment  7,000.00 a year  2026-11-23, 2027-01-04
+    Mara Quill  Pension       3,000.00 a week  2026-11-16 to 2026-12-21
+    Mara Quill  Pension       3,500.00 a week  2026-12-28 to 2027-02-01
+
+Weeks aren't divided. The week of 2026-12-28 holds 1 January, so all of it is in the tax year 2027,
+and at the new pension rate. If your tax year starts on another day, give it as in
+`--year-starts 04-06`. Any day but 02-29 will do, and a tax year is named by that day's year.
+
+A new row doesn't restart a ceiling. The old function gets each line with the rows in force in the
+line's first week, and takes a yearly ceiling for a production one.
+
 ## The files
 Both are CSV in UTF-8, with a row of headings. Write amounts as 2500 or 2500.50, with no commas.
 
@@ -39,10 +77,16 @@ Both are CSV in UTF-8, with a row of headings. Write amounts as 2500 or 2500.50,
 | Rates column | Holds |
 |-|-|
 | charge, percent | Its name, and its rate from 0 to 100, with up to four decimal places |
-| ceiling, per | The most of one person's pay that's charged, per `week` or `production`. Leave both blank for no ceiling. |
+| ceiling, per | The most of one person's pay that's charged, per `week`, `year` or `production`. Leave both blank for no ceiling. |
 | rentals | `included` or `excluded` |
 | union (optional) | If given, only that union's lines are charged |
+| from (optional) | Any date in the first week that the row is in force, or blank for from the beginning |
 | notes (optional) | Anything. It's ignored. |
+
+A charge may have several rows, in any order, and each is in force until the next starts. They may
+differ in percent and ceiling, but not in per, rentals or union, and no two may start in the same
+week or both be undated. Before its earliest row a charge isn't owed, and that pay uses none of its
+ceiling.
 
 These are refused, since each could be a slip that changes the charges:
 - **Any other heading in the rates,** or a budget with no union column when a charge names a union.
@@ -55,7 +99,10 @@ These are refused, since each could be a slip that changes the charges:
 Check the names and dates yourself:
 - **A misspelled name makes a second person,** with their own ceilings and their own row.
 - **A mistyped year isn't noticed.** A line that starts in 0027 is costed then, and uses up a ceiling
-  before the person's other lines.
+  before the person's other lines. The same goes for a from date.
+- **A union's name in an ignored column is ignored too.** A rate whose union is under notes, or under
+  a blank heading, falls on everyone. A budget with a blank union column, and its unions in another
+  column, charges nobody for them.
 
 ## What's proved
 These hold for any budget and rates, once they've been read, whenever the calculation gives an
@@ -64,17 +111,23 @@ answer. src/rules.stet has the definitions.
 **The charges**
 - Splitting a line in two, by amount or by weeks, never changes anyone's total, even if a part moves
   to another job or department.
-- No charge is applied to pay above its ceiling. Each person owes exactly each charge's percentage
-  of their pay up to the ceiling, rounded to the cent, leaving out excluded rentals and lines that
-  aren't under the charge's union.
+- No charge is applied to pay above its ceiling. Each week's pay is charged at that week's percent,
+  so far as pay to date stays within that week's ceiling, leaving out excluded rentals, lines that
+  aren't under the charge's union, and weeks before its earliest row. A week costs what it adds to
+  the rounded charge to date. However the rates change, nobody costs more in a week, a tax year or
+  the production than the charge's highest percentage of its highest ceiling, to half a cent.
+- A tax year starts in the week that holds its first day, and is named by that day's year.
+- Adding a row to a charge changes nothing that a person owes under it for an earlier week. A row
+  that repeats the terms in force, from a later week, changes nobody's total.
 - The departments' shares add up exactly to the production's total, and so do the people's charges.
 - What a week adds to a person's charge is shared by the departments that paid them that week, in
   proportion to the pay that the charge covers. A department's total lies between the sum of those
   shares rounded down to the cent, and their sum rounded up. No share is negative, and a department
   bears none of a person's charge unless it paid them something that the charge covers.
-- The list that the report is given has each ceiling that a person reaches, once, and no other. Its
-  weeks are exactly those in which their pay reaches it. Joining them into runs, as in "A to B",
-  drops and adds no week, and the Monday given for a date's week is the one on or before that date.
+- The list that the report is given has each charge whose ceiling a person reaches, once, and no
+  other. Its weeks are exactly those in which their pay reaches that week's ceiling. Joining them
+  into runs, as in "A to B", drops and adds no week, and the Monday given for a date's week is the
+  one on or before that date.
 
 **The three tables**
 - The report has all three, made from the lines and rates that were read, the `--flat` that was
@@ -90,23 +143,34 @@ answer. src/rules.stet has the definitions.
 - Each of those amounts is written correctly in its cell, apart from where the commas go. The proof
   stops where the cells are handed to the library that lines them up.
 
+**The table by charge**
+- With `--by-charge` the report has it, for the same tax years that were costed.
+- It has a row for each charge, in the order that they were read, and an amount for each tax year in
+  which a line has a week, earliest first. That's what everyone owes for that year's weeks.
+- It adds up across and down, to the same total as the departments' charges. No charge's row has the
+  total's name, and each amount is written correctly in its cell, as above.
+
 ## What's only tested or checked
 - **Reading the files.** Generated budgets are written out as CSV, with rows split, shuffled, started
-  in midweek and with names typed in other ways, and have to cost the same. Examples test what's
-  refused, including pay that's too large to add up. That the calculation can't overflow or crash on
+  in midweek and with names typed in other ways, and have to cost the same. Their rates have dated
+  rows in any order. Examples test `--year-starts` and what's refused, including rows of a charge
+  that clash and pay that's too large to add up. That the calculation can't overflow or crash on
   what's accepted is tested on generated budgets, with their pay raised to that limit.
 - **The three slips that are refused.** Generated files have misspelled union headings, ditto marks
   and quoted cells in any column, and amounts with extra digits. Each has to be refused, or else read
   with the same unions, every line under its own person, and each amount as it was written.
 - **Which names are one person.** The proofs take that as given. Tests try each cased letter,
   invisible character, space, dash and quotation mark in a name. NOTES.md has the rule.
-- **Which department gets an odd cent** is tested against a plain model on generated budgets.
-- **The rest of the report:** the order of rows, which table goes under which
-  title, and the printing of the list of ceilings. Tests read these back from the printed text, on
-  generated budgets. Examples test the headings, the commas, the amount shown for a ceiling, the
-  list of unused charges, and the exit codes.
-- **Size.** A script checks every person's charges in a 50,000-line budget, which takes about a
-  second. The time for one person grows with their lines times the weeks that they work.
-- **The Python function.** Nothing is proved about it. It's tested to agree with the new calculation
-  for someone who has just one line. Every run checks that it gives one amount for each line,
-  between zero and what rates of 100% would give.
+- **Which department gets an odd cent** is tested against a plain model on generated budgets. So
+  it's only tested that a later or repeated row moves no odd cent between departments.
+- **The rest of the report:** the order of rows, which table goes under which title, the years in
+  the headings, and the printing of the list of ceilings, with a row for each amount. Tests read
+  these back from the printed text, on generated budgets. Examples test the other headings, the
+  commas, the list of unused charges, and the exit codes.
+- **Size.** A script checks every person's charges and the table by charge in a 50,000-line budget,
+  which takes about a second. The time for one person grows with the weeks that they work, times
+  their lines and the rows of the rates.
+- **The Python function.** Nothing is proved about it, or about which rows it's given. It's tested to
+  agree with the new calculation for someone who has just one line, in which no rate changes and no
+  yearly ceiling restarts. Every run checks that it gives one amount for each line, between zero and
+  what rates of 100% would give.
