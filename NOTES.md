@@ -1,7 +1,7 @@
 # Notes
 
 ## Open questions about the spec
-- **Should a later row be able to lift a charge's ceiling, or give it its first?** Both are refused. A row with no ceiling has a blank per, and a charge's rows may not differ in per. A very large ceiling has the same effect as none, but under a weekly or yearly one the charge is rounded for each week or year.
+- **With --whole, should a table still add up when its nearest whole amounts don't?** The ticket asks for each amount to the nearest unit, but two departments of 10.40 would then read 10 and 10, over a total of 21. Rules 8 and 14 outrank that, so they read 11 and 10. If every amount should be the nearest regardless, those two rules need an exception.
 
 ## Rules that must always hold
 1. Splitting a wage line in two never changes the total charges for that person.
@@ -18,6 +18,8 @@
 12. A row of the rates never changes what's owed for the weeks before it starts.
 13. Repeating the terms already in force, from a later date, changes nobody's charges.
 14. The table by charge adds up, across and down, to the departments' total charges.
+15. Without --whole, every amount is shown to the cent, just as it was worked out.
+16. With --whole, each Result agrees with the two amounts that are printed beside it.
 
 ## Other rules
 - Earlier weeks use up a ceiling first, so a department that hires someone late may pay nothing on them. Departments that pay someone in the same week share that week's charge in proportion to what each paid.
@@ -25,6 +27,7 @@
 - The flat percentage is taken on wages alone, and not on rentals.
 - Union membership goes by line. A rate that names a union applies only to lines that name it too.
 - A row of the rates is in force from the week that holds its from date, or from the beginning if that's blank, until the charge's next row starts. Before its earliest row a charge isn't owed, and that pay uses none of its ceiling.
+- A later row can't lift a charge's ceiling, or give it its first. Weeks that have none are given a very large one.
 - A charge takes its spelling and its place from its first row in the file.
 - A yearly ceiling restarts in the week that holds 1 January, or the day given by --year-starts. A tax year is named by that day's calendar year. A production ceiling never restarts, and a new row restarts no ceiling.
 - A week's pay is charged at that week's percent, so far as pay to date stays within that week's ceiling. Pay to date includes pay that was above an earlier ceiling, so raising a ceiling charges no earlier pay, and lowering one refunds none.
@@ -43,4 +46,7 @@
 - A line break in a cell is a line feed or a carriage return. Other characters, such as Unicode's line separator, can't end a row, and are accepted.
 - These are refused: negative pay, a fraction of a cent, a ceiling of 0, two rows of a charge that differ in per, rentals or union, start in the same week or are both undated, two columns with one heading (even ones that aren't used), a row with more or fewer cells than the headings, a line whose union has no charge, and a budget whose pay, times the number of charges, is over about 92 quadrillion.
 - Each table's last row is its total, named Film total, with a * added if another row has that name.
+- With --whole, charges are still worked out to the cent, and only the tables' amounts are rounded: to the nearest unit, with a half going up. Titles and both lists are unchanged, and a ceiling keeps its cents.
+- Where those nearest amounts wouldn't add up, some are rounded the other way, so each is still less than a unit from the true one. The Film total row of departments or people, and the last cell of the table by charge, are always the nearest.
+- In a column of departments or people, the largest remainders are the ones that go up, and in a tie the first by name. The table by charge takes the rounding that's off by the least in all, counting its totals.
 - The report ends by listing any charge that covers no line while it's in force.
