@@ -88,6 +88,10 @@ differ in percent and ceiling, but not in per, rentals or union, and no two may 
 week or both be undated. Before its earliest row a charge isn't owed, and that pay uses none of its
 ceiling.
 
+A later row can't lift a charge's ceiling, or give it its first, since a row with no ceiling has a
+blank per. For the weeks that have none, write a very large ceiling, such as 999999999, with the same
+per as the other rows. Under a weekly or yearly one, the charge is rounded for each week or year.
+
 These are refused, since each could be a slip that changes the charges:
 - **Any other heading in the rates,** or a budget with no union column when a charge names a union.
   The budget's other columns are ignored, and so is a column with a blank heading in either file.
