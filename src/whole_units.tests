@@ -1,4 +1,4 @@
-import ./samples { Cents }
+import ./samples { Cents, Few }
 
 expect nearest(1234.49) == 1234
 expect nearest(999.50) == 1000
@@ -29,4 +29,75 @@ test "a column adds up, and no amount moves by a unit or overtakes another" (dra
 
   closest = drawn.map(cents => (cents + 50) / 100 * 100)
   if closest.sum() == rounded.sum() { expect rounded == closest }
+}
+
+test "a grid's cells go to their nearest units if those add up both ways" {
+  expect grid([[500, 500], [300.15, 360.18]], 2) == [[500, 500], [300, 360]]
+  expect grid([[0.50, 0], [0, 2]], 2) == [[1, 0], [0, 2]]
+  expect grid([], 2).is_empty() and grid([[]], 0) == [[]]
+}
+
+test "otherwise a grid's cells give way, so that no total is out by a unit" {
+  expect grid([[0.50, 0], [0, 1.99]], 2) == [[0, 0], [0, 2]]
+
+  // Rounding each row by itself would give the first column 4.
+  rounded = grid(List.filled(4, [0.50, 0.50]), 2)
+  expect rounded.all(row => row.sum() == 1) and rounded.sum(row => row[0]) == 2
+}
+
+// The cells, each row's total, each column's total, and last the grand total.
+fn figures(cells: [List<Int>], width: Size) -> List<Int> {
+  cells.flat_map(row => row)
+    + cells.map(row => row.sum())
+    + List.filled_by(width, at => cells.sum(row => row[at]))
+    + [cells.sum(row => row.sum())]
+}
+
+// How far the rounded figures are off in all, or none if that rounding isn't allowed.
+fn error_of(rounded: [List<Int>], exact: [List<Int>], width: Size) -> Int? {
+  shown = figures(rounded, width)
+  owed = figures(exact, width)
+  errors = List.filled_by(owed.size, at => (shown[at] - owed[at]).abs())
+  if shown.any(cents => cents % 100 != 0) or errors.any(cents => cents >= 100) { return none }
+  if shown.last() != owed.last().map(cents => (cents + 50) / 100 * 100) { return none }
+  errors.sum()
+}
+
+fn grid_in_cents(exact: [List<Int>], width: Size) -> List<List<Int>> {
+  grid(exact.map(row => row.map(cents => Money.units(cents))), width)
+    .map(row => row.map(amount => amount.units))
+}
+
+type UpToThree = Int where 0 <= it <= 3
+
+// Steps of 25 and 50 cents make halves and ties.
+test "a grid is rounded as well as by trying every way" (
+  drawn: [Cents; 12],
+  height: Few,
+  width: UpToThree,
+) {
+  step = each(1, 25, 50)
+  exact = List.filled_by(height, row => List.filled_by(width, at => step * drawn[3 * row + at]))
+  errors = List.filled_by(1 << (height * width), ups => {
+    tried = List.filled_by(height, row => List.filled_by(width, at => {
+      100 * (exact[row][at] / 100 + ((ups >> (row * width + at)) & 1))
+    }))
+
+    error_of(tried, exact, width)
+  })
+
+  least = errors.filter_map(error => error).min() else panic("there's always a way")
+  rounded = grid_in_cents(exact, width)
+  expect error_of(rounded, exact, width) == least
+
+  closest = exact.map(row => row.map(cents => (cents + 50) / 100 * 100))
+  if figures(closest, width) == figures(exact, width).map(cents => (cents + 50) / 100 * 100) {
+    expect rounded == closest
+  }
+}
+
+test "a larger grid has every figure within a unit" (drawn: List<[Cents; 7]>) {
+  step = each(1, 50)
+  exact = drawn.map(row => List.filled_by(7, at => step * row[at]))
+  expect error_of(grid_in_cents(exact, 7), exact, 7) is not none
 }
