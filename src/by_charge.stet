@@ -6,6 +6,7 @@ import ./money { Money }
 import ./rates { Charge }
 import ./rules
 import ./tax_years { YearStart, year_of }
+import ./whole_units
 
 pub data Row { name: Text, by_year: List<Money>, total: Money }
 
@@ -30,6 +31,35 @@ pub type Table {
 
   // No charge can be taken for the total.
   claim every row in @rows { row.name != @production.name }
+
+fn added_up(years: [Int], rows: [Row]) -> Table {
+  proved require every row in rows { row.adds_up(years) }
+  claim result.years == years and result.rows == rows
+
+  production = Row {
+    name: comparisons.name_for_total(rows.map(row => row.name)),
+    by_year: List.filled_by(years.size, at => rows.sum(row => row.by_year[at])),
+    total: rows.sum(row => row.total),
+  }
+
+  proof sum_by_rows_or_columns(
+    rows,
+    range_list(0, years.size),
+    (row, at) => (row.by_year.get(at) else 0).units,
+    row => row.total.units,
+    at => (production.by_year.get(at) else 0).units,
+  )
+  Table { years, rows, production }
+}
+
+pub fn Table.in_whole_units(self) -> Table {
+  cells = whole_units.grid(@rows.map(row => row.by_year), @years.size)
+  rows = List.filled_by(@rows.size, at => {
+    Row { name: @rows[at].name, by_year: cells[at], total: cells[at].sum() }
+  })
+
+  added_up(@years, rows)
+}
 
 fn years_worked(lines: [Line], year_start: YearStart) -> List<Int> {
   claim every year: Int {
@@ -92,18 +122,5 @@ pub fn tabulate(lines: [Line], charges: [Charge], capped: Costing, year_start: Y
 
   years = years_worked(lines, year_start)
   rows = List.filled_by(charges.size, at => row_for(charges[at].name, capped.by_charge[at], years))
-  production = Row {
-    name: comparisons.name_for_total(rows.map(row => row.name)),
-    by_year: List.filled_by(years.size, at => rows.sum(row => row.by_year[at])),
-    total: capped.total,
-  }
-
-  proof sum_by_rows_or_columns(
-    rows,
-    range_list(0, years.size),
-    (row, at) => (row.by_year.get(at) else 0).units,
-    row => row.total.units,
-    at => (production.by_year.get(at) else 0).units,
-  )
-  Table { years, rows, production }
+  added_up(years, rows)
 }

@@ -4,6 +4,7 @@ import ./costing { Costing }
 import ./money { Amount, Money, Percent, percent_of }
 import ./rules
 import ./sheet
+import ./whole_units
 
 pub data Row { name: Text, wages: Money, rentals: Money, charges: Money, estimate: Money }
 
@@ -16,6 +17,31 @@ pub type Comparison { pub readonly rows: List<Row>, pub readonly production: Row
 
   // No department or person can be taken for the total.
   claim every row in @rows { row.name != @production.name }
+
+// Each column is rounded by itself, so an estimate never moves a charge.
+pub fn Comparison.in_whole_units(self) -> Comparison {
+  wages = whole_units.column(@rows.map(row => row.wages))
+  rentals = whole_units.column(@rows.map(row => row.rentals))
+  charges = whole_units.column(@rows.map(row => row.charges))
+  estimates = whole_units.column(@rows.map(row => row.estimate))
+  rows = List.filled_by(@rows.size, at => Row {
+    name: @rows[at].name,
+    wages: wages[at],
+    rentals: rentals[at],
+    charges: charges[at],
+    estimate: estimates[at],
+  })
+
+  production = Row {
+    name: @production.name,
+    wages: whole_units.nearest(@production.wages),
+    rentals: whole_units.nearest(@production.rentals),
+    charges: whole_units.nearest(@production.charges),
+    estimate: whole_units.nearest(@production.estimate),
+  }
+
+  Comparison { rows, production }
+}
 
 // What the budget and the old function say about a department or a person.
 data Account { name: Text, wages: Money = 0, rentals: Money = 0, old_charges: Money = 0 }

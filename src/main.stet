@@ -1,4 +1,4 @@
-// fringes BUDGET RATES --flat PERCENT [--year-starts MM-DD] [--by-charge]
+// fringes BUDGET RATES --flat PERCENT [--year-starts MM-DD] [--by-charge] [--whole]
 //
 // Reads the two files, works out the charges in the new way and the old, and prints the report.
 import cli
@@ -21,6 +21,7 @@ data Options {
   flat: Percent,  // the flat percentage of wages that the budget allowed for charges
   year_start: YearStart = YearStart {},  // the day on which each tax year starts
   by_charge: Bool,  // add a table of what's owed under each charge, in each tax year
+  whole: Bool,  // show the tables in whole units, rounded so that they still add up
 }
 
 Options is cli.Cli {
@@ -28,7 +29,8 @@ Options is cli.Cli {
   rates as "RATES",
   flat as "--flat PERCENT",
   year_start as "--year-starts MM-DD",
-  by_charge as "--by-charge"
+  by_charge as "--by-charge",
+  whole as "--whole"
 }
 
 table Cause     | exit_code: u8 {
@@ -56,22 +58,27 @@ fn run(options: Options) {
   }
 
   // The report gets the costing just as it was worked out, whatever the old function answered.
-  claim before report.write(lines_shown, charges_shown, shown, _, _, _) {
+  claim before report.write(lines_shown, charges_shown, shown, _, _, _, _) {
     any costing.cost(lines_costed, charges_costed, _) returned found {
       lines_costed == lines_shown and charges_costed == charges_shown and identical(found, shown)
     }
   }
 
   // Its estimates are the user's percentage, and the old function's answer for the same budget.
-  claim before report.write(lines_shown, charges_shown, _, old_shown, flat_shown, _) {
+  claim before report.write(lines_shown, charges_shown, _, old_shown, flat_shown, _, _) {
     flat_shown == options.flat and any old_method.ask(lines_asked, charges_asked) returned answer {
       lines_asked == lines_shown and charges_asked == charges_shown and answer == old_shown
     }
   }
 
   // It has the table by charge just when that's asked for, with the tax years that were costed.
-  claim before report.write(_, _, _, _, _, years) {
+  claim before report.write(_, _, _, _, _, years, _) {
     if options.by_charge { years == options.year_start } else { years is none }
+  }
+
+  // Its tables are in whole units just when that's asked for.
+  claim before report.write(_, _, _, _, _, _, precision_shown) {
+    (precision_shown is :whole) == options.whole
   }
 
   claim before io.write_stdout(text) {
@@ -94,8 +101,9 @@ fn run(options: Options) {
   }
 
   years_shown: YearStart? = if options.by_charge { options.year_start } else { none }
+  precision: report.Precision = if options.whole { :whole } else { :cents }
   io.write_stdout(
-    report.write(lines, charges, capped, old_charges, options.flat, years_shown)
+    report.write(lines, charges, capped, old_charges, options.flat, years_shown, precision)
   ) catch e {
     fail Failure { cause: :output_lost, message: "the report is incomplete: {e}" }
   }

@@ -614,3 +614,57 @@ test "the charge to date is rounded across rows and years, and an idle year has 
 
   expect_outcome(budget_text, rates_text, CommandResult { stdout: expected }, "--by-charge")
 }
+
+// Worked by hand. To the nearest unit the wages would read 104 and 104 over 209, the charges of
+// 15.66 and 15.65 would read 16 and 16 over 31, and Tax's 10.44 and 10.43 would read 10 and 10
+// beside 21.
+test "in whole units, amounts give way where the nearest wouldn't add up" with scenarios {
+  budget_text = """
+    person,department,job,kind,start,weeks,weekly_pay
+    Ann,Art,,wages,2026-12-21,1,104.40
+    Bo,Props,,wages,2026-12-28,1,104.30
+
+    """
+
+  rates_text = """
+    charge,percent,ceiling,per,rentals
+    Tax,10,,,excluded
+    Pension,5,,,excluded
+
+    """
+
+  expected = """
+    Departments, against the flat 20% of wages
+    Department  Wages  Rentals  Charges  Estimate  Result
+    Art           105        0       16        21  overcharged by 5
+    Props         104        0       15        21  overcharged by 6
+    Film total    209        0       31        42  overcharged by 11
+
+    Departments, against the old function
+    Department  Wages  Rentals  Charges  Estimate  Result
+    Art           105        0       16        16  exact
+    Props         104        0       15        15  exact
+    Film total    209        0       31        31  exact
+
+    People, against the old function
+    Person      Wages  Rentals  Charges  Estimate  Result
+    Ann           105        0       16        16  exact
+    Bo            104        0       15        15  exact
+    Film total    209        0       31        31  exact
+
+    Charges, by tax year
+    Charge      2026  2027  Total
+    Tax           11    10     21
+    Pension        5     5     10
+    Film total    16    15     31
+
+    Nobody reaches a ceiling.
+
+    """
+
+  expect_outcome(budget_text, rates_text, CommandResult { stdout: expected }, "--whole --by-charge")
+}
+
+test "the help gives --whole" with scenarios {
+  with_files(budget_file, () => { expect run_command("--help").stdout.contains("\n  --whole ") })
+}

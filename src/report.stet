@@ -11,114 +11,137 @@ import ./sheet
 import ./tax_years { YearStart }
 import ./weeks { Week, monday_of }
 
-// Without its commas, the cell is the amount written to two decimal places.
-spec fn reads_as(cell: [u8], cents: Int) -> Bool {
-  cell.filter(byte => byte != ',') == fixed_point_text(cents, 2)
+// How the tables show their amounts.
+pub type Precision = cents | whole
+
+// Without its commas, the cell is exactly the amount, with two decimal places or with none.
+spec fn reads_as(cell: [u8], cents: Int, precision: Precision) -> Bool {
+  digits = cell.filter(byte => byte != ',')
+  match precision {
+    :cents => digits == fixed_point_text(cents, 2)
+    :whole => cents % 100 == 0 and digits == fixed_point_text(cents / 100, 0)
+  }
 }
 
-fn shown(amount: Amount) -> Text {
-  claim reads_as(result, amount.units)
+fn shown(amount: Amount, precision: Precision) -> Text {
+  proved require precision is :cents or amount.units % 100 == 0
+  claim reads_as(result, amount.units, precision)
 
   proof decimal_without_commas(amount.units / 100)
-  "{(amount.units / 100).with_commas()}.{(amount.units % 100).zero_pad(2)}"
+  match precision {
+    :cents => "{(amount.units / 100).with_commas()}.{(amount.units % 100).zero_pad(2)}"
+    :whole => (amount.units / 100).with_commas()
+  }
 }
 
 fn shown_percent(percent: Percent) -> Text { "{percent.text().without_trailing_zeros()}%" }
 
-spec fn says(cell: [u8], words: [u8], cents: Int) -> Bool {
-  cell.starts_with(words) and reads_as(cell[words.size..], cents)
+spec fn says(cell: [u8], words: [u8], cents: Int, precision: Precision) -> Bool {
+  cell.starts_with(words) and reads_as(cell[words.size..], cents, precision)
 }
 
 // Whoever was billed more than they owe was overcharged, by the difference.
-spec fn judges(cell: [u8], billed: Money, owed: Money) -> Bool {
+spec fn judges(cell: [u8], billed: Money, owed: Money, precision: Precision) -> Bool {
   excess = billed.units - owed.units
-  (excess > 0 and says(cell, "overcharged by ", excess))
-    or (excess < 0 and says(cell, "undercharged by ", -excess))
+  (excess > 0 and says(cell, "overcharged by ", excess, precision))
+    or (excess < 0 and says(cell, "undercharged by ", -excess, precision))
     or (excess == 0 and cell == "exact")
 }
 
-fn verdict(estimate: Money, charges: Money) -> Text {
-  claim judges(result, estimate, charges)
+fn verdict(estimate: Money, charges: Money, precision: Precision) -> Text {
+  claim judges(result, estimate, charges, precision)
 
-  if estimate > charges { return "overcharged by {shown(estimate - charges)}" }
-  if estimate < charges { return "undercharged by {shown(charges - estimate)}" }
+  if estimate > charges {
+    return "overcharged by {shown(estimate - charges, precision)}"
+  }
+
+  if estimate < charges {
+    return "undercharged by {shown(charges - estimate, precision)}"
+  }
+
   "exact"
 }
 
-spec fn shows(cells_shown: [Text], row: Row) -> Bool {
+spec fn shows(cells_shown: [Text], row: Row, precision: Precision) -> Bool {
   cells_shown is [name, wages, rentals, charges, estimate, outcome]
     and name == row.name
-    and reads_as(wages, row.wages.units)
-    and reads_as(rentals, row.rentals.units)
-    and reads_as(charges, row.charges.units)
-    and reads_as(estimate, row.estimate.units)
-    and judges(outcome, row.estimate, row.charges)
+    and reads_as(wages, row.wages.units, precision)
+    and reads_as(rentals, row.rentals.units, precision)
+    and reads_as(charges, row.charges.units, precision)
+    and reads_as(estimate, row.estimate.units, precision)
+    and judges(outcome, row.estimate, row.charges, precision)
 }
 
-fn cells(row: Row) -> List<Text> {
-  claim shows(result, row)
+fn cells(row: Row, precision: Precision) -> List<Text> {
+  claim shows(result, row, precision)
 
   [
     row.name,
-    shown(row.wages),
-    shown(row.rentals),
-    shown(row.charges),
-    shown(row.estimate),
-    verdict(row.estimate, row.charges),
+    shown(row.wages, precision),
+    shown(row.rentals, precision),
+    shown(row.charges, precision),
+    shown(row.estimate, precision),
+    verdict(row.estimate, row.charges, precision),
   ]
 }
 
-fn shown_comparison(heading: Str, comparison: Comparison) -> Text {
+fn shown_comparison(heading: Str, exact: Comparison, precision: Precision) -> Text {
+  spec given = if precision is :whole { exact.in_whole_units() } else { exact }
+
   // Below its headings, the table has the comparison's rows and then its total, so it adds up too.
   claim any unicode.format_table(printed, _) returned text {
     result == text
-      and printed.size == comparison.rows.size + 2
-      and (every at, row in comparison.rows { shows(printed[at + 1], row) })
-      and shows(printed[printed.size - 1], comparison.production)
+      and printed.size == given.rows.size + 2
+      and (every at, row in given.rows { shows(printed[at + 1], row, precision) })
+      and shows(printed[printed.size - 1], given.production, precision)
   }
 
+  comparison = if precision is :whole { exact.in_whole_units() } else { exact }
   var rows: List<List<Text>> = [[heading, "Wages", "Rentals", "Charges", "Estimate", "Result"]]
-  for row in comparison.rows { rows.push(cells(row)) }
-  rows.push(cells(comparison.production))
+  for row in comparison.rows { rows.push(cells(row, precision)) }
+  rows.push(cells(comparison.production, precision))
   unicode.format_table(rows, [:left, :right, :right, :right, :right])
 }
 
-spec fn shows_years(cells_shown: [Text], row: by_charge.Row) -> Bool {
+spec fn shows_years(cells_shown: [Text], row: by_charge.Row, precision: Precision) -> Bool {
   cells_shown.size == row.by_year.size + 2
     and cells_shown[0] == row.name
-    and (every at, amount in row.by_year { reads_as(cells_shown[at + 1], amount.units) })
-    and reads_as(cells_shown[cells_shown.size - 1], row.total.units)
+    and (every at, amount in row.by_year { reads_as(cells_shown[at + 1], amount.units, precision) })
+    and reads_as(cells_shown[cells_shown.size - 1], row.total.units, precision)
 }
 
-fn year_cells(row: by_charge.Row) -> List<Text> {
-  claim shows_years(result, row)
+fn year_cells(row: by_charge.Row, precision: Precision) -> List<Text> {
+  claim shows_years(result, row, precision)
 
   var found: List<Text> = [row.name]
-  for amount in row.by_year { found.push(shown(amount)) }
-  found.push(shown(row.total))
+  for amount in row.by_year { found.push(shown(amount, precision)) }
+  found.push(shown(row.total, precision))
   found
 }
 
-fn shown_by_charge(figures: by_charge.Table) -> Text {
+fn shown_by_charge(exact: by_charge.Table, precision: Precision) -> Text {
+  spec given = if precision is :whole { exact.in_whole_units() } else { exact }
+
   // Below its headings, the table has each charge's row and then the total, so it adds up too.
   claim any unicode.format_table(printed, _) returned text {
     result == text
-      and printed.size == figures.rows.size + 2
-      and (every at, row in figures.rows { shows_years(printed[at + 1], row) })
-      and shows_years(printed[printed.size - 1], figures.production)
+      and printed.size == given.rows.size + 2
+      and (every at, row in given.rows { shows_years(printed[at + 1], row, precision) })
+      and shows_years(printed[printed.size - 1], given.production, precision)
   }
 
+  figures = if precision is :whole { exact.in_whole_units() } else { exact }
   var rows: List<List<Text>> = [["Charge"] + figures.years.map(year => "{year}") + ["Total"]]
-  for row in figures.rows { rows.push(year_cells(row)) }
-  rows.push(year_cells(figures.production))
+  for row in figures.rows { rows.push(year_cells(row, precision)) }
+  rows.push(year_cells(figures.production, precision))
   unicode.format_table(rows, [:left] + List.filled(figures.years.size + 1, :right))
 }
 
 fn shown_ceiling(limit: Limit, per: Period?) -> Text {
   match per {
-    some(:week) => "{shown(limit)} a week"
-    some(:year) => "{shown(limit)} a year"
-    some(:production) | none => "{shown(limit)} in all"
+    some(:week) => "{shown(limit, :cents)} a week"
+    some(:year) => "{shown(limit, :cents)} a year"
+    some(:production) | none => "{shown(limit, :cents)} in all"
   }
 }
 
@@ -193,6 +216,7 @@ pub fn write(
   old_charges: [Amount],
   flat: Percent,
   years_shown: YearStart? = none,
+  precision: Precision = :cents,
 ) -> Text {
   require old_charges.size == lines.size
   proved require capped.is_balanced() and capped.has_only_names_in(lines)
@@ -202,22 +226,25 @@ pub fn write(
 
   // The report has all three tables, for just the figures that it was given.
   spec given = comparisons.compare(lines, capped, old_charges, flat)
-  claim result.contains(shown_comparison("Department", given.against_flat))
-  claim result.contains(shown_comparison("Department", given.against_old))
-  claim result.contains(shown_comparison("Person", given.people))
+  claim result.contains(shown_comparison("Department", given.against_flat, precision))
+  claim result.contains(shown_comparison("Department", given.against_old, precision))
+  claim result.contains(shown_comparison("Person", given.people, precision))
   claim if years_shown is some(year_start) {
-    result.contains(shown_by_charge(by_charge.tabulate(lines, charges, capped, year_start)))
+    result.contains(
+      shown_by_charge(by_charge.tabulate(lines, charges, capped, year_start), precision)
+    )
   }
 
   tables = comparisons.compare(lines, capped, old_charges, flat)
   var text = "Departments, against the flat {shown_percent(flat)} of wages\n"
-    + shown_comparison("Department", tables.against_flat)
+    + shown_comparison("Department", tables.against_flat, precision)
   text += "\nDepartments, against the old function\n"
-    + shown_comparison("Department", tables.against_old)
-  text += "\nPeople, against the old function\n" + shown_comparison("Person", tables.people)
+    + shown_comparison("Department", tables.against_old, precision)
+  text += "\nPeople, against the old function\n"
+    + shown_comparison("Person", tables.people, precision)
   if years_shown is some(year_start) {
     text += "\nCharges, by tax year\n"
-      + shown_by_charge(by_charge.tabulate(lines, charges, capped, year_start))
+      + shown_by_charge(by_charge.tabulate(lines, charges, capped, year_start), precision)
   }
 
   text + "\n" + ceilings_reached(capped) + charges_unused(lines, charges)

@@ -255,9 +255,80 @@ test "any budget is costed and printed, with its pay raised until no more is acc
   lines = read_scaled(small_lines, charges, factor) else panic("that was accepted")
   year_start = YearStart { day: 17 }
   capped = costing.cost(lines, charges, year_start)
-  printed = write(lines, charges, capped, old_method.ask(lines, charges), 100, year_start)
+  old_charges = old_method.ask(lines, charges)
+  printed = write(lines, charges, capped, old_charges, 100, year_start)
   total = section(printed, 0).last() else panic("there's a total")
   pay = factor * small_lines.sum(small => (small.cents + 1) * (small.more_weeks + 1))
   expect cents(total[1]) + cents(total[2]) == pay
   expect pay * full_charges <= cents(total[3]) <= pay * charges.size
+
+  rounded = write(lines, charges, capped, old_charges, 100, year_start, :whole)
+  rounded_total = section(rounded, 3).last() else panic("there's a total")
+  expect (whole(rounded_total[rounded_total.size - 1]) - cents(total[3])).abs() <= 50
+}
+
+// Reads an amount that has no point, in cents.
+fn whole(cell: Str) -> Int {
+  100 * (cell.replace(",", "").to_int() else panic("it's whole"))
+}
+
+fn nearest(cell: Str) -> Int { (cents(cell) + 50) / 100 * 100 }
+
+// Each row's amounts add up to the last row's, and to its own last one in the table by charge.
+fn adds_up(amounts: [List<Int>], is_by_charge: Bool) -> Bool {
+  total = amounts.last() else panic("there's a total")
+  total == List.filled_by(total.size, at => amounts[..amounts.size - 1].sum(row => row[at]))
+    and (not is_by_charge or amounts.all(row => row[..row.size - 1].sum() == row[row.size - 1]))
+}
+
+test "in whole units each table adds up, with the nearest amounts if it can, and each Result agrees" (
+  small_lines: List<(SmallLine, Cents)>,
+  dated: List<DatedCharge>,
+  flat: Percent,
+  days: DaysIn,
+) {
+  lines = small_lines.map(((small, _)) => small.line())
+  charges = dated.map(small => small.charge())
+  old_charges: List<Amount> = small_lines.map(((_, old_cents)) => Money.units(old_cents))
+  year_start = samples.year_start(days)
+  capped = costing.cost(lines, charges, year_start)
+  exact = write(lines, charges, capped, old_charges, flat, year_start)
+  printed = write(lines, charges, capped, old_charges, flat, year_start, :whole)
+
+  for number in 0..4 {
+    is_by_charge = number == 3
+    rows = section(printed, number)
+    exact_rows = section(exact, number)
+    expect rows.map(row => row[0]) == exact_rows.map(row => row[0])
+
+    end = if is_by_charge { rows[0].size } else { 5 }
+    amounts = rows.map(row => row[1..end].map(cell => whole(cell)))
+    closest = exact_rows.map(row => row[1..end].map(cell => nearest(cell)))
+    expect adds_up(amounts, is_by_charge)
+    if adds_up(closest, is_by_charge) { expect amounts == closest }
+    for at, row in amounts {
+      for column, amount in row {
+        expect (amount - cents(exact_rows[at][column + 1])).abs() < 100
+      }
+    }
+
+    total = amounts[amounts.size - 1]
+    expect total[if is_by_charge { total.size - 1 } else { 2 }] == nearest("{capped.total}")
+    if not is_by_charge {
+      expect total == closest[closest.size - 1]
+      for row in rows { expect 100 * excess(row[5]) == whole(row[4]) - whole(row[3]) }
+    }
+  }
+
+  // The titles and the two lists are as they were.
+  sections = printed.split_text("\n\n").list()
+  exact_sections = exact.split_text("\n\n").list()
+  expect sections.map(text => text.cut('\n').0) == exact_sections.map(text => text.cut('\n').0)
+  expect sections[4..] == exact_sections[4..]
+
+  // The old function's answer doesn't decide which charges are rounded up.
+  other = write(lines, charges, capped, List.filled(lines.size, 0), 0, year_start, :whole)
+  for number in 0..3 {
+    expect section(other, number).map(row => row[3]) == section(printed, number).map(row => row[3])
+  }
 }
