@@ -1,6 +1,6 @@
 #!/usr/bin/env python3
 """Runs the built program on a budget far larger than a film's, and checks every person's charges,
-and each charge's in each tax year."""
+and each charge's in each tax year. Then checks the same report in whole units."""
 
 import os
 import random
@@ -91,6 +91,11 @@ def owed(pay):
     return found
 
 
+def sections_from(command):
+    run = subprocess.run(command, check=True, stdout=subprocess.PIPE, text=True, timeout=60)
+    return run.stdout.split("\n\n")
+
+
 def cells_of(section):
     return [re.split(" {2,}", line) for line in section.splitlines()[1:]]
 
@@ -107,8 +112,7 @@ write_rates()
 owed_by = {person: owed(pay) for person, pay in write_budget().items()}
 command = [os.environ["PROGRAM"], "budget.csv", "rates.csv", "--flat", "22", "--by-charge"]
 command += ["--year-starts", "{:02}-{:02}".format(*YEAR_STARTS)]
-report = subprocess.run(command, check=True, stdout=subprocess.PIPE, text=True, timeout=60).stdout
-sections = report.split("\n\n")
+sections = sections_from(command)
 against_flat, against_old, people = map(charges_column, sections[:3])
 
 expected = {person: found.total() for person, found in owed_by.items()}
@@ -125,3 +129,23 @@ headings, *rows = cells_of(sections[3])
 assert headings == ["Charge", *map(str, years), "Total"]
 assert [row[0] for row in rows] == [name for name, *_ in RATES] + ["Film total"]
 assert [list(map(cents_in, row[1:])) for row in rows] == [[*row, sum(row)] for row in table]
+
+whole_sections = sections_from(command + ["--whole"])
+assert whole_sections[4:] == sections[4:]
+for number in range(4):
+    is_by_charge = number == 3
+    columns = slice(1, None if is_by_charge else 5)
+    rows = cells_of(whole_sections[number])[1:]
+    units = [[int(cell.replace(",", "")) for cell in row[columns]] for row in rows]
+    assert units[-1] == [sum(column) for column in zip(*units[:-1])]
+    assert units[-1][-1 if is_by_charge else 2] == (total + 50) // 100
+    for row, amounts, exact in zip(rows, units, cells_of(sections[number])[1:], strict=True):
+        assert row[0] == exact[0]
+        for amount, cell in zip(amounts, exact[columns], strict=True):
+            assert abs(100 * amount - cents_in(cell)) < 100
+        if is_by_charge:
+            assert amounts[-1] == sum(amounts[:-1])
+        else:
+            excess = amounts[3] - amounts[2]
+            word = "overcharged" if excess > 0 else "undercharged"
+            assert row[5] == (f"{word} by {abs(excess):,}" if excess else "exact")
