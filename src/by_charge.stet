@@ -52,13 +52,50 @@ fn added_up(years: [Int], rows: [Row]) -> Table {
   Table { years, rows, production }
 }
 
+pub spec fn Row.is_whole(self) -> Bool {
+  @total.units % 100 == 0 and every amount in @by_year { amount.units % 100 == 0 }
+}
+
+spec fn Row.rounds(self, exact: Row) -> Bool {
+  @name == exact.name
+    and @by_year.size == exact.by_year.size
+    and (every at, amount in @by_year { rules.is_rounded(amount, exact.by_year[at]) })
+    and rules.is_rounded(@total, exact.total)
+}
+
+fn Row.check_rounding(self, exact: Row) {
+  proved require @by_year.size == exact.by_year.size
+  claim @rounds(exact)
+
+  if @name != exact.name or not whole_units.is_next_to(@total, exact.total) {
+    panic("a rounded row has its own name and total")
+  }
+
+  for at, amount in @by_year {
+    if not whole_units.is_next_to(amount, exact.by_year[at]) { panic("no amount moves by a unit") }
+  }
+}
+
+// Nothing is proved about the search for a rounding, so its answer is checked.
 pub fn Table.in_whole_units(self) -> Table {
+  claim result.years == @years and result.rows.size == @rows.size
+  claim every at, row in result.rows { row.rounds(@rows[at]) and row.is_whole() }
+  claim result.production.rounds(@production) and result.production.is_whole()
+  claim result.production.total.units == rules.nearest_unit(@production.total.units)
+
   cells = whole_units.grid(@rows.map(row => row.by_year), @years.size)
   rows = List.filled_by(@rows.size, at => {
     Row { name: @rows[at].name, by_year: cells[at], total: cells[at].sum() }
   })
 
-  added_up(@years, rows)
+  rounded = added_up(@years, rows)
+  for at, row in rounded.rows { row.check_rounding(@rows[at]) }
+  rounded.production.check_rounding(@production)
+  if rounded.production.total != whole_units.nearest(@production.total) {
+    panic("the total is the departments' total")
+  }
+
+  rounded
 }
 
 fn years_worked(lines: [Line], year_start: YearStart) -> List<Int> {

@@ -18,8 +18,28 @@ pub type Comparison { pub readonly rows: List<Row>, pub readonly production: Row
   // No department or person can be taken for the total.
   claim every row in @rows { row.name != @production.name }
 
-// Each column is rounded by itself, so an estimate never moves a charge.
+pub spec fn Row.is_whole(self) -> Bool {
+  @wages.units % 100 == 0
+    and @rentals.units % 100 == 0
+    and @charges.units % 100 == 0
+    and @estimate.units % 100 == 0
+}
+
+spec fn Comparison.rounds(self, exact: Comparison, column: fn(Row) -> Money) -> Bool {
+  rules.rounds_column(@rows.map(row => column(row)), exact.rows.map(row => column(row)))
+    and column(@production).units == rules.nearest_unit(column(exact.production).units)
+}
+
 pub fn Comparison.in_whole_units(self) -> Comparison {
+  claim result.rows.size == @rows.size and result.production.name == @production.name
+  claim every at, row in result.rows { row.name == @rows[at].name }
+  claim result.production.is_whole() and every row in result.rows { row.is_whole() }
+  claim result.rounds(self, row => row.wages) and result.rounds(self, row => row.rentals)
+  claim result.rounds(self, row => row.charges) and result.rounds(self, row => row.estimate)
+
+  // The charges are rounded by themselves, so an estimate never moves one.
+  claim result.rows.map(row => row.charges) == whole_units.column(@rows.map(row => row.charges))
+
   wages = whole_units.column(@rows.map(row => row.wages))
   rentals = whole_units.column(@rows.map(row => row.rentals))
   charges = whole_units.column(@rows.map(row => row.charges))
@@ -32,6 +52,10 @@ pub fn Comparison.in_whole_units(self) -> Comparison {
     estimate: estimates[at],
   })
 
+  prove rows.map(row => row.wages) == wages
+  prove rows.map(row => row.rentals) == rentals
+  prove rows.map(row => row.charges) == charges
+  prove rows.map(row => row.estimate) == estimates
   production = Row {
     name: @production.name,
     wages: whole_units.nearest(@production.wages),

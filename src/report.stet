@@ -49,6 +49,7 @@ spec fn judges(cell: [u8], billed: Money, owed: Money, precision: Precision) -> 
 }
 
 fn verdict(estimate: Money, charges: Money, precision: Precision) -> Text {
+  proved require precision is :cents or (estimate.units % 100 == 0 and charges.units % 100 == 0)
   claim judges(result, estimate, charges, precision)
 
   if estimate > charges {
@@ -73,6 +74,7 @@ spec fn shows(cells_shown: [Text], row: Row, precision: Precision) -> Bool {
 }
 
 fn cells(row: Row, precision: Precision) -> List<Text> {
+  proved require precision is :cents or row.is_whole()
   claim shows(result, row, precision)
 
   [
@@ -111,6 +113,7 @@ spec fn shows_years(cells_shown: [Text], row: by_charge.Row, precision: Precisio
 }
 
 fn year_cells(row: by_charge.Row, precision: Precision) -> List<Text> {
+  proved require precision is :cents or row.is_whole()
   claim shows_years(result, row, precision)
 
   var found: List<Text> = [row.name]
@@ -208,6 +211,19 @@ fn charges_unused(lines: [Line], charges: [Charge]) -> Text {
     + unicode.format_table(unused.map(charge => [charge.name]), [])
 }
 
+fn joined(parts: [Text]) -> Text {
+  claim every part in parts { result.contains(part) }
+
+  var text = ""
+  for at, part in parts {
+    invariant every done in parts[..at] { text.contains(done) }
+
+    text += part
+  }
+
+  text
+}
+
 // There's a table by charge if `years_shown` says when the tax years start.
 pub fn write(
   lines: [Line],
@@ -236,16 +252,20 @@ pub fn write(
   }
 
   tables = comparisons.compare(lines, capped, old_charges, flat)
-  var text = "Departments, against the flat {shown_percent(flat)} of wages\n"
-    + shown_comparison("Department", tables.against_flat, precision)
-  text += "\nDepartments, against the old function\n"
-    + shown_comparison("Department", tables.against_old, precision)
-  text += "\nPeople, against the old function\n"
-    + shown_comparison("Person", tables.people, precision)
+  var parts: List<Text> = [
+    "Departments, against the flat {shown_percent(flat)} of wages\n",
+    shown_comparison("Department", tables.against_flat, precision),
+    "\nDepartments, against the old function\n",
+    shown_comparison("Department", tables.against_old, precision),
+    "\nPeople, against the old function\n",
+    shown_comparison("Person", tables.people, precision),
+  ]
+
   if years_shown is some(year_start) {
-    text += "\nCharges, by tax year\n"
-      + shown_by_charge(by_charge.tabulate(lines, charges, capped, year_start), precision)
+    parts.push("\nCharges, by tax year\n")
+    parts.push(shown_by_charge(by_charge.tabulate(lines, charges, capped, year_start), precision))
   }
 
-  text + "\n" + ceilings_reached(capped) + charges_unused(lines, charges)
+  parts.push("\n" + ceilings_reached(capped) + charges_unused(lines, charges))
+  joined(parts)
 }

@@ -122,6 +122,24 @@ pub spec fn exact_before(lines: [Line], charge: Charge, year_start: YearStart, w
 
 pub spec fn rounded(millionths: Int) -> Int { (millionths + 500_000) / 1_000_000 }
 
+// The nearest whole unit, in cents. A half goes up.
+pub spec fn nearest_unit(cents: Int) -> Int { (cents + 50).floor_div(100) * 100 }
+
+// It's the whole unit just below or just above, so an amount that's whole already stays as it is.
+pub spec fn is_rounded(shown: Money, exact: Money) -> Bool {
+  shown.units % 100 == 0 and -100 < shown.units - exact.units < 100
+}
+
+// The column adds up to the nearest unit to its total. If its own nearest units do, it has those.
+pub spec fn rounds_column(shown: [Money], exact: [Money]) -> Bool {
+  total = nearest_unit(exact.sum(amount => amount.units))
+  shown.size == exact.size
+    and shown.sum(amount => amount.units) == total
+    and (every at, amount in exact { is_rounded(shown[at], amount) })
+    and (exact.sum(amount => nearest_unit(amount.units)) != total
+      or every at, amount in exact { shown[at].units == nearest_unit(amount.units) })
+}
+
 pub spec fn rounded_percent(cents: Int, percent: Percent) -> Int { rounded(cents * percent.units) }
 
 // A week costs what it adds to the rounded charge to date.

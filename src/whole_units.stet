@@ -1,6 +1,7 @@
 // Rounds amounts to whole dollars or pounds, in such a way that they still add up.
 import graph
 import ./money { Money }
+import ./rules
 
 fn odd_cents(amount: Money) -> Int { amount.units.floor_mod(100) }
 
@@ -8,22 +9,62 @@ fn rounded_down(amount: Money) -> Money { amount - Money.units(odd_cents(amount)
 
 // A half goes up.
 pub fn nearest(amount: Money) -> Money {
+  claim result.units == rules.nearest_unit(amount.units)
+
   if odd_cents(amount) < 50 { rounded_down(amount) } else { rounded_down(amount) + 1 }
 }
 
-// The amounts add up to the nearest whole unit to their total. The largest remainders go up, and in
-// a tie the earliest, so each amount goes to its own nearest unit whenever those add up.
-pub fn column(amounts: [Money]) -> List<Money> {
+pub fn is_next_to(shown: Money, exact: Money) -> Bool {
+  claim result == rules.is_rounded(shown, exact)
+
+  odd_cents(shown) == 0 and (shown - exact).abs() < 1
+}
+
+// Rounds up the largest remainders, and in a tie the earliest, until the amounts reach the target.
+fn by_largest_remainder(amounts: [Money], target: Money) -> List<Money> {
+  proved require target.units == rules.nearest_unit(amounts.sum(amount => amount.units))
+  claim result.size == amounts.size and result.sum(amount => amount.units) == target.units
+  claim every at, amount in amounts { rules.is_rounded(result[at], amount) }
+
   var rounded = amounts.map(amount => rounded_down(amount))
-  var spare = nearest(amounts.sum()) - rounded.sum()
-  for at in List.filled_by(amounts.size, at => at).sorted_by(at => -odd_cents(amounts[at])) {
-    if spare > 0 {
+  odd = amounts.map(amount => odd_cents(amount))
+  var spare = (odd.sum() + 50) / 100
+  order = List.filled_by(amounts.size, at => at).sorted_by(at => -odd[at])
+  spec places = range_list(0, amounts.size)
+  prove rounded.sum(amount => amount.units) + odd.sum() == amounts.sum(amount => amount.units)
+  prove rounded.sum(amount => amount.units)
+    == 100 * amounts.sum(amount => amount.units.floor_div(100))
+  prove places.map(at => odd.get(at) else 0) == odd
+  proof permutation_sum(order, places, at => odd.get(at) else 0)
+  for done, at in order {
+    invariant rounded.size == amounts.size
+    invariant rounded.sum(amount => amount.units) + 100 * spare == target.units
+    invariant 0 <= 100 * spare <= 50 + order[done..].sum(left => odd.get(left) else 0)
+    invariant every left in order[done..] { rounded[left].units + odd[left] == amounts[left].units }
+    invariant every place, amount in amounts { rules.is_rounded(rounded[place], amount) }
+
+    prove 0 <= odd[at] < 100
+    prove order[done..] == [at] + order[done + 1..]
+    proof sum_join([at], order[done + 1..], left => odd.get(left) else 0)
+    proof sum_le(order[done + 1..], _ => 0, left => odd.get(left) else 0)
+    if spare > 0 and odd[at] > 0 {
       rounded[at] += 1
       spare -= 1
     }
   }
 
   rounded
+}
+
+pub fn column(amounts: [Money]) -> List<Money> {
+  claim rules.rounds_column(result, amounts)
+
+  target = nearest(amounts.sum())
+  closest = amounts.map(amount => nearest(amount))
+  prove closest.sum(amount => amount.units)
+    == amounts.sum(amount => rules.nearest_unit(amount.units))
+  if closest.sum(amount => i128(amount.units)) == target.units { return closest }
+  by_largest_remainder(amounts, target)
 }
 
 // Adds each row's total at its end, and then a row of the columns' totals.
@@ -40,6 +81,7 @@ data Move { row: Size, column: Size, change: Money, edge: (Int, Int), added_erro
 // way to do that ("controlled rounding"), and this finds the one that's off by the least in all.
 pub fn grid(cells: [List<Money>], width: Size) -> List<List<Money>> {
   require cells.all(row => row.size == width)
+  claim result.size == cells.size and every row in result { row.size == width }
 
   exact = with_totals(cells, width)
   var rounded = exact.map(row => row.map(amount => nearest(amount)))
