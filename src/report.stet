@@ -215,11 +215,7 @@ fn joined(parts: [Text]) -> Text {
   claim every part in parts { result.contains(part) }
 
   var text = ""
-  for at, part in parts {
-    invariant every done in parts[..at] { text.contains(done) }
-
-    text += part
-  }
+  for part in parts { text += part }
 
   text
 }

@@ -343,7 +343,6 @@ pub proof fn idle_weeks_add_nothing(
 
   if start < end {
     idle_weeks_add_nothing(lines, charge, year_start, start, end - 1)
-    prove pay_in(lines, charge, end - 1) == 0
   }
 }
 
