@@ -63,6 +63,26 @@ and at the new pension rate. If your tax year starts on another day, give it as 
 A new row doesn't restart a ceiling. The old function gets each line with the rows in force in the
 line's first week, and takes a yearly ceiling for a production one.
 
+## Whole units
+`--whole` shows the tables in whole dollars or pounds, and goes with any other option:
+
+    tmp/main example/budget.csv example/rates.csv --flat 20 --whole
+
+    Departments, against the flat 20% of wages
+    Department    Wages  Rentals  Charges  Estimate  Result
+    Art           9,500        0    1,971     1,900  undercharged by 71
+    Camera       82,800    9,600   12,917    16,560  overcharged by 3,643
+
+Charges are still worked out to the cent. Each amount is then rounded to the nearest unit, and a half
+goes up. Result is the difference of the Charges and Estimate that are shown. The titles and the two
+lists don't change, so a ceiling keeps its cents.
+
+**The tables still add up.** Where the nearest amounts wouldn't, some are rounded the other way: two
+departments of 10.40 read 11 and 10, over a total of 21. Each amount stays less than a unit from the
+true one, and the film's total charges are the nearest, and the same in every table. So an amount can
+read 1 more in one table than in another, and a row that's exact to the cent can be over or under by
+1. Leave out `--whole` to see the true figures.
+
 ## The files
 Both are CSV in UTF-8, with a row of headings. Write amounts as 2500 or 2500.50, with no commas.
 
@@ -110,7 +130,8 @@ Check the names and dates yourself:
 
 ## What's proved
 These hold for any budget and rates, once they've been read, whenever the calculation gives an
-answer. src/rules.stet has the definitions.
+answer. src/rules.stet has the definitions. The amounts are those to the cent, which are what's
+printed without `--whole`.
 
 **The charges**
 - Splitting a line in two, by amount or by weeks, never changes anyone's total, even if a part moves
@@ -154,6 +175,15 @@ answer. src/rules.stet has the definitions.
 - It adds up across and down, to the same total as the departments' charges. No charge's row has the
   total's name, and each amount is written correctly in its cell, as above.
 
+**With `--whole`**
+- Each table is rounded from those same amounts, and keeps its rows. Every column adds up to the Film
+  total row, and the table by charge adds up across too.
+- In the tables of departments and people, each amount is the whole unit just below or above the true
+  one, and each total is the nearest. If a column's nearest amounts add up, those are what it shows.
+  No estimate has a part in rounding the charges.
+- Each amount is written correctly with no point, apart from where the commas go, and each Result
+  agrees with the two amounts beside it.
+
 ## What's only tested or checked
 - **Reading the files.** Generated budgets are written out as CSV, with rows split, shuffled, started
   in midweek and with names typed in other ways, and have to cost the same. Their rates have dated
@@ -167,13 +197,18 @@ answer. src/rules.stet has the definitions.
   invisible character, space, dash and quotation mark in a name. NOTES.md has the rule.
 - **Which department gets an odd cent** is tested against a plain model on generated budgets. So
   it's only tested that a later or repeated row moves no odd cent between departments.
+- **Rounding the table by charge.** Every run with `--whole` checks that each of its amounts is the
+  unit just below or above the true one, and that its total is the nearest, as the departments' is.
+  Tests check that such a rounding is always found, that it's the nearest amounts whenever those add
+  up, and, by trying every way on small tables, that no other is off by less. In the other tables,
+  it's only tested that the largest remainders are the ones that go up.
 - **The rest of the report:** the order of rows, which table goes under which title, the years in
   the headings, and the printing of the list of ceilings, with a row for each amount. Tests read
   these back from the printed text, on generated budgets. Examples test the other headings, the
   commas, the list of unused charges, and the exit codes.
 - **Size.** A script checks every person's charges and the table by charge in a 50,000-line budget,
-  which takes about a second. The time for one person grows with the weeks that they work, times
-  their lines and the rows of the rates.
+  which takes about a second, and then its tables in whole units. The time for one person grows with
+  the weeks that they work, times their lines and the rows of the rates.
 - **The Python function.** Nothing is proved about it, or about which rows it's given. It's tested to
   agree with the new calculation for someone who has just one line, in which no rate changes and no
   yearly ceiling restarts. Every run checks that it gives one amount for each line, between zero and
