@@ -129,30 +129,38 @@ Check the names and dates yourself:
   column, charges nobody for them.
 
 ## What's proved
-These hold for any budget and rates, once they've been read, whenever the calculation gives an
-answer. src/rules.stet has the definitions. The amounts are those to the cent, which are what's
-printed without `--whole`.
+These hold for any budget and rates, whenever the calculation gives an answer. The proofs start after
+the files have been read and their names matched, and stop before the tables' cells are lined up and
+given headings. The amounts are those to the cent, except under "With `--whole`". src/rules.stet has
+the definitions.
 
 **The charges**
 - Splitting a line in two, by amount or by weeks, never changes anyone's total, even if a part moves
   to another job or department.
 - No charge is applied to pay above its ceiling. Each week's pay is charged at that week's percent,
-  so far as pay to date stays within that week's ceiling, leaving out excluded rentals, lines that
-  aren't under the charge's union, and weeks before its earliest row. A week costs what it adds to
-  the rounded charge to date. However the rates change, nobody costs more in a week, a tax year or
-  the production than the charge's highest percentage of its highest ceiling, to half a cent.
+  so far as the person's pay to date stays within that week's ceiling.
+- A charge leaves out excluded rentals, lines that aren't under its union, and weeks before its
+  earliest row. That pay uses none of its ceiling.
+- A person's running total under a charge is rounded to the cent, and a week costs what it adds to
+  that. The total starts again whenever the ceiling does.
+- In the week, tax year or production that a ceiling lasts, nobody owes more under that charge than
+  its highest percent of its highest ceiling, to half a cent.
 - A tax year starts in the week that holds its first day, and is named by that day's year.
 - Adding a row to a charge changes nothing that a person owes under it for an earlier week. A row
   that repeats the terms in force, from a later week, changes nobody's total.
 - The departments' shares add up exactly to the production's total, and so do the people's charges.
-- What a week adds to a person's charge is shared by the departments that paid them that week, in
-  proportion to the pay that the charge covers. A department's total lies between the sum of those
-  shares rounded down to the cent, and their sum rounded up. No share is negative, and a department
-  bears none of a person's charge unless it paid them something that the charge covers.
-- The list that the report is given has each charge whose ceiling a person reaches, once, and no
-  other. Its weeks are exactly those in which their pay reaches that week's ceiling. Joining them
-  into runs, as in "A to B", drops and adds no week, and the Monday given for a date's week is the
-  one on or before that date.
+- A person's charge for a week is shared by the departments that paid them that week, in proportion
+  to the pay that the charge covers. A department's total is off by less than a cent for each share.
+- No share is negative, and a department bears none of a person's charge unless it paid them
+  something that the charge covers.
+
+**The ceilings reached**
+- The weeks that are found are exactly those in which a person's pay to date goes from below that
+  week's ceiling to at or above it. Printing them is only tested.
+- So a ceiling that's lowered to or below what someone has already been paid isn't listed, though it
+  stops their charge. The report may then still say "Nobody reaches a ceiling."
+- Joining weeks into runs, as in "A to B", drops and adds no week. A date's week starts on the Monday
+  on or before it.
 
 **The three tables**
 - The report has all three, made from the lines and rates that were read, the `--flat` that was
@@ -160,29 +168,32 @@ printed without `--whole`.
 - Each department or person in the budget has one row, with its own wages, rentals and charges. The
   old function's answer changes none of those.
 - Wages, Rentals, Charges and Estimate each add up to the Film total row, whose Charges is the
-  production's total. No other row has the same name as that one.
+  production's total. No other row's name is spelled exactly like that one's.
 - A department's flat estimate is the percentage of its wages, rounded to the cent. An estimate by
-  the old function is the sum of what it gave for that department's or person's lines.
+  the old function is the sum of the amounts that came back for that department's or person's lines.
+  Asking Python for those amounts is only tested.
 - Result says overcharged when the estimate is above the charges, and undercharged when it's below,
   by the difference. Otherwise it says exact.
-- Each of those amounts is written correctly in its cell, apart from where the commas go. The proof
-  stops where the cells are handed to the library that lines them up.
+- Each of those amounts is written correctly in its cell, apart from where the commas go.
 
 **The table by charge**
 - With `--by-charge` the report has it, for the same tax years that were costed.
 - It has a row for each charge, in the order that they were read, and an amount for each tax year in
   which a line has a week, earliest first. That's what everyone owes for that year's weeks.
-- It adds up across and down, to the same total as the departments' charges. No charge's row has the
-  total's name, and each amount is written correctly in its cell, as above.
+- It adds up across and down, to the same total as the departments' charges. As above, no other row
+  is spelled like the total's, and each amount is written correctly in its cell.
 
 **With `--whole`**
-- Each table is rounded from those same amounts, and keeps its rows. Every column adds up to the Film
-  total row, and the table by charge adds up across too.
+- Each table keeps its rows. Every column adds up to the Film total row, and the table by charge adds
+  up across too.
 - In the tables of departments and people, each amount is the whole unit just below or above the true
   one, and each total is the nearest. If a column's nearest amounts add up, those are what it shows.
-  No estimate has a part in rounding the charges.
-- Each amount is written correctly with no point, apart from where the commas go, and each Result
-  agrees with the two amounts beside it.
+  The estimates never affect how the charges are rounded.
+- The table by charge also stays within a unit of the true amounts, but that's checked on every run,
+  and not proved.
+- Each amount is written correctly with no point, apart from where the commas go.
+- Each Result agrees with the two rounded amounts beside it. It may not agree with the true ones: a
+  row that's overcharged by 0.04 can read "undercharged by 1".
 
 ## What's only tested or checked
 - **Reading the files.** Generated budgets are written out as CSV, with rows split, shuffled, started
@@ -191,8 +202,10 @@ printed without `--whole`.
   that clash and pay that's too large to add up. That the calculation can't overflow or crash on
   what's accepted is tested on generated budgets, with their pay raised to that limit.
 - **The three slips that are refused.** Generated files have misspelled union headings, ditto marks
-  and quoted cells in any column, and amounts with extra digits. Each has to be refused, or else read
-  with the same unions, every line under its own person, and each amount as it was written.
+  and quoted cells in an extra column, and amounts with extra digits. Each has to be refused, or
+  else read with the same unions, every line under its own person, and each amount as it was written.
+  But a ditto mark that a spreadsheet saves in the person column isn't refused. All such lines go to
+  one person, whose name is that mark.
 - **Which names are one person.** The proofs take that as given. Tests try each cased letter,
   invisible character, space, dash and quotation mark in a name. NOTES.md has the rule.
 - **Which department gets an odd cent** is tested against a plain model on generated budgets. So
