@@ -56,3 +56,80 @@ to 1,000 for the production.
 
 A misspelled person, a start in the year 0027 and a union in an ignored column all change the charges
 just as README.md warns. The owner has settled those.
+
+## 2027-01-09, a second review, at 29b5472
+I found three small bugs. Only the first changes an amount, and it needs a name that's typed in two
+ways. I found no mistake in the arithmetic.
+
+### What I tried
+I looked where the review above didn't. The code hasn't changed since, so its findings still stand.
+- 1,000 generated pairs of files, with `--by-charge`, and about half with `--whole`. Shuffling rows
+  and columns, retyping names and moving dates within their weeks changed no figure. Splitting every
+  line changed no department's charges, no amount in the table by charge and no week reached.
+- Names in other scripts, every character that Unicode names an apostrophe or a quotation mark,
+  terminal escapes, placeholders, and cells in the wrong column.
+- Repeated and malformed options, a tax year that starts on 12-31, and the calendar's two ends.
+- The call to Python: modules of the same name in the current folder, Python's own environment
+  variables, a linked or moved program, closed streams, 30 runs at once, and killing either process.
+- Odd shapes, none of which took over 5 s: weeks and pay swapped, a line of 400,000 weeks, 2,000
+  charges, 20,000 departments, a million empty rows, 16,000 extra columns and a cell of 50 MB.
+
+Unless a case says otherwise, the only charge is 10%, up to 1,000 for the production.
+
+### Bug 1: some styles of apostrophe or quotation mark make a second person
+The second name has the full-width apostrophe, U+FF07:
+
+    person,department,job,kind,start,weeks,weekly_pay
+    O'Neil,Art,j,wages,2027-03-01,1,1000
+    O＇Neil,Art,j,wages,2027-03-08,1,1000
+
+- **Right answer:** one person, who costs 100.00, as with O’Neil. NOTES.md says that names are the
+  same if they differ only in the style of an apostrophe or quotation mark, and README.md says that
+  the tests try each quotation mark.
+- **What it did:** it showed two people and charged 200.00, with no warning. So pay above the ceiling
+  was charged, against rule 2.
+- **The same happens** with ＂ (U+FF02), ″ (U+2033, though ′ is matched), 〝 〞 (U+301D, U+301E),
+  ❛ ❜ (U+275B, U+275C) and the Armenian apostrophe (U+055A). It also happens with Hebrew's geresh and
+  gershayim (U+05F3, U+05F4), which are often typed as ' and ".
+- **A charge's name is split too.** With no ceilings, `Workers' comp` at 8% and then `Workers＇ comp`
+  at 9% from the third week cost 500.00 on four weeks of 1,000, where 340.00 is owed.
+
+### Bug 2: the program panics if Python's process dies
+Run a budget of 400,000 one-week lines, and send SIGKILL to the Python process while it's working, as
+a machine that's short of memory would. The size only gives time to send it. It happened in all three
+tries.
+
+- **Right answer:** exit code 4, which README.md gives for a failure of the Python function.
+- **What it did:** it exited with 101, a code that README.md doesn't list, and printed `stopped: Panic`
+  and a stack trace. It printed no report, so no wrong figure is shown.
+
+### Bug 3: a table can have two rows that both read Film total
+Give Ann a week of 1,000 in a department named `Film total` followed by the invisible mark U+200E, and
+Bo a week of 1,000 in Art.
+
+- **Right answer:** the last row is `Film total*`. NOTES.md adds the * if another row has that name,
+  and says that names are the same if they differ only in case or in characters that can't be seen.
+- **What it did:** it printed two rows named `Film total`, byte for byte, with wages of 1,000.00 and
+  2,000.00. A person's name does the same, and a department named `Film Total` brings no * either. The
+  amounts are right.
+
+### For the owner to decide
+Each of these exits with 0 and gives no warning.
+
+1. **`none` or `-` in the union column is taken for a union.** The budget refuses it, unless the rates
+   use the same word. With Tax at 10% for `none` and Health at 5% for `Guild`, a Guild member's 1,000
+   costs 50.00, where 150.00 was probably meant. No charge is listed as unused.
+2. **A from date in an ignored column is ignored.** A 10% levy with no ceiling, whose 2027-04-05 is
+   under notes or a blank heading, costs 1,000.00 on ten weeks of 1,000 from 2027-03-01, and not
+   500.00. README.md warns of this only for unions.
+3. **A percent that's written as a fraction is taken as written.** 0.085, for 8.5%, costs 0.85 on 1,000.
+   `8.5%` is refused, and taking the percent format off that cell in a spreadsheet leaves 0.085. The
+   report never shows a charge's percent.
+4. **A comma in the pay can pass for the next cell.** If weekly_pay is followed by a last, ignored
+   column, a hand-typed row that ends in `2,500` and leaves that column off is costed as 2.00 a week.
+5. **Pay at 0% uses up a ceiling.** Take a production ceiling of 3,000 at 10%, with a row of 0% for the
+   second and third of four weeks of 1,000. That costs 100.00, though only 1,000 has been charged when
+   the fourth week starts. It follows NOTES.md, but 0% is the only way to pause a charge.
+6. **A spreadsheet's ditto mark is a name in other columns too,** and not only as the person. As the
+   department, it moves those lines to a department named `"`. As the charge on a later row, it makes
+   a second charge, and both are owed.
