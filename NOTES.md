@@ -1,7 +1,7 @@
 # Notes
 
 ## Open questions about the spec
-- **With --whole, should a table still add up when its nearest whole amounts don't?** The ticket asks for each amount to the nearest unit, but two departments of 10.40 would then read 10 and 10, over a total of 21. Rules 8 and 14 outrank that, so they read 11 and 10. If every amount should be the nearest regardless, those two rules need an exception.
+None.
 
 ## Rules that must always hold
 1. Splitting a wage line in two never changes the total charges for that person.
@@ -47,6 +47,6 @@
 - These are refused: negative pay, a fraction of a cent, a ceiling of 0, two rows of a charge that differ in per, rentals or union, start in the same week or are both undated, two columns with one heading (even ones that aren't used), a row with more or fewer cells than the headings, a line whose union has no charge, and a budget whose pay, times the number of charges, is over about 92 quadrillion.
 - Each table's last row is its total, named Film total, with a * added if another row has that name.
 - With --whole, charges are still worked out to the cent, and only the tables' amounts are rounded: to the nearest unit, with a half going up. Titles and both lists are unchanged, and a ceiling keeps its cents.
-- Where those nearest amounts wouldn't add up, some are rounded the other way, so each is still less than a unit from the true one. The Film total row of departments or people, and the last cell of the table by charge, are always the nearest.
+- Where those nearest amounts wouldn't add up, some are rounded the other way, so each is still less than a unit from the true one. Two departments of 10.40 read 11 and 10, since rules 8 and 14 have no exception. The Film total row of departments or people, and the last cell of the table by charge, are always the nearest.
 - In a column of departments or people, the largest remainders are the ones that go up, and in a tie the first by name. The table by charge takes the rounding that's off by the least in all, counting its totals.
 - The report ends by listing any charge that covers no line while it's in force.
