@@ -980,3 +980,59 @@ test "without --whole, a difference of 0.80 is shown" with scenarios {
 
   expect_outcome(budget_text, rates_text, CommandResult { stdout: expected }, flat: "9.96")
 }
+
+const no_name = "has no letter or digit: write out the name"
+
+test "a ditto mark that a spreadsheet saved as the person is refused" with scenarios {
+  budget_text = """
+    person,department,job,kind,start,weeks,weekly_pay
+    Ann,Art,Painter,wages,2027-03-01,1,1000
+    \"\"\"\",Art,Painter,wages,2027-03-08,1,1000
+    Bo,Art,Painter,wages,2027-03-01,1,1000
+    \"\"\"\",Art,Painter,wages,2027-03-08,1,1000
+
+    """
+
+  rates_text = """
+    charge,percent,ceiling,per,rentals
+    Tax,10,1000,production,excluded
+
+    """
+
+  expect_outcome(budget_text, rates_text, refused("budget.csv: line 3: person: {no_name}"))
+}
+
+test "a ditto mark as a charge's name is refused" with scenarios {
+  budget_text = """
+    person,department,job,kind,start,weeks,weekly_pay
+    Ann,Art,Painter,wages,2027-03-01,4,1000
+
+    """
+
+  rates_text = """
+    charge,percent,ceiling,per,rentals,from
+    Pension,8,,,excluded,
+    \u{201d},9,,,excluded,2027-03-15
+
+    """
+
+  expect_outcome(budget_text, rates_text, refused("rates.csv: line 3: charge: {no_name}"))
+}
+
+test "a dash as the union is refused, even if both files have it" with scenarios {
+  budget_text = """
+    person,department,job,kind,start,weeks,weekly_pay,union
+    Ann,Art,Painter,wages,2027-03-01,1,1000,Guild
+    Bo,Art,Runner,wages,2027-03-01,1,1000,-
+
+    """
+
+  rates_text = """
+    charge,percent,ceiling,per,rentals,union
+    Tax,10,,,excluded,-
+    Health,5,,,excluded,Guild
+
+    """
+
+  expect_outcome(budget_text, rates_text, refused("rates.csv: line 2: union: {no_name}"))
+}
