@@ -75,8 +75,10 @@ fn union_heading(slip: Slip) -> Text {
   chars.map(char => "{char}").join("")
 }
 
+fn quoted(cell: Str) -> Text { "\"{cell.replace("\"", "\"\"")}\"" }
+
 fn with_union_heading(rows: [Text], heading: Str) -> Text {
-  rows.join("\n").replace("union", "\"{heading.replace("\"", "\"\"")}\"")
+  rows.join("\n").replace("union", quoted(heading))
 }
 
 // Charges and lines are the same only if each has the same union, so nobody's charges can differ.
@@ -292,4 +294,78 @@ test "an amount is read as written with up to two digits after the point, and re
   limit = charges[0].rates[0].ceiling else panic("there's a ceiling")
   found: Money = if is_ceiling { limit } else { lines[0].weekly_pay }
   expect "{found}" == "{Int(whole) + 1}.{fraction.pad_end(2, '0')}"
+}
+
+// Each is a cell of the two files above, by what it holds there.
+table NameCell | plain: Str | in_rates: Bool | in_budget: Bool | place: Str {
+  person       | "Ann"      | false          | true            | "line 2: person"
+  department   | "Props"    | false          | true            | "line 3: department"
+  charge       | "Pension"  | true           | false           | "line 2: charge"
+  union        | "Guild"    | true           | true            | "line 3: union"
+  line_union   | "Guild"    | false          | true            | "line 2: union"
+}
+
+fn outcome_with(name: Str, cell: NameCell) -> Text {
+  rates_text = rates_rows.join("\n")
+  budget_text = budget_rows.join("\n")
+  _ = read_both(
+    if cell.in_rates { rates_text.replace(cell.plain, quoted(name)) } else { rates_text },
+    if cell.in_budget { budget_text.replace(cell.plain, quoted(name)) } else { budget_text },
+  ) catch e {
+    return e.message
+  }
+
+  "accepted"
+}
+
+fn NameCell.refusal(self) -> Text { "{@place}: has no letter or digit: write out the name" }
+
+// Unicode classes these apostrophes as letters.
+const letter_apostrophes = "\u{2bb}\u{2bc}\u{2ee}\u{7f4}\u{7f5}".char_list()
+
+// It classes the fillers of Hangul as letters too, though they can't be seen.
+fn can_be_read(char: Char) -> Bool {
+  "LN".has(unicode.category(char).label[0])
+    and not letter_apostrophes.has(char)
+    and not unicode.is_default_ignorable(char)
+}
+
+test "no punctuation mark, symbol, accent or apostrophe is a name" {
+  signs = chars_where(char => {
+    "PSM".has(unicode.category(char).label[0]) and not unicode.is_default_ignorable(char)
+  })
+
+  cell = each(NameCell.all)
+  expect (signs + letter_apostrophes).filter(sign => outcome_with("{sign}", cell) != cell.refusal())
+    == []
+}
+
+test "nor is any run of characters without a letter or digit that can be seen" (
+  chars: List<Char>,
+  cell: NameCell,
+) {
+  others = chars.filter(char => not can_be_read(char) and char is not '\n' | '\r')
+  name = "{others.map(char => "{char}").join("")}\u{3164}\u{2bc}"
+  expect outcome_with(name, cell) == cell.refusal()
+}
+
+test "one letter or digit of any script makes a name, whatever is beside it" {
+  // The first of each script and category stands for the rest.
+  kinds = chars_where(can_be_read)
+    .group_by(char => (unicode.script(char).label, unicode.category(char).label))
+  cell: NameCell = each(:person, :department, :charge, :union)
+  for _, chars in kinds {
+    expect outcome_with("{chars[0]}", cell) == "accepted"
+    expect outcome_with("\"{chars[0]}?", cell) == "accepted"
+  }
+}
+
+test "a job, a note or an ignored column needs no letter or digit" {
+  sign = quoted(each("\"", "\u{3003}", "-", "?"))
+  (charges, lines) = read_both(
+    "{rates_rows[0]},notes,\nPension,10,,,excluded,,{sign},{sign}",
+    "{budget_rows[0]},charge\nAnn,Art,{sign},wages,2027-03-01,1,1,,{sign}",
+  )
+
+  expect charges.size == 1 and lines.size == 1
 }
