@@ -20,6 +20,7 @@ None.
 14. The table by charge adds up, across and down, to the departments' total charges.
 15. Without --whole, every amount is shown to the cent, just as it was worked out.
 16. With --whole, each Result agrees with the two amounts that are printed beside it.
+17. No pay is ever costed under a name that has no letter or digit.
 
 ## Other rules
 - Earlier weeks use up a ceiling first, so a department that hires someone late may pay nothing on them. Departments that pay someone in the same week share that week's charge in proportion to what each paid.
@@ -42,6 +43,7 @@ None.
 - The table by charge has a column for each tax year in which any line has a week, even if nothing is owed in it. What a week costs goes to that week's year.
 - A rental that a charge excludes uses up none of that charge's ceiling.
 - Names are the same if they differ only in case, in characters that can't be seen, in the style of a dash, apostrophe or quotation mark, or in spacing that doesn't join two words. Turkish's dotted and dotless i count as one letter. A person or a department is shown as it was first spelled. Two people with one name need to be told apart in the budget.
+- In a name, whatever Unicode classes as a letter or a number counts as a letter or digit, so Ⅱ, ½ and 々 are names. Invisible letters don't count, and nor do the apostrophes that it classes as letters (U+02BB, U+02BC, U+02EE, U+07F4 and U+07F5).
 - Headings are matched as names are. Empty rows are ignored, even with a line break in a cell. A union that only looks blank, such as a no-break space, is no union. A union's name in an ignored column is ignored.
 - A line break in a cell is a line feed or a carriage return. Other characters, such as Unicode's line separator, can't end a row, and are accepted.
 - These are refused: negative pay, a fraction of a cent, a ceiling of 0, two rows of a charge that differ in per, rentals or union, start in the same week or are both undated, two columns with one heading (even ones that aren't used), a row with more or fewer cells than the headings, a line whose union has no charge, and a budget whose pay, times the number of charges, is over about 92 quadrillion.

@@ -119,9 +119,14 @@ These are refused, since each could be a slip that changes the charges:
   two ditto marks (") would otherwise join their rows into one.
 - **More than two digits after the point** in a weekly pay or a ceiling, even if they're zeros, since
   7.000 may mean seven thousand.
+- **A person, department, charge or union with no letter or digit in it,** such as `"`, `〃`, `-` or
+  `?`. Any script's letters and digits count, but an apostrophe doesn't. Leave the union blank if
+  there's none. A job or a note may hold any of those marks.
 
 Check the names and dates yourself:
 - **A misspelled name makes a second person,** with their own ceilings and their own row.
+- **A word, such as ditto or TBD, is taken as one name.** All the lines that give it as the person
+  share one set of ceilings, so write TBD 1 and TBD 2 for two hires.
 - **A mistyped year isn't noticed.** A line that starts in 0027 is costed then, and uses up a ceiling
   before the person's other lines. The same goes for a from date.
 - **A union's name in an ignored column is ignored too.** A rate whose union is under notes, or under
@@ -201,11 +206,11 @@ the definitions.
   rows in any order. Examples test `--year-starts` and what's refused, including rows of a charge
   that clash and pay that's too large to add up. That the calculation can't overflow or crash on
   what's accepted is tested on generated budgets, with their pay raised to that limit.
-- **The three slips that are refused.** Generated files have misspelled union headings, ditto marks
+- **The four slips that are refused.** Generated files have misspelled union headings, ditto marks
   and quoted cells in an extra column, and amounts with extra digits. Each has to be refused, or
   else read with the same unions, every line under its own person, and each amount as it was written.
-  But a ditto mark that a spreadsheet saves in the person column isn't refused. All such lines go to
-  one person, whose name is that mark.
+  Each punctuation mark, symbol and accent has to be refused as a person, department, charge or
+  union, and a letter or digit of each script has to be accepted.
 - **Which names are one person.** The proofs take that as given. Tests try each cased letter,
   invisible character, space, dash and quotation mark in a name. NOTES.md has the rule.
 - **Which department gets an odd cent** is tested against a plain model on generated budgets. So

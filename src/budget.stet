@@ -59,6 +59,7 @@ pub fn read(text: Str, charges: [Charge]) -> List<Line> {
   needs_union = charges.any(charge => charge.union is not none)
   columns = sheet.Columns {
     optional: if needs_union { [] } else { ["union"] },
+    names: ["person", "department", "union"],
     amounts: ["weekly_pay"],
     allows_others: true,
   }

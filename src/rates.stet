@@ -111,6 +111,7 @@ pub fn read(text: Str) -> List<Charge> {
   // If other columns were ignored, a misspelled union heading would put its charges on everyone.
   columns = sheet.Columns {
     optional: ["union", "notes", "from"],
+    names: ["charge", "union"],
     amounts: ["ceiling"],
     allows_others: false,
   }

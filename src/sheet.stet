@@ -36,6 +36,7 @@ fn with_one_row_per_line(text: Str) -> Text {
 // What a file's columns have to be, beyond what its row's type says.
 pub data Columns {
   optional: List<Str>,
+  names: List<Str>,     // These have to be blank, or have a letter or digit.
   amounts: List<Str>,   // These may have at most two digits after the point.
   allows_others: Bool,  // A column with a blank heading is always allowed.
 }
@@ -62,6 +63,21 @@ fn has_extra_digits(amount: Str) -> Bool {
   fraction.bytes.skip(0, digit_set) > 2
 }
 
+fn is_letter_or_digit(char: Char) -> Bool {
+  // Unicode classes these apostrophes as letters, and a few invisible characters too.
+  if char is '\u{2bb}' | '\u{2bc}' | '\u{2ee}' | '\u{7f4}' | '\u{7f5}' or is_unseen(char) {
+    return false
+  }
+
+  unicode.is_letter(char)
+    or unicode.category(char) is :decimal_number | :letter_number | :other_number
+}
+
+// A ditto mark, a dash or a question mark stands in for a name, and doesn't say which.
+fn is_only_marks(name: Str) -> Bool {
+  not name.chars.any(is_letter_or_digit) and key_unless_blank(name) is not none
+}
+
 // Passes each row to `handle`, and adds the line's number to any failure. Empty rows are ignored,
 // since a spreadsheet often has them.
 pub fn each_row<T: csv.Csv + Owned>(text: Str, columns: Columns, handle: fn(T) fails Invalid)
@@ -77,6 +93,12 @@ pub fn each_row<T: csv.Csv + Owned>(text: Str, columns: Columns, handle: fn(T) f
         trim_cells: true,
         allow_missing: columns.optional,
       })
+
+      for column in columns.names {
+        if reader.get(column) is some(name) and is_only_marks(name) {
+          fail on_line(reader.line, "{column}: has no letter or digit: write out the name")
+        }
+      }
 
       for column in columns.amounts {
         if reader.get(column) is some(amount) and has_extra_digits(amount) {

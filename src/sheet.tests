@@ -332,7 +332,9 @@ fn can_be_read(char: Char) -> Bool {
 
 test "no punctuation mark, symbol, accent or apostrophe is a name" {
   signs = chars_where(char => {
-    "PSM".has(unicode.category(char).label[0]) and not unicode.is_default_ignorable(char)
+    "PSM".has(unicode.category(char).label[0])
+      and not unicode.is_default_ignorable(char)
+      and char != '\u{2800}'  // That's a blank in Braille, so it counts as a space.
   })
 
   cell = each(NameCell.all)
