@@ -1036,3 +1036,54 @@ test "a dash as the union is refused, even if both files have it" with scenarios
 
   expect_outcome(budget_text, rates_text, refused("rates.csv: line 2: union: {no_name}"))
 }
+
+test "each style of apostrophe gives one person, and one charge" with scenarios {
+  budget_text = """
+    person,department,job,kind,start,weeks,weekly_pay
+    O'Neil,Art,Painter,wages,2027-03-01,1,1000
+    O\u{ff07}Neil,Art,\"\"\"\",wages,2027-03-08,1,1000
+    O\u{5f3}Neil,2,-,wages,2027-03-15,1,1000
+    O\u{275c}Neil,2,,wages,2027-03-22,1,1000
+
+    """
+
+  rates_text = """
+    charge,percent,ceiling,per,rentals,from
+    Tax,10,1000,production,excluded,
+    Workers' comp,8,,,excluded,
+    Workers\u{ff07} comp,9,,,excluded,2027-03-15
+
+    """
+
+  expected = """
+    Departments, against the flat 20% of wages
+    Department     Wages  Rentals  Charges  Estimate  Result
+    2           2,000.00     0.00   180.00    400.00  overcharged by 220.00
+    Art         2,000.00     0.00   260.00    400.00  overcharged by 140.00
+    Film total  4,000.00     0.00   440.00    800.00  overcharged by 360.00
+
+    Departments, against the old function
+    Department     Wages  Rentals  Charges  Estimate  Result
+    2           2,000.00     0.00   180.00    380.00  overcharged by 200.00
+    Art         2,000.00     0.00   260.00    360.00  overcharged by 100.00
+    Film total  4,000.00     0.00   440.00    740.00  overcharged by 300.00
+
+    People, against the old function
+    Person         Wages  Rentals  Charges  Estimate  Result
+    O'Neil      4,000.00     0.00   440.00    740.00  overcharged by 300.00
+    Film total  4,000.00     0.00   440.00    740.00  overcharged by 300.00
+
+    Charges, by tax year
+    Charge           2027   Total
+    Tax            100.00  100.00
+    Workers' comp  340.00  340.00
+    Film total     440.00  440.00
+
+    Ceilings reached
+    Person  Charge          Ceiling  Reached in the week of
+    O'Neil  Tax     1,000.00 in all  2027-03-01
+
+    """
+
+  expect_outcome(budget_text, rates_text, CommandResult { stdout: expected }, "--by-charge")
+}
