@@ -21,6 +21,7 @@ None.
 15. Without --whole, every amount is shown to the cent, just as it was worked out.
 16. With --whole, each Result agrees with the two amounts that are printed beside it.
 17. No pay is ever costed under a name that has no letter or digit.
+18. Retyping an apostrophe or quotation mark, in any of the styles that README.md lists, never changes a charge.
 
 ## Other rules
 - Earlier weeks use up a ceiling first, so a department that hires someone late may pay nothing on them. Departments that pay someone in the same week share that week's charge in proportion to what each paid.

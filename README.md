@@ -125,6 +125,11 @@ These are refused, since each could be a slip that changes the charges:
 
 Check the names and dates yourself:
 - **A misspelled name makes a second person,** with their own ceilings and their own row.
+- **Only these marks match the plain apostrophe** in a name, and any other makes a different name:
+  - each punctuation mark or symbol whose Unicode name has APOSTROPHE or QUOTATION MARK in it, and
+    whatever else Unicode classes as an opening or closing quote
+  - the primes ′ and ″ (U+2032, U+2033), and Hebrew's geresh and gershayim (U+05F3, U+05F4)
+  - the grave and acute accents, typed alone, and the letters ʻ and ʼ (U+02BB, U+02BC)
 - **A word, such as ditto or TBD, is taken as one name.** All the lines that give it as the person
   share one set of ceilings, so write TBD 1 and TBD 2 for two hires.
 - **A mistyped year isn't noticed.** A line that starts in 0027 is costed then, and uses up a ceiling
@@ -212,7 +217,9 @@ the definitions.
   Each punctuation mark, symbol and accent has to be refused as a person, department, charge or
   union, and a letter or digit of each script has to be accepted.
 - **Which names are one person.** The proofs take that as given. Tests try each cased letter,
-  invisible character, space, dash and quotation mark in a name. NOTES.md has the rule.
+  invisible character, space and dash in a name. A script retypes a person, department, charge and
+  union with each style of apostrophe that's listed above, and the report has to stay the same.
+  NOTES.md has the rule.
 - **Which department gets an odd cent** is tested against a plain model on generated budgets. So
   it's only tested that a later or repeated row moves no odd cent between departments.
 - **Rounding the table by charge.** Every run with `--whole` checks that each of its amounts is the

@@ -135,8 +135,16 @@ fn plain_form(char: Char) -> Char {
     :initial_punctuation | :final_punctuation => '\''
     else => match char {
       '\u{2212}' => '-'
-      '"' | '`' | '\u{b4}' | '\u{2bb}' | '\u{2bc}' | '\u{201a}' | '\u{201e}' | '\u{2032}' => '\''
       '\u{2800}' => ' '
+
+      // These are the other marks that Unicode names an apostrophe or a quotation mark.
+      '"' | '\u{55a}' | '\u{201a}' | '\u{201e}' | '\u{2e42}' | '\u{ff02}' | '\u{ff07}' => '\''
+      '\u{275b}'..='\u{2760}' | '\u{276e}' | '\u{276f}' => '\''
+      '\u{301d}'..='\u{301f}' | '\u{1f676}'..='\u{1f678}' => '\''
+
+      // These are typed for one: accents, two letters, primes, and Hebrew's geresh and gershayim.
+      '`' | '\u{b4}' | '\u{2bb}' | '\u{2bc}' => '\''
+      '\u{2032}' | '\u{2033}' | '\u{5f3}' | '\u{5f4}' => '\''
       else => char
     }
   }
