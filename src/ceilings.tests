@@ -82,10 +82,10 @@ test "a raised ceiling doesn't restart, and counts the pay that was above the ea
   expect found.weeks_reached == [3, 6]
 }
 
-test "a lowered ceiling that was already passed refunds nothing, and isn't reached" {
+test "a lowered ceiling that was already passed refunds nothing, and is reached once" {
   lowered = changing(:production, [rate(none, 10, 9000), rate(4, 10, each(2000, 3000))])
   found = assess([wages("Ann", "Art", 1, 6, 1000)], lowered)
-  expect found.total == 300 and found.weeks_reached == []
+  expect found.total == 300 and found.weeks_reached == [4]
 }
 
 test "pay before a charge's earliest rate isn't charged, and uses up none of the ceiling" {

@@ -564,8 +564,9 @@ test "charges start late, or after the film, and a ceiling is lowered" with scen
     Film total  450.00  450.00
 
     Ceilings reached
-    Person  Charge            Ceiling  Reached in the week of
-    Cy      Training  3,000.00 in all  2027-03-29
+    Person  Charge              Ceiling  Reached in the week of
+    Cy      Training    3,000.00 in all  2027-03-29
+    Cy      Guild plan  2,000.00 in all  2027-03-22
 
     Charges that apply to no line
     Levy
@@ -1082,6 +1083,109 @@ test "each style of apostrophe gives one person, and one charge" with scenarios 
     Ceilings reached
     Person  Charge          Ceiling  Reached in the week of
     O'Neil  Tax     1,000.00 in all  2027-03-01
+
+    """
+
+  expect_outcome(budget_text, rates_text, CommandResult { stdout: expected }, "--by-charge")
+}
+
+test "a lowered ceiling that was already passed is listed in the next week with covered pay"
+    with scenarios {
+  budget_text = """
+    person,department,job,kind,start,weeks,weekly_pay
+    Ann,Art,Painter,wages,2027-03-01,10,1000
+    Bo,Art,Painter,wages,2027-03-01,4,1000
+    Cy,Cast,Lead,wages,2027-03-01,10,20000
+    Di,Camera,Loader,wages,2027-03-01,4,1000
+    Di,Camera,Leave,wages,2027-04-05,1,0
+    Di,Camera,Kit,rental,2027-04-12,1,200
+    Di,Camera,Loader,wages,2027-04-19,2,1000
+
+    """
+
+  rates_text = """
+    charge,percent,ceiling,per,rentals,from
+    Tax,10,50000,production,excluded,
+    Tax,10,3000,production,excluded,2027-04-05
+
+    """
+
+  expected = """
+    Departments, against the flat 20% of wages
+    Department       Wages  Rentals   Charges   Estimate  Result
+    Art          14,000.00     0.00    900.00   2,800.00  overcharged by 1,900.00
+    Camera        6,000.00   200.00    400.00   1,200.00  overcharged by 800.00
+    Cast        200,000.00     0.00  5,000.00  40,000.00  overcharged by 35,000.00
+    Film total  220,000.00   200.00  6,300.00  44,000.00  overcharged by 37,700.00
+
+    Departments, against the old function
+    Department       Wages  Rentals   Charges  Estimate  Result
+    Art          14,000.00     0.00    900.00  1,400.00  overcharged by 500.00
+    Camera        6,000.00   200.00    400.00    600.00  overcharged by 200.00
+    Cast        200,000.00     0.00  5,000.00  5,000.00  exact
+    Film total  220,000.00   200.00  6,300.00  7,000.00  overcharged by 700.00
+
+    People, against the old function
+    Person           Wages  Rentals   Charges  Estimate  Result
+    Ann          10,000.00     0.00    500.00  1,000.00  overcharged by 500.00
+    Bo            4,000.00     0.00    400.00    400.00  exact
+    Cy          200,000.00     0.00  5,000.00  5,000.00  exact
+    Di            6,000.00   200.00    400.00    600.00  overcharged by 200.00
+    Film total  220,000.00   200.00  6,300.00  7,000.00  overcharged by 700.00
+
+    Ceilings reached
+    Person  Charge           Ceiling  Reached in the week of
+    Ann     Tax      3,000.00 in all  2027-04-05
+    Cy      Tax     50,000.00 in all  2027-03-15
+    Di      Tax      3,000.00 in all  2027-04-19
+
+    """
+
+  expect_outcome(budget_text, rates_text, CommandResult { stdout: expected })
+}
+
+test "a lowered yearly ceiling is listed only for someone who's paid again in that year"
+    with scenarios {
+  budget_text = """
+    person,department,job,kind,start,weeks,weekly_pay
+    Ann,Art,Painter,wages,2026-11-09,12,1000
+    Bo,Art,Runner,wages,2026-11-09,4,1000
+    Bo,Art,Runner,wages,2027-01-04,1,1000
+
+    """
+
+  rates_text = """
+    charge,percent,ceiling,per,rentals,from
+    Unemployment,4,7000,year,excluded,
+    Unemployment,4,3000,year,excluded,2026-12-07
+
+    """
+
+  expected = """
+    Departments, against the flat 20% of wages
+    Department      Wages  Rentals  Charges  Estimate  Result
+    Art         17,000.00     0.00   480.00  3,400.00  overcharged by 2,920.00
+    Film total  17,000.00     0.00   480.00  3,400.00  overcharged by 2,920.00
+
+    Departments, against the old function
+    Department      Wages  Rentals  Charges  Estimate  Result
+    Art         17,000.00     0.00   480.00    480.00  exact
+    Film total  17,000.00     0.00   480.00    480.00  exact
+
+    People, against the old function
+    Person          Wages  Rentals  Charges  Estimate  Result
+    Ann         12,000.00     0.00   280.00    280.00  exact
+    Bo           5,000.00     0.00   200.00    200.00  exact
+    Film total  17,000.00     0.00   480.00    480.00  exact
+
+    Charges, by tax year
+    Charge          2026    2027   Total
+    Unemployment  320.00  160.00  480.00
+    Film total    320.00  160.00  480.00
+
+    Ceilings reached
+    Person  Charge                Ceiling  Reached in the week of
+    Ann     Unemployment  3,000.00 a year  2026-12-07, 2027-01-11
 
     """
 
