@@ -65,7 +65,7 @@ spec fn Costing.is_split_by_year(
 }
 
 // The charges that are listed for a person.
-spec fn charges_listed(reached: [Reached], person: Str) -> [Charge] {
+pub spec fn charges_listed(reached: [Reached], person: Str) -> [Charge] {
   reached.filter(found => found.person == person).map(found => found.charge)
 }
 

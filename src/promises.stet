@@ -8,7 +8,7 @@ import ./money { Percent }
 import ./rates { Charge, Limit, Rate }
 import ./rules
 import ./tax_years { YearStart }
-import ./weeks { week_count }
+import ./weeks { Week, week_count }
 
 // Either part may move to another job or department.
 spec fn is_part(part: Line, whole: Line) -> Bool {
@@ -310,6 +310,27 @@ proof fn one_rate_is_its_percentage_before(
   if end > 0 {
     one_rate_is_its_percentage_before(lines, charge, year_start, rate, end - 1)
     prove rules.rate_in(charge.rates, end - 1) == rate
+  }
+}
+
+// If any week of someone's pay costs less than its full percentage, the list of ceilings reached
+// has that person and charge.
+pub proof fn a_ceiling_that_stops_a_charge_is_listed(
+  lines: [Line],
+  charges: [Charge],
+  year_start: YearStart,
+  person: Text,
+  charge: Charge,
+  week: Week,
+) {
+  require charges.has(charge)
+
+  spec own = rules.lines_of(person, lines)
+  claim if costing.cost(lines, charges, year_start) returns found
+      and rules.rate_in(charge.rates, week) is some(rate) {
+    rules.exact_in(own, charge, year_start, week)
+        == rules.pay_in(own, charge, week) * rate.percent.units
+      or costing.charges_listed(found.reached, person).has(charge)
   }
 }
 

@@ -166,6 +166,28 @@ test "each week that's reached is printed once, beside the ceiling that's in for
   expect printed.sorted() == expected
 }
 
+test "whoever would owe more without a charge's ceilings is printed in the list, with that charge" (
+  small_lines: List<SmallLine>,
+  dated: List<DatedCharge>,
+  days: DaysIn,
+) {
+  lines = small_lines.map(small => small.line())
+  var charges = dated.map(small => small.charge())
+  for at, edit numbered in charges { numbered.name = "Charge {at}" }
+  year_start = samples.year_start(days)
+  capped = costing.cost(lines, charges, year_start)
+  listed = section(write(lines, charges, capped, List.filled(lines.size, 0), 0), 3)
+
+  for given in charges {
+    lifted = Charge { ..given, rates: given.rates.map(row => rate(row.first_week, row.percent)) }
+    in_full = costing.cost(lines, [lifted], year_start).by_person
+    for person, owed in costing.cost(lines, [given], year_start).by_person {
+      expect in_full.get(person) == owed
+        or listed.any(row => row[0] == person and row[1] == given.name)
+    }
+  }
+}
+
 test "each amount of a ceiling has one row, in order of first week" {
   rates_given = [rate(4, 1, 900), rate(3, 1, 500), rate(1, 2, 900), rate(none, 1, 900)]
   printed = report_on([wages("Ann", "Art", 0, 4, 1000)], [changing(:week, rates_given)], [0], 0)
