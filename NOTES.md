@@ -8,7 +8,7 @@ None.
 2. No charge is applied to wages above its ceiling, however many jobs and departments a person has.
 3. The departments' shares add up exactly to the production's total.
 4. Pay under a ceiling is always charged, and a rental is never charged where the rates exclude it.
-5. The week shown for a ceiling is the week in which the person's pay reaches it.
+5. The week shown for a ceiling is the week in which the person's pay reaches it, or is first stopped by a lowered one.
 6. The older function's figures are only for comparison, and never change a charge.
 7. No share is negative, and a department bears a person's charge only for pay of its own that the charge covers.
 8. The printed rows of each table add up to its printed total.
@@ -22,6 +22,7 @@ None.
 16. With --whole, each Result agrees with the two amounts that are printed beside it.
 17. No pay is ever costed under a name that has no letter or digit.
 18. Retyping an apostrophe or quotation mark, in any of the styles that README.md lists, never changes a charge.
+19. Whenever a ceiling keeps some of a person's pay from being charged, the list of ceilings reached has that person and charge.
 
 ## Other rules
 - Earlier weeks use up a ceiling first, so a department that hires someone late may pay nothing on them. Departments that pay someone in the same week share that week's charge in proportion to what each paid.
@@ -40,7 +41,8 @@ None.
 - When departments share a week's charge, odd cents go to the largest remainders, and in a tie to the first department by name. The order of the budget's lines changes no amount.
 - The flat estimate is rounded for each department, and the production's is the sum of those.
 - Pay that exactly equals a ceiling has reached it. A week is shown by its Monday.
-- A yearly or production ceiling is reached in a week when pay to date goes from below that week's ceiling to at or above it, so a lowered one that was already passed isn't listed. The list has a row for each person, charge and amount of ceiling, and a charge's rows go by first week.
+- A yearly or production ceiling is reached in a week when pay to date goes from below that week's ceiling to at or above it. Counting only weeks with pay above zero that the charge covers, it's also reached in one that begins at or above its ceiling, if the person's previous one, in the same tax year for a yearly ceiling, ended below the ceiling then in force.
+- The list of ceilings has a row for each person, charge and amount of ceiling, and a charge's rows go by first week.
 - The table by charge has a column for each tax year in which any line has a week, even if nothing is owed in it. What a week costs goes to that week's year.
 - A rental that a charge excludes uses up none of that charge's ceiling.
 - Names are the same if they differ only in case, in characters that can't be seen, in the style of a dash, apostrophe or quotation mark, or in spacing that doesn't join two words. Turkish's dotted and dotless i count as one letter. A person or a department is shown as it was first spelled. Two people with one name need to be told apart in the budget.

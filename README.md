@@ -60,8 +60,12 @@ Weeks aren't divided. The week of 2026-12-28 holds 1 January, so all of it is in
 and at the new pension rate. If your tax year starts on another day, give it as in
 `--year-starts 04-06`. Any day but 02-29 will do, and a tax year is named by that day's year.
 
-A new row doesn't restart a ceiling. The old function gets each line with the rows in force in the
-line's first week, and takes a yearly ceiling for a production one.
+A new row doesn't restart a ceiling. If it lowers one to or below what someone has already been paid,
+they're listed in their next week with pay that the charge covers, unless they had been stopped
+already or the ceiling has restarted by then.
+
+The old function gets each line with the rows in force in the line's first week, and takes a yearly
+ceiling for a production one.
 
 ## Whole units
 `--whole` shows the tables in whole dollars or pounds, and goes with any other option:
@@ -165,10 +169,12 @@ the definitions.
   something that the charge covers.
 
 **The ceilings reached**
+- Whenever a ceiling keeps some of a person's pay from being charged, that person and charge are
+  among those found. Printing them is only tested.
 - The weeks that are found are exactly those in which a person's pay to date goes from below that
-  week's ceiling to at or above it. Printing them is only tested.
-- So a ceiling that's lowered to or below what someone has already been paid isn't listed, though it
-  stops their charge. The report may then still say "Nobody reaches a ceiling."
+  week's ceiling to at or above it, and those in which a lowered ceiling first stops them. In that
+  case the week has pay that the charge covers, pay to date was already at or above its ceiling, and
+  their last week with such pay, since the ceiling started, ended below the ceiling then in force.
 - Joining weeks into runs, as in "A to B", drops and adds no week. A date's week starts on the Monday
   on or before it.
 

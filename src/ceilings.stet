@@ -59,7 +59,11 @@ fn pay_by_department(lines: [Line], charge: Charge, week: Week) -> Map<Text, Mon
 
 // A person's pay and exact charge since the ceiling last started again. The pay includes any that
 // was above the ceiling.
-data ToDate { pay: Amount = 0, charge: Unrounded = 0 }
+data ToDate {
+  pay: Amount = 0,
+  charge: Unrounded = 0,
+  is_stopped: Bool = false,  // The last week with pay ended at or above the ceiling then in force.
+}
 
 fn ToDate.plus_week(self, pay: Amount, rate: Rate) -> ToDate {
   charged = if rate.ceiling is some(limit) {
@@ -68,7 +72,12 @@ fn ToDate.plus_week(self, pay: Amount, rate: Rate) -> ToDate {
     pay
   }
 
-  ToDate { pay: @pay + pay, charge: @charge + exact_percent_of(charged, rate.percent) }
+  is_at_ceiling = rate.ceiling is some(limit) and @pay + pay >= limit
+  ToDate {
+    pay: @pay + pay,
+    charge: @charge + exact_percent_of(charged, rate.percent),
+    is_stopped: if pay == 0 { @is_stopped } else { is_at_ceiling },
+  }
 }
 
 // Whether a ceiling starts again after one week, by the time of a later one.
@@ -153,6 +162,8 @@ pub fn assess(lines: [Line], charge: Charge, year_start: YearStart = YearStart {
       or to_date.pay.units == rules.pay_before(lines, charge, year_start, week)
     invariant week == week_count
       or to_date.charge == rules.exact_before(lines, charge, year_start, week)
+    invariant week == week_count
+      or to_date.is_stopped == rules.was_stopped(lines, charge, year_start, week)
     invariant assessment.total.units == rules.owed_before(lines, charge, year_start, week)
     invariant rules.cents_in(assessment.by_year) == assessment.total.units
     invariant rules.are_years_in(assessment.by_year, lines, year_start)
@@ -183,7 +194,10 @@ pub fn assess(lines: [Line], charge: Charge, year_start: YearStart = YearStart {
       }
 
       share_out(edit assessment.by_department, due, payers)
-      if rate.ceiling is some(limit) and to_date.pay < limit <= after.pay {
+
+      // A ceiling that was lowered below the pay to date stops the charge without being crossed.
+      is_crossed = rate.ceiling is some(limit) and to_date.pay < limit <= after.pay
+      if is_crossed or (after.is_stopped and not to_date.is_stopped) {
         assessment.weeks_reached.push(week)
       }
 

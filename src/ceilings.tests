@@ -88,6 +88,16 @@ test "a lowered ceiling that was already passed refunds nothing, and is reached 
   expect found.total == 300 and found.weeks_reached == [4]
 }
 
+test "someone who's stopped is listed again only if they've since ended a paid week below a ceiling" {
+  rates_given = [rate(none, 10, 2000), rate(4, 10, 9000), rate(5, 10, 1000)]
+  up_and_down = changing(:production, rates_given)
+  expect assess([wages("Ann", "Art", 1, 6, 1000)], up_and_down).weeks_reached == [2, 5]
+
+  away = [wages("Ann", "Art", 1, 3, 1000), wages("Ann", "Art", 5, 6, 1000)]
+  expect assess(away, up_and_down).weeks_reached == [2]
+  expect assess(away + [wages("Ann", "Art", 4, 4, 0)], up_and_down).weeks_reached == [2]
+}
+
 test "pay before a charge's earliest rate isn't charged, and uses up none of the ceiling" {
   lines = [wages("Ann", "Art", 1, 2, 1000), wages("Ann", "Props", 3, 6, 1000)]
   found = assess(lines, changing(:production, [rate(3, 5, 3000)]))

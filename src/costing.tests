@@ -21,7 +21,7 @@ data Modeled {
 fn model(lines: [SmallLine], person: Person, dated: DatedCharge, days: DaysIn) -> Modeled {
   new_year = (days - 2).floor_div(7)  // Week 0 starts on 3 January.
   period = dated.first.period
-  var modeled = Modeled {}, paid = 0, exact = 0, billed = 0
+  var modeled = Modeled {}, paid = 0, exact = 0, billed = 0, ended_below = false
   var in_force = dated.rows().first_where(row => row.0 is none).map(row => row.1)
   for week in 0..9 {
     for (starts, row) in dated.rows() {
@@ -31,7 +31,7 @@ fn model(lines: [SmallLine], person: Person, dated: DatedCharge, days: DaysIn) -
     rate = in_force else continue
     ceiling = if period is :week { rate.cents + 1 } else { 4 * rate.cents + 1 }
     if period is :week or (period is :year and week == new_year) {
-      (paid, exact, billed) = (0, 0, 0)
+      (paid, exact, billed, ended_below) = (0, 0, 0, false)
     }
 
     var pay = [0; 3]
@@ -48,9 +48,12 @@ fn model(lines: [SmallLine], person: Person, dated: DatedCharge, days: DaysIn) -
     } else if paid < ceiling {
       if paid + whole >= ceiling { modeled.weeks.push(week) }
       exact += min(whole, ceiling - paid) * rate.percent.units
+    } else if ended_below {
+      modeled.weeks.push(week)
     }
 
     paid += whole
+    ended_below = paid < ceiling
     due = (exact + 500_000) / 1_000_000 - billed
     billed += due
     modeled.year_cents[if week < new_year { 0 } else { 1 }] += due

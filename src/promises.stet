@@ -332,6 +332,23 @@ pub proof fn a_ceiling_that_stops_a_charge_is_listed(
         == rules.pay_in(own, charge, week) * rate.percent.units
       or costing.charges_listed(found.reached, person).has(charge)
   }
+
+  whoever_is_stopped_has_reached(own, charge, year_start, week)
+}
+
+proof fn whoever_is_stopped_has_reached(
+  lines: [Line],
+  charge: Charge,
+  year_start: YearStart,
+  week: Int,
+) {
+  decreases week
+  claim not rules.was_stopped(lines, charge, year_start, week)
+    or any earlier in 0..week { rules.reaches_ceiling(lines, charge, year_start, earlier) }
+
+  if week > 0 {
+    whoever_is_stopped_has_reached(lines, charge, year_start, week - 1)
+  }
 }
 
 spec fn pays_toward(department: Str, lines: [Line], charge: Charge) -> Bool {

@@ -277,6 +277,21 @@ pub spec fn borne_by(
   people.sum(person => shares(department, lines_of(person, lines), charges, year_start, rounding))
 }
 
+// Whether the last week with covered pay before this one, since the ceiling started, ended at or
+// above the ceiling then in force.
+pub spec fn was_stopped(lines: [Line], charge: Charge, year_start: YearStart, week: Int) -> Bool {
+  if week <= 0 or restarts_in(charge, year_start, week) { return false }
+  pay = pay_in(lines, charge, week - 1)
+  if pay > 0 and rate_in(charge.rates, week - 1) is some(rate) {
+    rate.ceiling is some(ceiling)
+      and pay_before(lines, charge, year_start, week - 1) + pay >= ceiling.units
+  } else {
+    was_stopped(lines, charge, year_start, week - 1)
+  }
+}
+
+// Either the week's pay takes pay to date up to the ceiling, or it's the first to be stopped by a
+// lowered ceiling that was already passed.
 pub spec fn reaches_ceiling(
   lines: [Line],
   charge: Charge,
@@ -285,7 +300,9 @@ pub spec fn reaches_ceiling(
 ) -> Bool {
   ceiling = rate_in(charge.rates, week)?.ceiling else return false
   before = pay_before(lines, charge, year_start, week)
-  before < ceiling.units <= before + pay_in(lines, charge, week)
+  pay = pay_in(lines, charge, week)
+  before < ceiling.units <= before + pay
+    or (pay > 0 and before >= ceiling.units and not was_stopped(lines, charge, year_start, week))
 }
 
 // Whether these are just the weeks in which the pay reaches the ceiling, in order and each once.
@@ -327,6 +344,8 @@ pub proof fn idle_weeks_add_nothing(
     == if is_same_period { pay_before(lines, charge, year_start, start) } else { 0 }
   claim exact_before(lines, charge, year_start, end)
     == if is_same_period { exact_before(lines, charge, year_start, start) } else { 0 }
+  claim was_stopped(lines, charge, year_start, end)
+    == (is_same_period and was_stopped(lines, charge, year_start, start))
   claim every year: Int {
     owed_in_year_before(year, lines, charge, year_start, end)
       == owed_in_year_before(year, lines, charge, year_start, start)
@@ -358,6 +377,7 @@ pub proof fn only_weekly_pay_matters(
   decreases end
   claim pay_before(a, charge, year_start, end) == pay_before(b, charge, year_start, end)
   claim exact_before(a, charge, year_start, end) == exact_before(b, charge, year_start, end)
+  claim was_stopped(a, charge, year_start, end) == was_stopped(b, charge, year_start, end)
   claim owed_before(a, charge, year_start, end) == owed_before(b, charge, year_start, end)
   claim every year: Int {
     owed_in_year_before(year, a, charge, year_start, end)
@@ -445,6 +465,8 @@ pub proof fn order_changes_no_week(a: [Line], b: [Line], year_start: YearStart) 
     every week in 0..week_count {
       reaches_ceiling(a, charge, year_start, week) == reaches_ceiling(b, charge, year_start, week)
     }
+  } by {
+    only_weekly_pay_matters(a, b, charge, year_start, week)
   }
 }
 
@@ -457,6 +479,7 @@ pub proof fn order_changes_no_charge_reached(
   require is_permutation(a, b)
   claim identical(charges_reached(a, charges, year_start), charges_reached(b, charges, year_start))
 
+  order_changes_no_week(a, b, year_start)
   filter_same(
     charges,
     charge => ever_reaches_ceiling(a, charge, year_start),
