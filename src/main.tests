@@ -1191,3 +1191,41 @@ test "a lowered yearly ceiling is listed only for someone who's paid again in th
 
   expect_outcome(budget_text, rates_text, CommandResult { stdout: expected }, "--by-charge")
 }
+
+test "two headings that look blank are ignored, in either file" with scenarios {
+  budget_text = """
+    person, department, job, kind, start, weeks, weekly_pay, ,\u{20}
+    Ann, Art, Painter, wages, 2027-03-01, 1, 1000, ,\u{20}
+
+    """
+
+  rates_text = """
+    charge,percent,ceiling,per,rentals,\u{a0},\u{a0}
+    Tax,10,1000,production,excluded,,checked
+
+    """
+
+  expected = """
+    Departments, against the flat 20% of wages
+    Department     Wages  Rentals  Charges  Estimate  Result
+    Art         1,000.00     0.00   100.00    200.00  overcharged by 100.00
+    Film total  1,000.00     0.00   100.00    200.00  overcharged by 100.00
+
+    Departments, against the old function
+    Department     Wages  Rentals  Charges  Estimate  Result
+    Art         1,000.00     0.00   100.00    100.00  exact
+    Film total  1,000.00     0.00   100.00    100.00  exact
+
+    People, against the old function
+    Person         Wages  Rentals  Charges  Estimate  Result
+    Ann         1,000.00     0.00   100.00    100.00  exact
+    Film total  1,000.00     0.00   100.00    100.00  exact
+
+    Ceilings reached
+    Person  Charge          Ceiling  Reached in the week of
+    Ann     Tax     1,000.00 in all  2027-03-01
+
+    """
+
+  expect_outcome(budget_text, rates_text, CommandResult { stdout: expected })
+}
