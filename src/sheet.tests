@@ -185,6 +185,40 @@ test "empty rows of any width, anywhere, change nothing but the line numbers" (
   panic("the mistake was accepted")
 }
 
+// A heading with a line break in it is refused, however blank it looks.
+type BlankHeading = Blank where it is not :quoted_return
+
+data BlankColumn { place: u8, heading: BlankHeading, is_filled: Bool }
+
+fn with_blank_columns(rows: [Text], columns: [BlankColumn]) -> List<Text> {
+  List.filled_by(rows.size, at => {
+    var cells = rows[at].split(',').map(cell => Text(cell))
+    for column in columns {
+      cell = if at == 0 { column.heading.typed } else if column.is_filled { "?" } else { "" }
+      cells.insert(Int(column.place) % (cells.size + 1), cell)
+    }
+
+    cells.join(",")
+  })
+}
+
+test "any number of columns with blank headings change nothing, and hide no repeated heading" (
+  columns: List<BlankColumn>,
+  empty_rows: List<EmptyRow>,
+) {
+  ending = each("\n", "\r\n")
+  mark = each("", "\u{feff}")
+  rates_text = mark + with_empty_rows(with_blank_columns(rates_rows, columns), empty_rows, ending)
+  budget_text = mark + with_empty_rows(with_blank_columns(budget_rows, columns), empty_rows, ending)
+  expect read_both(rates_text, budget_text) == read_plainly()
+
+  line_number = budget_text.cut_text("person").0.count("\n") + 1
+  repeated = each("job", " JOB", "other,other")
+  expect read_both(rates_text, budget_text.replace("union", "union,{repeated}")) fails Invalid {
+    message: "line {line_number}: two columns have the same name",
+  }
+}
+
 table Remark   | typed: Str         | is_on_one_line: Bool {
   empty        | ""                 | true
   word         | "checked"          | true
