@@ -118,7 +118,8 @@ per as the other rows. Under a weekly or yearly one, the charge is rounded for e
 
 These are refused, since each could be a slip that changes the charges:
 - **Any other heading in the rates,** or a budget with no union column when a charge names a union.
-  The budget's other columns are ignored, and so is a column with a blank heading in either file.
+  The budget's other columns are ignored. So are any number of columns, in either file, whose
+  headings are or look blank.
 - **A line break inside a cell,** even in a note or a heading. Each row has to be on one line, since
   two ditto marks (") would otherwise join their rows into one.
 - **More than two digits after the point** in a weekly pay or a ceiling, even if they're zeros, since
@@ -214,9 +215,10 @@ the definitions.
 ## What's only tested or checked
 - **Reading the files.** Generated budgets are written out as CSV, with rows split, shuffled, started
   in midweek and with names typed in other ways, and have to cost the same. Their rates have dated
-  rows in any order. Examples test `--year-starts` and what's refused, including rows of a charge
-  that clash and pay that's too large to add up. That the calculation can't overflow or crash on
-  what's accepted is tested on generated budgets, with their pay raised to that limit.
+  rows in any order. Empty rows and columns with blank headings, put anywhere, have to change
+  nothing. Examples test `--year-starts` and what's refused, including rows of a charge that clash
+  and pay that's too large to add up. That the calculation can't overflow or crash on what's
+  accepted is tested on generated budgets, with their pay raised to that limit.
 - **The four slips that are refused.** Generated files have misspelled union headings, ditto marks
   and quoted cells in an extra column, and amounts with extra digits. Each has to be refused, or
   else read with the same unions, every line under its own person, and each amount as it was written.

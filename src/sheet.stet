@@ -11,10 +11,21 @@ fn split_row(line: Int) -> Invalid {
   on_line(line, "a cell has a line break in it: a stray quotation mark may be the cause")
 }
 
+// A reader lets two columns share a heading only if it's empty, and not if it just looks blank.
+fn heading_line(headings: [Text]) -> Text {
+  var line = ""
+  emptied: List<Text> =
+    headings.map(heading => if key_unless_blank(heading) is none { "" } else { heading })
+  csv.add_exact_row(edit line, emptied, ',', :lf)
+  line.trim_suffix("\n")
+}
+
 // Refuses a row that isn't on one line, since its quotation marks may have swallowed other rows.
 // Makes each empty row blank lines, which a reader skips wherever they are, but still counts.
-fn with_one_row_per_line(text: Str) -> Text {
-  var lines = text.split('\n').list(), reader = csv.reader(text, ',')
+// Empties each heading that looks blank.
+fn tidied(text: Str) -> Text {
+  var lines = text.split('\n').map(line => Text(line)), reader = csv.reader(text, ',')
+  var has_headings = false
   {
     while reader.next() {
       if reader.row.all(cell => key_unless_blank(cell) is none) {
@@ -22,6 +33,9 @@ fn with_one_row_per_line(text: Str) -> Text {
         for number in reader.line..=reader.line + line_breaks { lines[number - 1] = "" }
       } else if reader.row.any(cell => cell.has('\n') or cell.has('\r')) {
         fail split_row(reader.line)
+      } else if not has_headings {
+        lines[reader.line - 1] = heading_line(reader.row)
+        has_headings = true
       }
     }
   } catch csv.ParseError(bad) {
@@ -83,7 +97,7 @@ fn is_only_marks(name: Str) -> Bool {
 pub fn each_row<T: csv.Csv + Owned>(text: Str, columns: Columns, handle: fn(T) fails Invalid)
     fails Invalid {
   {
-    cleared = with_one_row_per_line(text)
+    cleared = tidied(text)
     var reader = csv.named_reader(cleared, ',')
     check_headings(reader.names, csv.column_names<T>(), columns)
     reader.rename_columns(name => key_of(name))
