@@ -1229,3 +1229,48 @@ test "two headings that look blank are ignored, in either file" with scenarios {
 
   expect_outcome(budget_text, rates_text, CommandResult { stdout: expected })
 }
+
+test "the total's name is starred while it matches a row's, as names are matched" with scenarios {
+  budget_text = """
+    person,department,job,kind,start,weeks,weekly_pay
+    Ann,Film total\u{200e},Painter,wages,2027-03-01,1,500
+    Bo,FILM TOTAL *,Runner,wages,2027-03-01,1,300
+
+    """
+
+  rates_text = """
+    charge,percent,ceiling,per,rentals
+    Film Total,10,,,excluded
+
+    """
+
+  expected = """
+    Departments, against the flat 20% of wages
+    Department     Wages  Rentals  Charges  Estimate  Result
+    Film total    500.00     0.00    50.00    100.00  overcharged by 50.00
+    FILM TOTAL *  300.00     0.00    30.00     60.00  overcharged by 30.00
+    Film total**  800.00     0.00    80.00    160.00  overcharged by 80.00
+
+    Departments, against the old function
+    Department     Wages  Rentals  Charges  Estimate  Result
+    Film total    500.00     0.00    50.00     50.00  exact
+    FILM TOTAL *  300.00     0.00    30.00     30.00  exact
+    Film total**  800.00     0.00    80.00     80.00  exact
+
+    People, against the old function
+    Person       Wages  Rentals  Charges  Estimate  Result
+    Ann         500.00     0.00    50.00     50.00  exact
+    Bo          300.00     0.00    30.00     30.00  exact
+    Film total  800.00     0.00    80.00     80.00  exact
+
+    Charges, by tax year
+    Charge        2027  Total
+    Film Total   80.00  80.00
+    Film total*  80.00  80.00
+
+    Nobody reaches a ceiling.
+
+    """
+
+  expect_outcome(budget_text, rates_text, CommandResult { stdout: expected }, "--by-charge")
+}
