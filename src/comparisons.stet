@@ -16,7 +16,7 @@ pub type Comparison { pub readonly rows: List<Row>, pub readonly production: Row
   claim @rows.sum(row => row.estimate.units) == @production.estimate.units
 
   // No department or person can be taken for the total.
-  claim every row in @rows { row.name != @production.name }
+  claim every row in @rows { sheet.key_of(row.name) != sheet.key_of(@production.name) }
 
 pub spec fn Row.is_whole(self) -> Bool {
   @wages.units % 100 == 0

@@ -249,6 +249,30 @@ test "the total's name is starred if a row has it" {
   expect section(printed, 0).map(row => row[0]) == ["Film total", "Film total*"]
 }
 
+table Lookalike | name: Str            | star: Str {
+  exact         | "Film total"         | "*"
+  capitals      | "FILM TOTAL"         | "*"
+  marked        | "Film total\u{200e}" | "*\u{200b}"
+  spaced        | "Film\u{a0}total"    | " *"
+}
+
+test "in each table, the total has the fewest stars that tell it from every row, however it's typed" (
+  typed: List<(Lookalike, samples.Few)>,
+) {
+  names = typed.map(((style, stars)) => style.name + style.star.repeat(stars))
+  lines = names.map(name => wages(name, name, 1, 1, 1))
+  charges = names.map(name => Charge { ..charge(1, :unlimited), name })
+  capped = costing.cost(lines, charges)
+  precision: Precision = each(:cents, :whole)
+  printed = write(lines, charges, capped, List.filled(lines.size, 0), 0, YearStart {}, precision)
+
+  var fewest = 0
+  while typed.any(((_, stars)) => stars == fewest) { fewest += 1 }
+  for number in 0..4 {
+    expect section(printed, number).last().map(row => row[0]) == "Film total{"*".repeat(fewest)}"
+  }
+}
+
 // The budget with each line's pay multiplied, or none if that's refused.
 fn read_scaled(small_lines: [SmallLine], charges: [Charge], factor: Int) -> List<Line>? {
   var text = "person,department,job,kind,start,weeks,weekly_pay,union\n"
