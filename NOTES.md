@@ -50,7 +50,7 @@ None.
 - Headings are matched as names are. Empty rows are ignored, even with a line break in a cell. A union that only looks blank, such as a no-break space, is no union. A union's name in an ignored column is ignored.
 - A line break in a cell is a line feed or a carriage return. Other characters, such as Unicode's line separator, can't end a row, and are accepted.
 - These are refused: negative pay, a fraction of a cent, a ceiling of 0, two rows of a charge that differ in per, rentals or union, start in the same week or are both undated, two columns with one heading that isn't blank (even ones that aren't used), a row with more or fewer cells than the headings, a line whose union has no charge, and a budget whose pay, times the number of charges, is over about 92 quadrillion.
-- Each table's last row is its total, named Film total, with a * added if another row has that name.
+- Each table's last row is its total, named Film total, with a * added for as long as that matches another row's name, as names are matched.
 - With --whole, charges are still worked out to the cent, and only the tables' amounts are rounded: to the nearest unit, with a half going up. Titles and both lists are unchanged, and a ceiling keeps its cents.
 - Where those nearest amounts wouldn't add up, some are rounded the other way, so each is still less than a unit from the true one. Two departments of 10.40 read 11 and 10, since rules 8 and 14 have no exception. The Film total row of departments or people, and the last cell of the table by charge, are always the nearest.
 - In a column of departments or people, the largest remainders are the ones that go up, and in a tie the first by name. The table by charge takes the rounding that's off by the least in all, counting its totals.

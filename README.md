@@ -185,7 +185,8 @@ the definitions.
 - Each department or person in the budget has one row, with its own wages, rentals and charges. The
   old function's answer changes none of those.
 - Wages, Rentals, Charges and Estimate each add up to the Film total row, whose Charges is the
-  production's total. No other row's name is spelled exactly like that one's.
+  production's total. No other row's name matches that one's. Which names match is only tested, and
+  so is adding just as many stars as that takes, as in Film total*.
 - A department's flat estimate is the percentage of its wages, rounded to the cent. An estimate by
   the old function is the sum of the amounts that came back for that department's or person's lines.
   Asking Python for those amounts is only tested.
@@ -197,8 +198,8 @@ the definitions.
 - With `--by-charge` the report has it, for the same tax years that were costed.
 - It has a row for each charge, in the order that they were read, and an amount for each tax year in
   which a line has a week, earliest first. That's what everyone owes for that year's weeks.
-- It adds up across and down, to the same total as the departments' charges. As above, no other row
-  is spelled like the total's, and each amount is written correctly in its cell.
+- It adds up across and down, to the same total as the departments' charges. As above, no other row's
+  name matches the total's, and each amount is written correctly in its cell.
 
 **With `--whole`**
 - Each table keeps its rows. Every column adds up to the Film total row, and the table by charge adds

@@ -153,8 +153,9 @@ spec fn Comparison.lists(
 
 // It isn't Production, since most films have a department of that name.
 pub fn name_for_total(names: [Text]) -> Text {
+  keys = names.map(taken => sheet.key_of(taken))
   var name = "Film total"
-  while names.has(name) { name += "*" }
+  while keys.has(sheet.key_of(name)) { name += "*" }
   name
 }
 
