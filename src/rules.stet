@@ -465,8 +465,6 @@ pub proof fn order_changes_no_week(a: [Line], b: [Line], year_start: YearStart) 
     every week in 0..week_count {
       reaches_ceiling(a, charge, year_start, week) == reaches_ceiling(b, charge, year_start, week)
     }
-  } by {
-    only_weekly_pay_matters(a, b, charge, year_start, week)
   }
 }
 
