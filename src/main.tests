@@ -1,6 +1,7 @@
 // These tests run the real main, and the real Python function, on a simulated machine.
 import glue
-import server/scenarios { CommandResult, run_command }
+import server/scenarios { CommandResult }
+import ./end_to_end/running { failed, fringes, refused }
 import ./old_method { OldMethod }
 
 const rates_file = """
@@ -17,15 +18,6 @@ const budget_file = """
   Ann,Lighting,Kit,rental,2027-03-01,4,250
   ann,Camera,Operator,wages,2027-04-05,2,4000
   """
-
-fn with_files(budget_text: Str, scene: fn()) {
-  scenarios.run(
-    main,
-    autostart: false,
-    files: [("budget", budget_text), ("rates", rates_file)],
-    scene,
-  )
-}
 
 // Worked by hand. Lighting owes 600 + 420 + 180. Camera owes 300 + 0 + 160, since Ann has reached
 // the unemployment ceiling, which the old function charges again. Art owes 200 + 120 + 40.
@@ -59,9 +51,7 @@ test "the report compares each department with both estimates, and dates the cei
 
     """
 
-  with_files(budget_file, () => {
-    expect run_command("budget rates --flat 15") == CommandResult { stdout: expected }
-  })
+  expect fringes(budget_file, rates_file, "--flat 15") == CommandResult { stdout: expected }
 }
 
 // 12.5% of 100.04 is 12.505, and of 100.03 it's 12.50375. Rounding each of Art's lines or people
@@ -87,35 +77,25 @@ test "the flat estimate is rounded for each department, and the production's is 
 
     """
 
-  with_files(budget_text, () => {
-    expect run_command("budget rates --flat 12.5").stdout.starts_with(expected)
-  })
+  expect fringes(budget_text, rates_file, "--flat 12.5").stdout.starts_with(expected)
 }
 
 test "a budget with no lines comes to nothing" with scenarios {
-  with_files("person,department,job,kind,start,weeks,weekly_pay", () => {
-    outcome = run_command("budget rates --flat 15")
-    expect outcome.exit_code == 0
-    expect outcome.stdout.contains("Film total   0.00     0.00     0.00      0.00  exact\n")
-    expect outcome.stdout.contains("\nNobody reaches a ceiling.\n")
-    expect outcome.stdout.ends_with("apply to no line\nPension\nUnemployment\nInsurance\n")
-  })
+  outcome = fringes("person,department,job,kind,start,weeks,weekly_pay", rates_file, "--flat 15")
+  expect outcome.exit_code == 0
+  expect outcome.stdout.contains("Film total   0.00     0.00     0.00      0.00  exact\n")
+  expect outcome.stdout.contains("\nNobody reaches a ceiling.\n")
+  expect outcome.stdout.ends_with("apply to no line\nPension\nUnemployment\nInsurance\n")
 }
 
 test "a mistake prints its cause and no report" with scenarios {
-  with_files(budget_file + "\nCy,Art,,wages,2027-03-01,0,1", () => {
-    expect run_command("budget rates --flat 15") == CommandResult {
-      exit_code: 1,
-      stderr: "fringes: budget: line 6: weeks: must be at least 1\n",
-    }
-
-    expect run_command("rates budget --flat 15")
-      == CommandResult { exit_code: 1, stderr: "fringes: budget: there's no charge column\n" }
-    expect run_command("x rates --flat 15")
-      == CommandResult { exit_code: 2, stderr: "fringes: \"x\": no such file or folder\n" }
-    expect run_command("budget rates --flat 101").exit_code == 2
-    expect run_command("budget rates").exit_code == 2
-  })
+  mistaken = budget_file + "\nCy,Art,,wages,2027-03-01,0,1"
+  expect fringes(mistaken, rates_file) == refused("budget.csv: line 6: weeks: must be at least 1")
+  expect fringes(mistaken, rates_file, paths: "rates.csv budget.csv")
+    == refused("budget.csv: there's no charge column")
+  expect fringes(mistaken, rates_file, paths: "x rates.csv")
+    == failed(2, `"x": no such file or folder`)
+  expect fringes(mistaken, rates_file, each("--flat 101", "")).exit_code == 2
 }
 
 // Changes one byte of a valid budget, or cuts it short there.
@@ -132,37 +112,14 @@ test "a damaged budget is refused or costed, with no panic" (position: u16, new_
 
 test "if the old function fails, there's no report" with scenarios {
   OldMethod.line_charges.answer_next(:failed(glue.LibraryError { message: "KeyError" }))
-  with_files(budget_file, () => {
-    expect run_command("budget rates --flat 15") == CommandResult {
-      exit_code: 4,
-      stderr: "fringes: the old Python function failed: KeyError\n",
-    }
-  })
+  expect fringes(budget_file, rates_file, "--flat 15")
+    == failed(4, "the old Python function failed: KeyError")
 }
 
 test "the old function's answer changes only the estimates" with scenarios {
   OldMethod.line_charges.answer_next(:ok([0, 0, 0, 0]))
-  with_files(budget_file, () => {
-    expect run_command("budget rates --flat 15").stdout
-      .contains("Film total  18,000.00  1,000.00  2,020.00      0.00  undercharged by 2,020.00\n")
-  })
-}
-
-fn expect_outcome(
-  budget_text: Str,
-  rates_text: Str,
-  expected: CommandResult,
-  options: Str = "",
-  flat: Str = "20",
-) {
-  files = [("budget.csv", budget_text.bytes), ("rates.csv", rates_text.bytes)]
-  scenarios.run(main, autostart: false, files: files, () => {
-    expect run_command("budget.csv rates.csv --flat {flat} {options}".trim()) == expected
-  })
-}
-
-fn refused(message: Str) -> CommandResult {
-  CommandResult { exit_code: 1, stderr: "fringes: {message}\n" }
+  expect fringes(budget_file, rates_file, "--flat 15").stdout
+    .contains("Film total  18,000.00  1,000.00  2,020.00      0.00  undercharged by 2,020.00\n")
 }
 
 test "a union column that's headed Unions is refused, in either file" with scenarios {
@@ -182,7 +139,7 @@ test "a union column that's headed Unions is refused, in either file" with scena
   )
 
   rates_text = "charge,percent,ceiling,per,rentals,{heading}\nPension,10,,,excluded,Guild\n"
-  expect_outcome(budget_text, rates_text, refused(message))
+  expect fringes(budget_text, rates_text) == refused(message)
 }
 
 test "a budget's union column may be all blank" with scenarios {
@@ -222,7 +179,7 @@ test "a budget's union column may be all blank" with scenarios {
 
     """
 
-  expect_outcome(budget_text, rates_text, CommandResult { stdout: expected })
+  expect fringes(budget_text, rates_text) == CommandResult { stdout: expected }
 }
 
 const split_row = "a cell has a line break in it: a stray quotation mark may be the cause"
@@ -237,7 +194,7 @@ test "ditto marks in the budget are refused, at the first of them" with scenario
     """
 
   rates_text = "charge,percent,ceiling,per,rentals\nPension,10,,,excluded\n"
-  expect_outcome(budget_text, rates_text, refused("budget.csv: line 3: {split_row}"))
+  expect fringes(budget_text, rates_text) == refused("budget.csv: line 3: {split_row}")
 }
 
 test "ditto marks in the rates' notes are refused" with scenarios {
@@ -256,7 +213,7 @@ test "ditto marks in the rates' notes are refused" with scenarios {
 
     """
 
-  expect_outcome(budget_text, rates_text, refused("rates.csv: line 4: {split_row}"))
+  expect fringes(budget_text, rates_text) == refused("rates.csv: line 4: {split_row}")
 }
 
 test "quoted cells on one line, notes, empty rows and a long percentage are read" with scenarios {
@@ -296,7 +253,7 @@ test "quoted cells on one line, notes, empty rows and a long percentage are read
 
     """
 
-  expect_outcome(budget_text, rates_text, CommandResult { stdout: expected })
+  expect fringes(budget_text, rates_text) == CommandResult { stdout: expected }
 }
 
 test "a point between the thousands is refused, in a ceiling or a weekly pay" with scenarios {
@@ -305,11 +262,10 @@ test "a point between the thousands is refused, in a ceiling or a weekly pay" wi
     ("2.500", ",", "budget.csv: line 2: weekly_pay"),
   )
 
-  expect_outcome(
+  expect fringes(
     "person,department,job,kind,start,weeks,weekly_pay\nAnn,Camera,,wages,2027-03-01,1,{pay}\n",
     "charge,percent,ceiling,per,rentals\nPension,10,{ceiling},excluded\n",
-    refused("{place}: has more than two digits after the point: write seven thousand as 7000"),
-  )
+  ) == refused("{place}: has more than two digits after the point: write seven thousand as 7000")
 }
 
 test "a rate and its ceiling rise as someone moves to another department" with scenarios {
@@ -352,7 +308,7 @@ test "a rate and its ceiling rise as someone moves to another department" with s
 
     """
 
-  expect_outcome(budget_text, rates_text, CommandResult { stdout: expected })
+  expect fringes(budget_text, rates_text) == CommandResult { stdout: expected }
 }
 
 test "two rows of a charge that start in one week are refused" with scenarios {
@@ -371,7 +327,7 @@ test "two rows of a charge that start in one week are refused" with scenarios {
     """
 
   expected = refused("rates.csv: line 4: Pension is listed twice for the week of 2027-03-08")
-  expect_outcome(budget_text, rates_text, expected)
+  expect fringes(budget_text, rates_text) == expected
 }
 
 test "two rows of a charge that differ in per are refused" with scenarios {
@@ -389,7 +345,7 @@ test "two rows of a charge that differ in per are refused" with scenarios {
     """
 
   expected = refused("rates.csv: line 3: per: must be the same in each row of Social")
-  expect_outcome(budget_text, rates_text, expected)
+  expect fringes(budget_text, rates_text) == expected
 }
 
 test "a tax year can't start on 29 February" with scenarios {
@@ -405,12 +361,10 @@ test "a tax year can't start on 29 February" with scenarios {
 
     """
 
-  expected = CommandResult {
-    exit_code: 2,
-    stderr: "fringes: --year-starts must be a day that every year has, such as 04-06 (see --help)\n",
-  }
+  expected =
+    failed(2, "--year-starts must be a day that every year has, such as 04-06 (see --help)")
 
-  expect_outcome(budget_text, rates_text, expected, "--year-starts 02-29")
+  expect fringes(budget_text, rates_text, "--flat 20 --year-starts 02-29") == expected
 }
 
 test "a winter film restarts a yearly ceiling, and not a production one" with scenarios {
@@ -456,7 +410,8 @@ test "a winter film restarts a yearly ceiling, and not a production one" with sc
 
     """
 
-  expect_outcome(budget_text, rates_text, CommandResult { stdout: expected }, "--by-charge")
+  expect fringes(budget_text, rates_text, "--flat 20 --by-charge")
+    == CommandResult { stdout: expected }
 }
 
 test "a tax year starts on 6 April, and the rates change with it" with scenarios {
@@ -512,12 +467,8 @@ test "a tax year starts on 6 April, and the rates change with it" with scenarios
 
     """
 
-  expect_outcome(
-    budget_text,
-    rates_text,
-    CommandResult { stdout: expected },
-    "--by-charge --year-starts 04-06",
-  )
+  expect fringes(budget_text, rates_text, "--flat 20 --by-charge --year-starts 04-06")
+    == CommandResult { stdout: expected }
 }
 
 test "charges start late, or after the film, and a ceiling is lowered" with scenarios {
@@ -573,7 +524,8 @@ test "charges start late, or after the film, and a ceiling is lowered" with scen
 
     """
 
-  expect_outcome(budget_text, rates_text, CommandResult { stdout: expected }, "--by-charge")
+  expect fringes(budget_text, rates_text, "--flat 20 --by-charge")
+    == CommandResult { stdout: expected }
 }
 
 test "the charge to date is rounded across rows and years, and an idle year has no column"
@@ -619,7 +571,8 @@ test "the charge to date is rounded across rows and years, and an idle year has 
 
     """
 
-  expect_outcome(budget_text, rates_text, CommandResult { stdout: expected }, "--by-charge")
+  expect fringes(budget_text, rates_text, "--flat 20 --by-charge")
+    == CommandResult { stdout: expected }
 }
 
 // Worked by hand. To the nearest unit the wages would read 104 and 104 over 209, the charges of
@@ -669,11 +622,12 @@ test "in whole units, amounts give way where the nearest wouldn't add up" with s
 
     """
 
-  expect_outcome(budget_text, rates_text, CommandResult { stdout: expected }, "--whole --by-charge")
+  expect fringes(budget_text, rates_text, "--flat 20 --whole --by-charge")
+    == CommandResult { stdout: expected }
 }
 
 test "the help gives --whole" with scenarios {
-  with_files(budget_file, () => { expect run_command("--help").stdout.contains("\n  --whole ") })
+  expect fringes("", "", "--help", paths: "").stdout.contains("\n  --whole ")
 }
 
 test "in whole units a half goes up, the commas stay, and a ceiling keeps its cents"
@@ -718,7 +672,7 @@ test "in whole units a half goes up, the commas stay, and a ceiling keeps its ce
 
     """
 
-  expect_outcome(budget_text, rates_text, CommandResult { stdout: expected }, "--whole", flat: "20")
+  expect fringes(budget_text, rates_text, "--flat 20 --whole") == CommandResult { stdout: expected }
 }
 
 test "in whole units, ten weeks that cost 10.40 each read 104" with scenarios {
@@ -754,13 +708,8 @@ test "in whole units, ten weeks that cost 10.40 each read 104" with scenarios {
 
     """
 
-  expect_outcome(
-    budget_text,
-    rates_text,
-    CommandResult { stdout: expected },
-    "--whole",
-    flat: "12.5",
-  )
+  expect fringes(budget_text, rates_text, "--flat 12.5 --whole")
+    == CommandResult { stdout: expected }
 }
 
 test "in whole units, amounts that read the same are exact" with scenarios {
@@ -796,13 +745,8 @@ test "in whole units, amounts that read the same are exact" with scenarios {
 
     """
 
-  expect_outcome(
-    budget_text,
-    rates_text,
-    CommandResult { stdout: expected },
-    "--whole",
-    flat: "9.96",
-  )
+  expect fringes(budget_text, rates_text, "--flat 9.96 --whole")
+    == CommandResult { stdout: expected }
 }
 
 test "in whole units, amounts a cent apart may differ by 1" with scenarios {
@@ -838,13 +782,8 @@ test "in whole units, amounts a cent apart may differ by 1" with scenarios {
 
     """
 
-  expect_outcome(
-    budget_text,
-    rates_text,
-    CommandResult { stdout: expected },
-    "--whole",
-    flat: "10.05",
-  )
+  expect fringes(budget_text, rates_text, "--flat 10.05 --whole")
+    == CommandResult { stdout: expected }
 }
 
 test "in whole units a row of zeros is shown, and the title and lists are unchanged"
@@ -891,7 +830,7 @@ test "in whole units a row of zeros is shown, and the title and lists are unchan
 
     """
 
-  expect_outcome(budget_text, rates_text, CommandResult { stdout: expected }, "--whole", flat: "5")
+  expect fringes(budget_text, rates_text, "--flat 5 --whole") == CommandResult { stdout: expected }
 }
 
 test "whole units go with the table by charge and another tax year" with scenarios {
@@ -937,13 +876,8 @@ test "whole units go with the table by charge and another tax year" with scenari
 
     """
 
-  expect_outcome(
-    budget_text,
-    rates_text,
-    CommandResult { stdout: expected },
-    "--by-charge --year-starts 04-06 --whole",
-    flat: "15",
-  )
+  expect fringes(budget_text, rates_text, "--flat 15 --by-charge --year-starts 04-06 --whole")
+    == CommandResult { stdout: expected }
 }
 
 test "without --whole, a difference of 0.80 is shown" with scenarios {
@@ -979,7 +913,7 @@ test "without --whole, a difference of 0.80 is shown" with scenarios {
 
     """
 
-  expect_outcome(budget_text, rates_text, CommandResult { stdout: expected }, flat: "9.96")
+  expect fringes(budget_text, rates_text, "--flat 9.96") == CommandResult { stdout: expected }
 }
 
 const no_name = "has no letter or digit: write out the name"
@@ -1000,7 +934,7 @@ test "a ditto mark that a spreadsheet saved as the person is refused" with scena
 
     """
 
-  expect_outcome(budget_text, rates_text, refused("budget.csv: line 3: person: {no_name}"))
+  expect fringes(budget_text, rates_text) == refused("budget.csv: line 3: person: {no_name}")
 }
 
 test "a ditto mark as a charge's name is refused" with scenarios {
@@ -1017,7 +951,7 @@ test "a ditto mark as a charge's name is refused" with scenarios {
 
     """
 
-  expect_outcome(budget_text, rates_text, refused("rates.csv: line 3: charge: {no_name}"))
+  expect fringes(budget_text, rates_text) == refused("rates.csv: line 3: charge: {no_name}")
 }
 
 test "a dash as the union is refused, even if both files have it" with scenarios {
@@ -1035,7 +969,7 @@ test "a dash as the union is refused, even if both files have it" with scenarios
 
     """
 
-  expect_outcome(budget_text, rates_text, refused("rates.csv: line 2: union: {no_name}"))
+  expect fringes(budget_text, rates_text) == refused("rates.csv: line 2: union: {no_name}")
 }
 
 test "each style of apostrophe gives one person, and one charge" with scenarios {
@@ -1086,7 +1020,8 @@ test "each style of apostrophe gives one person, and one charge" with scenarios 
 
     """
 
-  expect_outcome(budget_text, rates_text, CommandResult { stdout: expected }, "--by-charge")
+  expect fringes(budget_text, rates_text, "--flat 20 --by-charge")
+    == CommandResult { stdout: expected }
 }
 
 test "a lowered ceiling that was already passed is listed in the next week with covered pay"
@@ -1141,7 +1076,7 @@ test "a lowered ceiling that was already passed is listed in the next week with 
 
     """
 
-  expect_outcome(budget_text, rates_text, CommandResult { stdout: expected })
+  expect fringes(budget_text, rates_text) == CommandResult { stdout: expected }
 }
 
 test "a lowered yearly ceiling is listed only for someone who's paid again in that year"
@@ -1189,7 +1124,8 @@ test "a lowered yearly ceiling is listed only for someone who's paid again in th
 
     """
 
-  expect_outcome(budget_text, rates_text, CommandResult { stdout: expected }, "--by-charge")
+  expect fringes(budget_text, rates_text, "--flat 20 --by-charge")
+    == CommandResult { stdout: expected }
 }
 
 test "two headings that look blank are ignored, in either file" with scenarios {
@@ -1227,7 +1163,7 @@ test "two headings that look blank are ignored, in either file" with scenarios {
 
     """
 
-  expect_outcome(budget_text, rates_text, CommandResult { stdout: expected })
+  expect fringes(budget_text, rates_text) == CommandResult { stdout: expected }
 }
 
 test "the total's name is starred while it matches a row's, as names are matched" with scenarios {
@@ -1272,5 +1208,6 @@ test "the total's name is starred while it matches a row's, as names are matched
 
     """
 
-  expect_outcome(budget_text, rates_text, CommandResult { stdout: expected }, "--by-charge")
+  expect fringes(budget_text, rates_text, "--flat 20 --by-charge")
+    == CommandResult { stdout: expected }
 }

@@ -1,0 +1,26 @@
+// How a test runs the real main, and the real Python function, on a simulated machine.
+import server/scenarios { CommandResult, run_command }
+import ../main
+
+// The machine has just the two files, as budget.csv and rates.csv. `paths` is how they're given.
+pub fn fringes(
+  budget: Str,
+  rates: Str,
+  options: Str = "--flat 20",
+  paths: Str = "budget.csv rates.csv",
+) -> CommandResult {
+  var outcome = CommandResult {}
+  files = [("budget.csv", budget.bytes), ("rates.csv", rates.bytes)]
+  scenarios.run(main.main, autostart: false, files: files, () => {
+    outcome = run_command("{paths} {options}".trim())
+  })
+
+  outcome
+}
+
+pub fn failed(exit_code: Int, message: Str) -> CommandResult {
+  CommandResult { exit_code, stderr: "fringes: {message}\n" }
+}
+
+// The outcome of a mistake in a file.
+pub fn refused(message: Str) -> CommandResult { failed(1, message) }
