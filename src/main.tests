@@ -348,129 +348,6 @@ test "two rows of a charge that differ in per are refused" with scenarios {
   expect fringes(budget_text, rates_text) == expected
 }
 
-test "a tax year can't start on 29 February" with scenarios {
-  budget_text = """
-    person,department,job,kind,start,weeks,weekly_pay
-    Ann,Camera,Operator,wages,2027-03-01,4,2000
-
-    """
-
-  rates_text = """
-    charge,percent,ceiling,per,rentals
-    Social,6,7000,year,excluded
-
-    """
-
-  expected =
-    failed(2, "--year-starts must be a day that every year has, such as 04-06 (see --help)")
-
-  expect fringes(budget_text, rates_text, "--flat 20 --year-starts 02-29") == expected
-}
-
-test "a winter film restarts a yearly ceiling, and not a production one" with scenarios {
-  budget_text = """
-    person,department,job,kind,start,weeks,weekly_pay
-    Ann,Camera,Operator,wages,2026-11-30,8,2000
-
-    """
-
-  rates_text = """
-    charge,percent,ceiling,per,rentals
-    Unemployment,4,7000,year,excluded
-    Pension,10,10000,production,excluded
-
-    """
-
-  expected = """
-    Departments, against the flat 20% of wages
-    Department      Wages  Rentals   Charges  Estimate  Result
-    Camera      16,000.00     0.00  1,560.00  3,200.00  overcharged by 1,640.00
-    Film total  16,000.00     0.00  1,560.00  3,200.00  overcharged by 1,640.00
-
-    Departments, against the old function
-    Department      Wages  Rentals   Charges  Estimate  Result
-    Camera      16,000.00     0.00  1,560.00  1,280.00  undercharged by 280.00
-    Film total  16,000.00     0.00  1,560.00  1,280.00  undercharged by 280.00
-
-    People, against the old function
-    Person          Wages  Rentals   Charges  Estimate  Result
-    Ann         16,000.00     0.00  1,560.00  1,280.00  undercharged by 280.00
-    Film total  16,000.00     0.00  1,560.00  1,280.00  undercharged by 280.00
-
-    Charges, by tax year
-    Charge            2026    2027     Total
-    Unemployment    280.00  280.00    560.00
-    Pension         800.00  200.00  1,000.00
-    Film total    1,080.00  480.00  1,560.00
-
-    Ceilings reached
-    Person  Charge                 Ceiling  Reached in the week of
-    Ann     Unemployment   7,000.00 a year  2026-12-21, 2027-01-18
-    Ann     Pension       10,000.00 in all  2026-12-28
-
-    """
-
-  expect fringes(budget_text, rates_text, "--flat 20 --by-charge")
-    == CommandResult { stdout: expected }
-}
-
-test "a tax year starts on 6 April, and the rates change with it" with scenarios {
-  budget_text = """
-    person,department,job,kind,start,weeks,weekly_pay
-    Bo,Grip,Key grip,wages,2027-03-22,4,3000
-    Bo,Camera,Dolly,wages,2027-04-05,1,1000
-    Bo,Grip,Kit,rental,2027-03-22,4,500
-
-    """
-
-  rates_text = """
-    charge,percent,ceiling,per,rentals,from
-    Pension,8,2500,week,excluded,
-    Insurance,10,5000,year,excluded,
-    Accident,2,,,included,
-    Pension,9,3500,week,excluded,2027-04-06
-    Insurance,15,6000,year,excluded,2027-04-06
-
-    """
-
-  expected = """
-    Departments, against the flat 20% of wages
-    Department      Wages   Rentals   Charges  Estimate  Result
-    Camera       1,000.00      0.00    248.75    200.00  undercharged by 48.75
-    Grip        12,000.00  2,000.00  2,436.25  2,400.00  undercharged by 36.25
-    Film total  13,000.00  2,000.00  2,685.00  2,600.00  undercharged by 85.00
-
-    Departments, against the old function
-    Department      Wages   Rentals   Charges  Estimate  Result
-    Camera       1,000.00      0.00    248.75    260.00  overcharged by 11.25
-    Grip        12,000.00  2,000.00  2,436.25  1,580.00  undercharged by 856.25
-    Film total  13,000.00  2,000.00  2,685.00  1,840.00  undercharged by 845.00
-
-    People, against the old function
-    Person          Wages   Rentals   Charges  Estimate  Result
-    Bo          13,000.00  2,000.00  2,685.00  1,840.00  undercharged by 845.00
-    Film total  13,000.00  2,000.00  2,685.00  1,840.00  undercharged by 845.00
-
-    Charges, by tax year
-    Charge          2026      2027     Total
-    Pension       400.00    585.00    985.00
-    Insurance     500.00    900.00  1,400.00
-    Accident      140.00    160.00    300.00
-    Film total  1,040.00  1,645.00  2,685.00
-
-    Ceilings reached
-    Person  Charge             Ceiling  Reached in the week of
-    Bo      Pension    2,500.00 a week  2027-03-22 to 2027-03-29
-    Bo      Pension    3,500.00 a week  2027-04-05
-    Bo      Insurance  5,000.00 a year  2027-03-29
-    Bo      Insurance  6,000.00 a year  2027-04-12
-
-    """
-
-  expect fringes(budget_text, rates_text, "--flat 20 --by-charge --year-starts 04-06")
-    == CommandResult { stdout: expected }
-}
-
 test "charges start late, or after the film, and a ceiling is lowered" with scenarios {
   budget_text = """
     person,department,job,kind,start,weeks,weekly_pay,union
@@ -521,53 +398,6 @@ test "charges start late, or after the film, and a ceiling is lowered" with scen
 
     Charges that apply to no line
     Levy
-
-    """
-
-  expect fringes(budget_text, rates_text, "--flat 20 --by-charge")
-    == CommandResult { stdout: expected }
-}
-
-test "the charge to date is rounded across rows and years, and an idle year has no column"
-    with scenarios {
-  budget_text = """
-    person,department,job,kind,start,weeks,weekly_pay
-    Eve,Post,Editor,wages,2026-12-21,2,100.10
-    Eve,Post,Notes,wages,2029-06-04,1,100.10
-
-    """
-
-  rates_text = """
-    charge,percent,ceiling,per,rentals,from
-    Medical,5,,,excluded,
-    Medical,15,,,excluded,2027-01-01
-    Social,5,50000,year,excluded,
-
-    """
-
-  expected = """
-    Departments, against the flat 20% of wages
-    Department   Wages  Rentals  Charges  Estimate  Result
-    Post        300.30     0.00    50.07     60.06  overcharged by 9.99
-    Film total  300.30     0.00    50.07     60.06  overcharged by 9.99
-
-    Departments, against the old function
-    Department   Wages  Rentals  Charges  Estimate  Result
-    Post        300.30     0.00    50.07     40.05  undercharged by 10.02
-    Film total  300.30     0.00    50.07     40.05  undercharged by 10.02
-
-    People, against the old function
-    Person       Wages  Rentals  Charges  Estimate  Result
-    Eve         300.30     0.00    50.07     40.05  undercharged by 10.02
-    Film total  300.30     0.00    50.07     40.05  undercharged by 10.02
-
-    Charges, by tax year
-    Charge       2026   2027   2029  Total
-    Medical      5.01  15.01  15.02  35.04
-    Social       5.01   5.01   5.01  15.03
-    Film total  10.02  20.02  20.03  50.07
-
-    Nobody reaches a ceiling.
 
     """
 

@@ -24,3 +24,17 @@ pub fn failed(exit_code: Int, message: Str) -> CommandResult {
 
 // The outcome of a mistake in a file.
 pub fn refused(message: Str) -> CommandResult { failed(1, message) }
+
+fn file_of(headings: Str, rows: [Text]) -> Text { ([Text(headings)] + rows).join("\n") + "\n" }
+
+const budget_headings = "person,department,job,kind,start,weeks,weekly_pay"
+const rates_headings = "charge,percent,ceiling,per,rentals"
+
+pub fn budget_of(rows: [Text]) -> Text { file_of(budget_headings, rows) }
+
+pub fn rates_of(rows: [Text]) -> Text { file_of(rates_headings, rows) }
+
+// These two have more columns, after the required ones.
+pub fn budget_with(more: Str, rows: [Text]) -> Text { file_of("{budget_headings},{more}", rows) }
+
+pub fn rates_with(more: Str, rows: [Text]) -> Text { file_of("{rates_headings},{more}", rows) }
