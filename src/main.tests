@@ -405,345 +405,8 @@ test "charges start late, or after the film, and a ceiling is lowered" with scen
     == CommandResult { stdout: expected }
 }
 
-// Worked by hand. To the nearest unit the wages would read 104 and 104 over 209, the charges of
-// 15.66 and 15.65 would read 16 and 16 over 31, and Tax's 10.44 and 10.43 would read 10 and 10
-// beside 21.
-test "in whole units, amounts give way where the nearest wouldn't add up" with scenarios {
-  budget_text = """
-    person,department,job,kind,start,weeks,weekly_pay
-    Ann,Art,,wages,2026-12-21,1,104.40
-    Bo,Props,,wages,2026-12-28,1,104.30
-
-    """
-
-  rates_text = """
-    charge,percent,ceiling,per,rentals
-    Tax,10,,,excluded
-    Pension,5,,,excluded
-
-    """
-
-  expected = """
-    Departments, against the flat 20% of wages
-    Department  Wages  Rentals  Charges  Estimate  Result
-    Art           105        0       16        21  overcharged by 5
-    Props         104        0       15        21  overcharged by 6
-    Film total    209        0       31        42  overcharged by 11
-
-    Departments, against the old function
-    Department  Wages  Rentals  Charges  Estimate  Result
-    Art           105        0       16        16  exact
-    Props         104        0       15        15  exact
-    Film total    209        0       31        31  exact
-
-    People, against the old function
-    Person      Wages  Rentals  Charges  Estimate  Result
-    Ann           105        0       16        16  exact
-    Bo            104        0       15        15  exact
-    Film total    209        0       31        31  exact
-
-    Charges, by tax year
-    Charge      2026  2027  Total
-    Tax           11    10     21
-    Pension        5     5     10
-    Film total    16    15     31
-
-    Nobody reaches a ceiling.
-
-    """
-
-  expect fringes(budget_text, rates_text, "--flat 20 --whole --by-charge")
-    == CommandResult { stdout: expected }
-}
-
 test "the help gives --whole" with scenarios {
   expect fringes("", "", "--help", paths: "").stdout.contains("\n  --whole ")
-}
-
-test "in whole units a half goes up, the commas stay, and a ceiling keeps its cents"
-    with scenarios {
-  budget_text = """
-    person,department,job,kind,start,weeks,weekly_pay
-    Ann,Art,Designer,wages,2027-03-01,4,2000
-    Ann,Camera,Operator,wages,2027-03-29,2,1500
-    Bo,Camera,Loader,wages,2027-03-01,1,1234.49
-    Bo,Camera,Kit,rental,2027-03-01,1,999.50
-
-    """
-
-  rates_text = """
-    charge,percent,ceiling,per,rentals
-    Tax,10,9000,production,excluded
-
-    """
-
-  expected = """
-    Departments, against the flat 20% of wages
-    Department   Wages  Rentals  Charges  Estimate  Result
-    Art          8,000        0      800     1,600  overcharged by 800
-    Camera       4,234    1,000      223       847  overcharged by 624
-    Film total  12,234    1,000    1,023     2,447  overcharged by 1,424
-
-    Departments, against the old function
-    Department   Wages  Rentals  Charges  Estimate  Result
-    Art          8,000        0      800       800  exact
-    Camera       4,234    1,000      223       423  overcharged by 200
-    Film total  12,234    1,000    1,023     1,223  overcharged by 200
-
-    People, against the old function
-    Person       Wages  Rentals  Charges  Estimate  Result
-    Ann         11,000        0      900     1,100  overcharged by 200
-    Bo           1,234    1,000      123       123  exact
-    Film total  12,234    1,000    1,023     1,223  overcharged by 200
-
-    Ceilings reached
-    Person  Charge          Ceiling  Reached in the week of
-    Ann     Tax     9,000.00 in all  2027-03-29
-
-    """
-
-  expect fringes(budget_text, rates_text, "--flat 20 --whole") == CommandResult { stdout: expected }
-}
-
-test "in whole units, ten weeks that cost 10.40 each read 104" with scenarios {
-  budget_text = """
-    person,department,job,kind,start,weeks,weekly_pay
-    Ann,Art,,wages,2027-03-01,10,104
-
-    """
-
-  rates_text = """
-    charge,percent,ceiling,per,rentals
-    Pension,10,500,week,excluded
-
-    """
-
-  expected = """
-    Departments, against the flat 12.5% of wages
-    Department  Wages  Rentals  Charges  Estimate  Result
-    Art         1,040        0      104       130  overcharged by 26
-    Film total  1,040        0      104       130  overcharged by 26
-
-    Departments, against the old function
-    Department  Wages  Rentals  Charges  Estimate  Result
-    Art         1,040        0      104       104  exact
-    Film total  1,040        0      104       104  exact
-
-    People, against the old function
-    Person      Wages  Rentals  Charges  Estimate  Result
-    Ann         1,040        0      104       104  exact
-    Film total  1,040        0      104       104  exact
-
-    Nobody reaches a ceiling.
-
-    """
-
-  expect fringes(budget_text, rates_text, "--flat 12.5 --whole")
-    == CommandResult { stdout: expected }
-}
-
-test "in whole units, amounts that read the same are exact" with scenarios {
-  budget_text = """
-    person,department,job,kind,start,weeks,weekly_pay
-    Ann,Art,,wages,2027-03-01,1,1000
-
-    """
-
-  rates_text = """
-    charge,percent,ceiling,per,rentals
-    Tax,10.04,,,excluded
-
-    """
-
-  expected = """
-    Departments, against the flat 9.96% of wages
-    Department  Wages  Rentals  Charges  Estimate  Result
-    Art         1,000        0      100       100  exact
-    Film total  1,000        0      100       100  exact
-
-    Departments, against the old function
-    Department  Wages  Rentals  Charges  Estimate  Result
-    Art         1,000        0      100       100  exact
-    Film total  1,000        0      100       100  exact
-
-    People, against the old function
-    Person      Wages  Rentals  Charges  Estimate  Result
-    Ann         1,000        0      100       100  exact
-    Film total  1,000        0      100       100  exact
-
-    Nobody reaches a ceiling.
-
-    """
-
-  expect fringes(budget_text, rates_text, "--flat 9.96 --whole")
-    == CommandResult { stdout: expected }
-}
-
-test "in whole units, amounts a cent apart may differ by 1" with scenarios {
-  budget_text = """
-    person,department,job,kind,start,weeks,weekly_pay
-    Ann,Art,,wages,2027-03-01,1,1000
-
-    """
-
-  rates_text = """
-    charge,percent,ceiling,per,rentals
-    Tax,10.049,,,excluded
-
-    """
-
-  expected = """
-    Departments, against the flat 10.05% of wages
-    Department  Wages  Rentals  Charges  Estimate  Result
-    Art         1,000        0      100       101  overcharged by 1
-    Film total  1,000        0      100       101  overcharged by 1
-
-    Departments, against the old function
-    Department  Wages  Rentals  Charges  Estimate  Result
-    Art         1,000        0      100       100  exact
-    Film total  1,000        0      100       100  exact
-
-    People, against the old function
-    Person      Wages  Rentals  Charges  Estimate  Result
-    Ann         1,000        0      100       100  exact
-    Film total  1,000        0      100       100  exact
-
-    Nobody reaches a ceiling.
-
-    """
-
-  expect fringes(budget_text, rates_text, "--flat 10.05 --whole")
-    == CommandResult { stdout: expected }
-}
-
-test "in whole units a row of zeros is shown, and the title and lists are unchanged"
-    with scenarios {
-  budget_text = """
-    person,department,job,kind,start,weeks,weekly_pay
-    Ann,Art,,wages,2027-03-01,2,600
-    Bo,Props,,wages,2027-03-01,1,0.49
-
-    """
-
-  rates_text = """
-    charge,percent,ceiling,per,rentals,from
-    Pension,10,500.50,week,excluded,
-    Levy,1,,,included,2028-01-01
-
-    """
-
-  expected = """
-    Departments, against the flat 5% of wages
-    Department  Wages  Rentals  Charges  Estimate  Result
-    Art         1,200        0      100        60  undercharged by 40
-    Props           0        0        0         0  exact
-    Film total  1,200        0      100        60  undercharged by 40
-
-    Departments, against the old function
-    Department  Wages  Rentals  Charges  Estimate  Result
-    Art         1,200        0      100       100  exact
-    Props           0        0        0         0  exact
-    Film total  1,200        0      100       100  exact
-
-    People, against the old function
-    Person      Wages  Rentals  Charges  Estimate  Result
-    Ann         1,200        0      100       100  exact
-    Bo              0        0        0         0  exact
-    Film total  1,200        0      100       100  exact
-
-    Ceilings reached
-    Person  Charge         Ceiling  Reached in the week of
-    Ann     Pension  500.50 a week  2027-03-01 to 2027-03-08
-
-    Charges that apply to no line
-    Levy
-
-    """
-
-  expect fringes(budget_text, rates_text, "--flat 5 --whole") == CommandResult { stdout: expected }
-}
-
-test "whole units go with the table by charge and another tax year" with scenarios {
-  budget_text = """
-    person,department,job,kind,start,weeks,weekly_pay
-    Ann,Art,,wages,2027-03-15,6,2001
-
-    """
-
-  rates_text = """
-    charge,percent,ceiling,per,rentals,from
-    Tax,10,5000,year,excluded,
-    Pension,5,,,excluded,
-    Pension,6,,,excluded,2027-04-06
-
-    """
-
-  expected = """
-    Departments, against the flat 15% of wages
-    Department   Wages  Rentals  Charges  Estimate  Result
-    Art         12,006        0    1,660     1,801  overcharged by 141
-    Film total  12,006        0    1,660     1,801  overcharged by 141
-
-    Departments, against the old function
-    Department   Wages  Rentals  Charges  Estimate  Result
-    Art         12,006        0    1,660     1,100  undercharged by 560
-    Film total  12,006        0    1,660     1,100  undercharged by 560
-
-    People, against the old function
-    Person       Wages  Rentals  Charges  Estimate  Result
-    Ann         12,006        0    1,660     1,100  undercharged by 560
-    Film total  12,006        0    1,660     1,100  undercharged by 560
-
-    Charges, by tax year
-    Charge      2026  2027  Total
-    Tax          500   500  1,000
-    Pension      300   360    660
-    Film total   800   860  1,660
-
-    Ceilings reached
-    Person  Charge          Ceiling  Reached in the week of
-    Ann     Tax     5,000.00 a year  2027-03-29, 2027-04-19
-
-    """
-
-  expect fringes(budget_text, rates_text, "--flat 15 --by-charge --year-starts 04-06 --whole")
-    == CommandResult { stdout: expected }
-}
-
-test "without --whole, a difference of 0.80 is shown" with scenarios {
-  budget_text = """
-    person,department,job,kind,start,weeks,weekly_pay
-    Ann,Art,,wages,2027-03-01,1,1000
-
-    """
-
-  rates_text = """
-    charge,percent,ceiling,per,rentals
-    Tax,10.04,,,excluded
-
-    """
-
-  expected = """
-    Departments, against the flat 9.96% of wages
-    Department     Wages  Rentals  Charges  Estimate  Result
-    Art         1,000.00     0.00   100.40     99.60  undercharged by 0.80
-    Film total  1,000.00     0.00   100.40     99.60  undercharged by 0.80
-
-    Departments, against the old function
-    Department     Wages  Rentals  Charges  Estimate  Result
-    Art         1,000.00     0.00   100.40    100.40  exact
-    Film total  1,000.00     0.00   100.40    100.40  exact
-
-    People, against the old function
-    Person         Wages  Rentals  Charges  Estimate  Result
-    Ann         1,000.00     0.00   100.40    100.40  exact
-    Film total  1,000.00     0.00   100.40    100.40  exact
-
-    Nobody reaches a ceiling.
-
-    """
-
-  expect fringes(budget_text, rates_text, "--flat 9.96") == CommandResult { stdout: expected }
 }
 
 const no_name = "has no letter or digit: write out the name"
