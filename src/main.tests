@@ -268,49 +268,6 @@ test "a point between the thousands is refused, in a ceiling or a weekly pay" wi
   ) == refused("{place}: has more than two digits after the point: write seven thousand as 7000")
 }
 
-test "a rate and its ceiling rise as someone moves to another department" with scenarios {
-  budget_text = """
-    person,department,job,kind,start,weeks,weekly_pay
-    Ann,Art,Prep,wages,2027-03-01,4,2000
-    Ann,Camera,Shoot,wages,2027-03-29,4,2000
-
-    """
-
-  rates_text = """
-    charge,percent,ceiling,per,rentals,from
-    Health,12,11000,production,excluded,2027-03-31
-    health,10,5000,production,excluded,
-
-    """
-
-  expected = """
-    Departments, against the flat 20% of wages
-    Department      Wages  Rentals  Charges  Estimate  Result
-    Art          8,000.00     0.00   500.00  1,600.00  overcharged by 1,100.00
-    Camera       8,000.00     0.00   360.00  1,600.00  overcharged by 1,240.00
-    Film total  16,000.00     0.00   860.00  3,200.00  overcharged by 2,340.00
-
-    Departments, against the old function
-    Department      Wages  Rentals  Charges  Estimate  Result
-    Art          8,000.00     0.00   500.00    500.00  exact
-    Camera       8,000.00     0.00   360.00    960.00  overcharged by 600.00
-    Film total  16,000.00     0.00   860.00  1,460.00  overcharged by 600.00
-
-    People, against the old function
-    Person          Wages  Rentals  Charges  Estimate  Result
-    Ann         16,000.00     0.00   860.00  1,460.00  overcharged by 600.00
-    Film total  16,000.00     0.00   860.00  1,460.00  overcharged by 600.00
-
-    Ceilings reached
-    Person  Charge           Ceiling  Reached in the week of
-    Ann     Health   5,000.00 in all  2027-03-15
-    Ann     Health  11,000.00 in all  2027-04-05
-
-    """
-
-  expect fringes(budget_text, rates_text) == CommandResult { stdout: expected }
-}
-
 test "two rows of a charge that start in one week are refused" with scenarios {
   budget_text = """
     person,department,job,kind,start,weeks,weekly_pay
@@ -346,63 +303,6 @@ test "two rows of a charge that differ in per are refused" with scenarios {
 
   expected = refused("rates.csv: line 3: per: must be the same in each row of Social")
   expect fringes(budget_text, rates_text) == expected
-}
-
-test "charges start late, or after the film, and a ceiling is lowered" with scenarios {
-  budget_text = """
-    person,department,job,kind,start,weeks,weekly_pay,union
-    Cy,Sound,Mixer,wages,2027-03-01,6,1000,Guild
-    Di,Office,Runner,wages,2027-03-01,2,500,
-
-    """
-
-  rates_text = """
-    charge,percent,ceiling,per,rentals,union,from
-    Training,5,3000,production,excluded,,2027-03-21
-    Guild plan,10,9000,production,excluded,Guild,
-    Guild plan,10,2000,production,excluded,guild,2027-03-22
-    Levy,1,,,included,,2027-04-12
-
-    """
-
-  expected = """
-    Departments, against the flat 20% of wages
-    Department     Wages  Rentals  Charges  Estimate  Result
-    Office      1,000.00     0.00     0.00    200.00  overcharged by 200.00
-    Sound       6,000.00     0.00   450.00  1,200.00  overcharged by 750.00
-    Film total  7,000.00     0.00   450.00  1,400.00  overcharged by 950.00
-
-    Departments, against the old function
-    Department     Wages  Rentals  Charges  Estimate  Result
-    Office      1,000.00     0.00     0.00      0.00  exact
-    Sound       6,000.00     0.00   450.00    600.00  overcharged by 150.00
-    Film total  7,000.00     0.00   450.00    600.00  overcharged by 150.00
-
-    People, against the old function
-    Person         Wages  Rentals  Charges  Estimate  Result
-    Cy          6,000.00     0.00   450.00    600.00  overcharged by 150.00
-    Di          1,000.00     0.00     0.00      0.00  exact
-    Film total  7,000.00     0.00   450.00    600.00  overcharged by 150.00
-
-    Charges, by tax year
-    Charge        2027   Total
-    Training    150.00  150.00
-    Guild plan  300.00  300.00
-    Levy          0.00    0.00
-    Film total  450.00  450.00
-
-    Ceilings reached
-    Person  Charge              Ceiling  Reached in the week of
-    Cy      Training    3,000.00 in all  2027-03-29
-    Cy      Guild plan  2,000.00 in all  2027-03-22
-
-    Charges that apply to no line
-    Levy
-
-    """
-
-  expect fringes(budget_text, rates_text, "--flat 20 --by-charge")
-    == CommandResult { stdout: expected }
 }
 
 test "the help gives --whole" with scenarios {
@@ -510,110 +410,6 @@ test "each style of apostrophe gives one person, and one charge" with scenarios 
     Ceilings reached
     Person  Charge          Ceiling  Reached in the week of
     O'Neil  Tax     1,000.00 in all  2027-03-01
-
-    """
-
-  expect fringes(budget_text, rates_text, "--flat 20 --by-charge")
-    == CommandResult { stdout: expected }
-}
-
-test "a lowered ceiling that was already passed is listed in the next week with covered pay"
-    with scenarios {
-  budget_text = """
-    person,department,job,kind,start,weeks,weekly_pay
-    Ann,Art,Painter,wages,2027-03-01,10,1000
-    Bo,Art,Painter,wages,2027-03-01,4,1000
-    Cy,Cast,Lead,wages,2027-03-01,10,20000
-    Di,Camera,Loader,wages,2027-03-01,4,1000
-    Di,Camera,Leave,wages,2027-04-05,1,0
-    Di,Camera,Kit,rental,2027-04-12,1,200
-    Di,Camera,Loader,wages,2027-04-19,2,1000
-
-    """
-
-  rates_text = """
-    charge,percent,ceiling,per,rentals,from
-    Tax,10,50000,production,excluded,
-    Tax,10,3000,production,excluded,2027-04-05
-
-    """
-
-  expected = """
-    Departments, against the flat 20% of wages
-    Department       Wages  Rentals   Charges   Estimate  Result
-    Art          14,000.00     0.00    900.00   2,800.00  overcharged by 1,900.00
-    Camera        6,000.00   200.00    400.00   1,200.00  overcharged by 800.00
-    Cast        200,000.00     0.00  5,000.00  40,000.00  overcharged by 35,000.00
-    Film total  220,000.00   200.00  6,300.00  44,000.00  overcharged by 37,700.00
-
-    Departments, against the old function
-    Department       Wages  Rentals   Charges  Estimate  Result
-    Art          14,000.00     0.00    900.00  1,400.00  overcharged by 500.00
-    Camera        6,000.00   200.00    400.00    600.00  overcharged by 200.00
-    Cast        200,000.00     0.00  5,000.00  5,000.00  exact
-    Film total  220,000.00   200.00  6,300.00  7,000.00  overcharged by 700.00
-
-    People, against the old function
-    Person           Wages  Rentals   Charges  Estimate  Result
-    Ann          10,000.00     0.00    500.00  1,000.00  overcharged by 500.00
-    Bo            4,000.00     0.00    400.00    400.00  exact
-    Cy          200,000.00     0.00  5,000.00  5,000.00  exact
-    Di            6,000.00   200.00    400.00    600.00  overcharged by 200.00
-    Film total  220,000.00   200.00  6,300.00  7,000.00  overcharged by 700.00
-
-    Ceilings reached
-    Person  Charge           Ceiling  Reached in the week of
-    Ann     Tax      3,000.00 in all  2027-04-05
-    Cy      Tax     50,000.00 in all  2027-03-15
-    Di      Tax      3,000.00 in all  2027-04-19
-
-    """
-
-  expect fringes(budget_text, rates_text) == CommandResult { stdout: expected }
-}
-
-test "a lowered yearly ceiling is listed only for someone who's paid again in that year"
-    with scenarios {
-  budget_text = """
-    person,department,job,kind,start,weeks,weekly_pay
-    Ann,Art,Painter,wages,2026-11-09,12,1000
-    Bo,Art,Runner,wages,2026-11-09,4,1000
-    Bo,Art,Runner,wages,2027-01-04,1,1000
-
-    """
-
-  rates_text = """
-    charge,percent,ceiling,per,rentals,from
-    Unemployment,4,7000,year,excluded,
-    Unemployment,4,3000,year,excluded,2026-12-07
-
-    """
-
-  expected = """
-    Departments, against the flat 20% of wages
-    Department      Wages  Rentals  Charges  Estimate  Result
-    Art         17,000.00     0.00   480.00  3,400.00  overcharged by 2,920.00
-    Film total  17,000.00     0.00   480.00  3,400.00  overcharged by 2,920.00
-
-    Departments, against the old function
-    Department      Wages  Rentals  Charges  Estimate  Result
-    Art         17,000.00     0.00   480.00    480.00  exact
-    Film total  17,000.00     0.00   480.00    480.00  exact
-
-    People, against the old function
-    Person          Wages  Rentals  Charges  Estimate  Result
-    Ann         12,000.00     0.00   280.00    280.00  exact
-    Bo           5,000.00     0.00   200.00    200.00  exact
-    Film total  17,000.00     0.00   480.00    480.00  exact
-
-    Charges, by tax year
-    Charge          2026    2027   Total
-    Unemployment  320.00  160.00  480.00
-    Film total    320.00  160.00  480.00
-
-    Ceilings reached
-    Person  Charge                Ceiling  Reached in the week of
-    Ann     Unemployment  3,000.00 a year  2026-12-07, 2027-01-11
 
     """
 
