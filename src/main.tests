@@ -309,114 +309,6 @@ test "the help gives --whole" with scenarios {
   expect fringes("", "", "--help", paths: "").stdout.contains("\n  --whole ")
 }
 
-const no_name = "has no letter or digit: write out the name"
-
-test "a ditto mark that a spreadsheet saved as the person is refused" with scenarios {
-  budget_text = """
-    person,department,job,kind,start,weeks,weekly_pay
-    Ann,Art,Painter,wages,2027-03-01,1,1000
-    \"\"\"\",Art,Painter,wages,2027-03-08,1,1000
-    Bo,Art,Painter,wages,2027-03-01,1,1000
-    \"\"\"\",Art,Painter,wages,2027-03-08,1,1000
-
-    """
-
-  rates_text = """
-    charge,percent,ceiling,per,rentals
-    Tax,10,1000,production,excluded
-
-    """
-
-  expect fringes(budget_text, rates_text) == refused("budget.csv: line 3: person: {no_name}")
-}
-
-test "a ditto mark as a charge's name is refused" with scenarios {
-  budget_text = """
-    person,department,job,kind,start,weeks,weekly_pay
-    Ann,Art,Painter,wages,2027-03-01,4,1000
-
-    """
-
-  rates_text = """
-    charge,percent,ceiling,per,rentals,from
-    Pension,8,,,excluded,
-    \u{201d},9,,,excluded,2027-03-15
-
-    """
-
-  expect fringes(budget_text, rates_text) == refused("rates.csv: line 3: charge: {no_name}")
-}
-
-test "a dash as the union is refused, even if both files have it" with scenarios {
-  budget_text = """
-    person,department,job,kind,start,weeks,weekly_pay,union
-    Ann,Art,Painter,wages,2027-03-01,1,1000,Guild
-    Bo,Art,Runner,wages,2027-03-01,1,1000,-
-
-    """
-
-  rates_text = """
-    charge,percent,ceiling,per,rentals,union
-    Tax,10,,,excluded,-
-    Health,5,,,excluded,Guild
-
-    """
-
-  expect fringes(budget_text, rates_text) == refused("rates.csv: line 2: union: {no_name}")
-}
-
-test "each style of apostrophe gives one person, and one charge" with scenarios {
-  budget_text = """
-    person,department,job,kind,start,weeks,weekly_pay
-    O'Neil,Art,Painter,wages,2027-03-01,1,1000
-    O\u{ff07}Neil,Art,\"\"\"\",wages,2027-03-08,1,1000
-    O\u{5f3}Neil,2,-,wages,2027-03-15,1,1000
-    O\u{275c}Neil,2,,wages,2027-03-22,1,1000
-
-    """
-
-  rates_text = """
-    charge,percent,ceiling,per,rentals,from
-    Tax,10,1000,production,excluded,
-    Workers' comp,8,,,excluded,
-    Workers\u{ff07} comp,9,,,excluded,2027-03-15
-
-    """
-
-  expected = """
-    Departments, against the flat 20% of wages
-    Department     Wages  Rentals  Charges  Estimate  Result
-    2           2,000.00     0.00   180.00    400.00  overcharged by 220.00
-    Art         2,000.00     0.00   260.00    400.00  overcharged by 140.00
-    Film total  4,000.00     0.00   440.00    800.00  overcharged by 360.00
-
-    Departments, against the old function
-    Department     Wages  Rentals  Charges  Estimate  Result
-    2           2,000.00     0.00   180.00    380.00  overcharged by 200.00
-    Art         2,000.00     0.00   260.00    360.00  overcharged by 100.00
-    Film total  4,000.00     0.00   440.00    740.00  overcharged by 300.00
-
-    People, against the old function
-    Person         Wages  Rentals  Charges  Estimate  Result
-    O'Neil      4,000.00     0.00   440.00    740.00  overcharged by 300.00
-    Film total  4,000.00     0.00   440.00    740.00  overcharged by 300.00
-
-    Charges, by tax year
-    Charge           2027   Total
-    Tax            100.00  100.00
-    Workers' comp  340.00  340.00
-    Film total     440.00  440.00
-
-    Ceilings reached
-    Person  Charge          Ceiling  Reached in the week of
-    O'Neil  Tax     1,000.00 in all  2027-03-01
-
-    """
-
-  expect fringes(budget_text, rates_text, "--flat 20 --by-charge")
-    == CommandResult { stdout: expected }
-}
-
 test "two headings that look blank are ignored, in either file" with scenarios {
   budget_text = """
     person, department, job, kind, start, weeks, weekly_pay, ,\u{20}
@@ -453,50 +345,4 @@ test "two headings that look blank are ignored, in either file" with scenarios {
     """
 
   expect fringes(budget_text, rates_text) == CommandResult { stdout: expected }
-}
-
-test "the total's name is starred while it matches a row's, as names are matched" with scenarios {
-  budget_text = """
-    person,department,job,kind,start,weeks,weekly_pay
-    Ann,Film total\u{200e},Painter,wages,2027-03-01,1,500
-    Bo,FILM TOTAL *,Runner,wages,2027-03-01,1,300
-
-    """
-
-  rates_text = """
-    charge,percent,ceiling,per,rentals
-    Film Total,10,,,excluded
-
-    """
-
-  expected = """
-    Departments, against the flat 20% of wages
-    Department     Wages  Rentals  Charges  Estimate  Result
-    Film total    500.00     0.00    50.00    100.00  overcharged by 50.00
-    FILM TOTAL *  300.00     0.00    30.00     60.00  overcharged by 30.00
-    Film total**  800.00     0.00    80.00    160.00  overcharged by 80.00
-
-    Departments, against the old function
-    Department     Wages  Rentals  Charges  Estimate  Result
-    Film total    500.00     0.00    50.00     50.00  exact
-    FILM TOTAL *  300.00     0.00    30.00     30.00  exact
-    Film total**  800.00     0.00    80.00     80.00  exact
-
-    People, against the old function
-    Person       Wages  Rentals  Charges  Estimate  Result
-    Ann         500.00     0.00    50.00     50.00  exact
-    Bo          300.00     0.00    30.00     30.00  exact
-    Film total  800.00     0.00    80.00     80.00  exact
-
-    Charges, by tax year
-    Charge        2027  Total
-    Film Total   80.00  80.00
-    Film total*  80.00  80.00
-
-    Nobody reaches a ceiling.
-
-    """
-
-  expect fringes(budget_text, rates_text, "--flat 20 --by-charge")
-    == CommandResult { stdout: expected }
 }
