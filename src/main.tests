@@ -1,7 +1,8 @@
-// These tests run the real main, and the real Python function, on a simulated machine.
+// The report as a whole, the options and the exit codes. end_to_end/ has a file for each other
+// subject that's tested by running the command.
 import glue
 import server/scenarios { CommandResult }
-import ./end_to_end/running { failed, fringes, refused }
+import ./end_to_end/running { budget_of, failed, fringes, refused }
 import ./old_method { OldMethod }
 
 const rates_file = """
@@ -58,14 +59,13 @@ test "the report compares each department with both estimates, and dates the cei
 // would give it 12.50, and rounding the production's 300.11 would give that 37.51.
 test "the flat estimate is rounded for each department, and the production's is their sum"
     with scenarios {
-  budget_text = """
-    person,department,job,kind,start,weeks,weekly_pay
-    Ann,Art,,wages,2027-03-01,1,50.02
-    Bo,Art,,wages,2027-03-01,1,50.02
-    Cy,Camera,,wages,2027-03-01,4,25.01
-    Cy,Props,,wages,2027-04-05,1,100.03
-    Cy,Props,,rental,2027-04-05,1,50
-    """
+  budget_text = budget_of([
+    "Ann,Art,,wages,2027-03-01,1,50.02",
+    "Bo,Art,,wages,2027-03-01,1,50.02",
+    "Cy,Camera,,wages,2027-03-01,4,25.01",
+    "Cy,Props,,wages,2027-04-05,1,100.03",
+    "Cy,Props,,rental,2027-04-05,1,50",
+  ])
 
   expected = """
     Departments, against the flat 12.5% of wages
@@ -122,227 +122,6 @@ test "the old function's answer changes only the estimates" with scenarios {
     .contains("Film total  18,000.00  1,000.00  2,020.00      0.00  undercharged by 2,020.00\n")
 }
 
-test "a union column that's headed Unions is refused, in either file" with scenarios {
-  budget_text = """
-    person,department,job,kind,start,weeks,weekly_pay,Unions
-    Ann,Camera,,wages,2027-03-01,1,1000,Guild
-    Bo,Office,,wages,2027-03-01,1,1000,
-
-    """
-
-  (heading, message) = each(
-    (
-      "Unions",
-      `rates.csv: the heading "Unions" isn't one of charge, percent, ceiling, per, rentals, union, notes, from`,
-    ),
-    ("union", "budget.csv: there's no union column"),
-  )
-
-  rates_text = "charge,percent,ceiling,per,rentals,{heading}\nPension,10,,,excluded,Guild\n"
-  expect fringes(budget_text, rates_text) == refused(message)
-}
-
-test "a budget's union column may be all blank" with scenarios {
-  budget_text = """
-    person,department,job,kind,start,weeks,weekly_pay,Union
-    Bo,Office,,wages,2027-03-01,1,1000,
-
-    """
-
-  rates_text = """
-    charge,percent,ceiling,per,rentals,union
-    Pension,10,,,excluded,Guild
-    Accident,3.125,,,included,
-
-    """
-
-  expected = """
-    Departments, against the flat 20% of wages
-    Department     Wages  Rentals  Charges  Estimate  Result
-    Office      1,000.00     0.00    31.25    200.00  overcharged by 168.75
-    Film total  1,000.00     0.00    31.25    200.00  overcharged by 168.75
-
-    Departments, against the old function
-    Department     Wages  Rentals  Charges  Estimate  Result
-    Office      1,000.00     0.00    31.25     31.25  exact
-    Film total  1,000.00     0.00    31.25     31.25  exact
-
-    People, against the old function
-    Person         Wages  Rentals  Charges  Estimate  Result
-    Bo          1,000.00     0.00    31.25     31.25  exact
-    Film total  1,000.00     0.00    31.25     31.25  exact
-
-    Nobody reaches a ceiling.
-
-    Charges that apply to no line
-    Pension
-
-    """
-
-  expect fringes(budget_text, rates_text) == CommandResult { stdout: expected }
-}
-
-const split_row = "a cell has a line break in it: a stray quotation mark may be the cause"
-
-test "ditto marks in the budget are refused, at the first of them" with scenarios {
-  budget_text = """
-    person,department,job,kind,start,weeks,weekly_pay
-    Ann,Camera,Operator,wages,2027-03-01,1,1000
-    Bo,Camera,",wages,2027-03-01,2,2000
-    Cy,Camera,",wages,2027-03-01,3,3000
-
-    """
-
-  rates_text = "charge,percent,ceiling,per,rentals\nPension,10,,,excluded\n"
-  expect fringes(budget_text, rates_text) == refused("budget.csv: line 3: {split_row}")
-}
-
-test "ditto marks in the rates' notes are refused" with scenarios {
-  budget_text = """
-    person,department,job,kind,start,weeks,weekly_pay
-    Ann,Camera,,wages,2027-03-01,1,1000
-
-    """
-
-  rates_text = """
-    charge,percent,ceiling,per,rentals,notes
-    Pension,10,,,excluded,checked
-    Accident,3,,,included,checked
-    Health,5,,,excluded,"
-    Unemployment,4,7000,production,excluded,"
-
-    """
-
-  expect fringes(budget_text, rates_text) == refused("rates.csv: line 4: {split_row}")
-}
-
-test "quoted cells on one line, notes, empty rows and a long percentage are read" with scenarios {
-  budget_text = """
-    person,department,job,kind,start,weeks,weekly_pay,account
-    Ann,Camera,"Operator, ""B"" camera",wages,2027-03-01,4,2500.5,3301
-
-    ,,,,,,,
-
-    """
-
-  rates_text = """
-    charge,percent,ceiling,per,rentals,Notes,
-    Pension,6.2000,7000.00,production,excluded,"checked, in March",
-
-    """
-
-  expected = """
-    Departments, against the flat 20% of wages
-    Department      Wages  Rentals  Charges  Estimate  Result
-    Camera      10,002.00     0.00   434.00  2,000.40  overcharged by 1,566.40
-    Film total  10,002.00     0.00   434.00  2,000.40  overcharged by 1,566.40
-
-    Departments, against the old function
-    Department      Wages  Rentals  Charges  Estimate  Result
-    Camera      10,002.00     0.00   434.00    434.00  exact
-    Film total  10,002.00     0.00   434.00    434.00  exact
-
-    People, against the old function
-    Person          Wages  Rentals  Charges  Estimate  Result
-    Ann         10,002.00     0.00   434.00    434.00  exact
-    Film total  10,002.00     0.00   434.00    434.00  exact
-
-    Ceilings reached
-    Person  Charge           Ceiling  Reached in the week of
-    Ann     Pension  7,000.00 in all  2027-03-15
-
-    """
-
-  expect fringes(budget_text, rates_text) == CommandResult { stdout: expected }
-}
-
-test "a point between the thousands is refused, in a ceiling or a weekly pay" with scenarios {
-  (pay, ceiling, place) = each(
-    ("10000", "7.000,production", "rates.csv: line 2: ceiling"),
-    ("2.500", ",", "budget.csv: line 2: weekly_pay"),
-  )
-
-  expect fringes(
-    "person,department,job,kind,start,weeks,weekly_pay\nAnn,Camera,,wages,2027-03-01,1,{pay}\n",
-    "charge,percent,ceiling,per,rentals\nPension,10,{ceiling},excluded\n",
-  ) == refused("{place}: has more than two digits after the point: write seven thousand as 7000")
-}
-
-test "two rows of a charge that start in one week are refused" with scenarios {
-  budget_text = """
-    person,department,job,kind,start,weeks,weekly_pay
-    Ann,Camera,Operator,wages,2027-03-01,4,2000
-
-    """
-
-  rates_text = """
-    charge,percent,ceiling,per,rentals,from
-    Pension,9,,,excluded,2027-03-14
-    Accident,3,,,included,
-    Pension,8,,,excluded,2027-03-08
-
-    """
-
-  expected = refused("rates.csv: line 4: Pension is listed twice for the week of 2027-03-08")
-  expect fringes(budget_text, rates_text) == expected
-}
-
-test "two rows of a charge that differ in per are refused" with scenarios {
-  budget_text = """
-    person,department,job,kind,start,weeks,weekly_pay
-    Ann,Camera,Operator,wages,2027-03-01,4,2000
-
-    """
-
-  rates_text = """
-    charge,percent,ceiling,per,rentals,from
-    Social,6,7000,production,excluded,
-    Social,6,7000,year,excluded,2027-03-15
-
-    """
-
-  expected = refused("rates.csv: line 3: per: must be the same in each row of Social")
-  expect fringes(budget_text, rates_text) == expected
-}
-
 test "the help gives --whole" with scenarios {
   expect fringes("", "", "--help", paths: "").stdout.contains("\n  --whole ")
-}
-
-test "two headings that look blank are ignored, in either file" with scenarios {
-  budget_text = """
-    person, department, job, kind, start, weeks, weekly_pay, ,\u{20}
-    Ann, Art, Painter, wages, 2027-03-01, 1, 1000, ,\u{20}
-
-    """
-
-  rates_text = """
-    charge,percent,ceiling,per,rentals,\u{a0},\u{a0}
-    Tax,10,1000,production,excluded,,checked
-
-    """
-
-  expected = """
-    Departments, against the flat 20% of wages
-    Department     Wages  Rentals  Charges  Estimate  Result
-    Art         1,000.00     0.00   100.00    200.00  overcharged by 100.00
-    Film total  1,000.00     0.00   100.00    200.00  overcharged by 100.00
-
-    Departments, against the old function
-    Department     Wages  Rentals  Charges  Estimate  Result
-    Art         1,000.00     0.00   100.00    100.00  exact
-    Film total  1,000.00     0.00   100.00    100.00  exact
-
-    People, against the old function
-    Person         Wages  Rentals  Charges  Estimate  Result
-    Ann         1,000.00     0.00   100.00    100.00  exact
-    Film total  1,000.00     0.00   100.00    100.00  exact
-
-    Ceilings reached
-    Person  Charge          Ceiling  Reached in the week of
-    Ann     Tax     1,000.00 in all  2027-03-01
-
-    """
-
-  expect fringes(budget_text, rates_text) == CommandResult { stdout: expected }
 }
