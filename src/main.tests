@@ -98,6 +98,12 @@ test "a mistake prints its cause and no report" with scenarios {
   expect fringes(mistaken, rates_file, each("--flat 101", "")).exit_code == 2
 }
 
+test "if the rates can't be found, there's no report" with scenarios {
+  budget_text = budget_of(["Ann,Art,,wages,2027-03-01,1,1000"])
+  expect fringes(budget_text, rates_file, paths: "budget.csv old/rates.csv")
+    == failed(2, `"old/rates.csv": no such file or folder`)
+}
+
 // Changes one byte of a valid budget, or cuts it short there.
 test "a damaged budget is refused or costed, with no panic" (position: u16, new_byte: u8?) {
   var bytes = copy budget_file.bytes

@@ -1,7 +1,64 @@
 // What's owed, and when a ceiling is reached, as people move and the rates change.
 import server/scenarios
 import ./expected { ByCharge, Report, Row, printed }
-import ./running { budget_of, budget_with, fringes, rates_with }
+import ./running { budget_of, budget_with, fringes, rates_of, rates_with }
+
+test "three departments share a week's ceiling, and the odd cent goes to the first by name"
+    with scenarios {
+  budget = budget_of([
+    "Ann,Props,Buyer,wages,2027-03-01,1,1000",
+    "Ann,Camera,Loader,wages,2027-03-03,2,1000",
+    "Ann,art,Painter,wages,2027-03-07,1,1000",
+  ])
+
+  rates = rates_of(["Pension,10,1000,week,excluded"])
+  expect fringes(budget, rates) == printed(Report {
+    departments: [
+      Row { name: "art", wages: 1000, charges: 33.34, flat: 200, old: 100 },
+      Row { name: "Camera", wages: 2000, charges: 133.33, flat: 400, old: 200 },
+      Row { name: "Props", wages: 1000, charges: 33.33, flat: 200, old: 100 },
+    ],
+    people: :only("Ann"),
+    ceilings: [["Ann", "Pension", "1,000.00 a week", "2027-03-01 to 2027-03-08"]],
+  })
+}
+
+test "a rental uses up a ceiling only under a charge that includes it" with scenarios {
+  budget = budget_of([
+    "Ann,Art,Painter,wages,2027-03-08,1,500",
+    "Ann,Camera,Kit,rental,2027-03-01,1,900",
+  ])
+
+  rates = rates_of([
+    "Insurance,10,1000,production,included",
+    "Pension,10,1000,production,excluded",
+  ])
+
+  expect fringes(budget, rates, "--flat 20 --by-charge") == printed(Report {
+    departments: [
+      Row { name: "Art", wages: 500, charges: 60, flat: 100, old: 100 },
+      Row { name: "Camera", wages: 0, rentals: 900, charges: 90, flat: 0, old: 90 },
+    ],
+    people: :only("Ann"),
+    by_charge: ByCharge { years: [2027], rows: [("Insurance", [100]), ("Pension", [50])] },
+    ceilings: [["Ann", "Insurance", "1,000.00 in all", "2027-03-08"]],
+  })
+}
+
+test "pay at 0% uses up a ceiling" with scenarios {
+  budget = budget_of(["Ann,Art,Painter,wages,2027-03-01,4,1000"])
+  rates = rates_with("from", [
+    "Tax,10,3000,production,excluded,",
+    "Tax,0,3000,production,excluded,2027-03-08",
+    "Tax,10,3000,production,excluded,2027-03-22",
+  ])
+
+  expect fringes(budget, rates) == printed(Report {
+    departments: [Row { name: "Art", wages: 4000, charges: 100, flat: 800, old: 300 }],
+    people: :only("Ann"),
+    ceilings: [["Ann", "Tax", "3,000.00 in all", "2027-03-15"]],
+  })
+}
 
 test "a rate and its ceiling rise as someone moves to another department" with scenarios {
   budget = budget_of([

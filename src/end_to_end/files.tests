@@ -65,6 +65,17 @@ test "a union column that's headed Unions is refused, in either file" with scena
   expect fringes(budget, rates) == refused(message)
 }
 
+test "a line whose union has no charge is refused" with scenarios {
+  budget = budget_with("union", [
+    "Ann,Art,,wages,2027-03-01,1,1000,Guild",
+    "Bo,Art,,wages,2027-03-01,1,1000,Gild",
+  ])
+
+  rates = rates_with("union", ["Health,5,,,excluded,Guild"])
+  expect fringes(budget, rates)
+    == refused("budget.csv: line 3: the rates have no charge for the union Gild")
+}
+
 const split_row = "a cell has a line break in it: a stray quotation mark may be the cause"
 
 test "ditto marks in the budget are refused, at the first of them" with scenarios {

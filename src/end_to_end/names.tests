@@ -3,6 +3,30 @@ import server/scenarios { CommandResult }
 import ./expected { ByCharge, Report, Row, printed }
 import ./running { budget_of, budget_with, fringes, rates_of, rates_with, refused }
 
+test "case, dashes and spacing make no second name, but a space between two words does"
+    with scenarios {
+  budget = budget_of([
+    "Mary-Jo Lee,Set Design,,wages,2027-03-01,1,1000",
+    "MARY \u{2013} JO  LEE,set  design,,wages,2027-03-08,1,1000",
+    "Li Na,Sound,,wages,2027-03-01,1,600",
+    "Lina,Sound,,wages,2027-03-08,1,600",
+  ])
+
+  rates = rates_of(["Tax,10,1000,production,excluded"])
+  expect fringes(budget, rates) == printed(Report {
+    departments: [
+      Row { name: "Set Design", wages: 2000, charges: 100, flat: 400, old: 200 },
+      Row { name: "Sound", wages: 1200, charges: 120, flat: 240, old: 120 },
+    ],
+    people: :several([
+      Row { name: "Li Na", wages: 600, charges: 60, old: 60 },
+      Row { name: "Lina", wages: 600, charges: 60, old: 60 },
+      Row { name: "Mary-Jo Lee", wages: 2000, charges: 100, old: 200 },
+    ]),
+    ceilings: [["Mary-Jo Lee", "Tax", "1,000.00 in all", "2027-03-01"]],
+  })
+}
+
 test "each style of apostrophe gives one person, and one charge" with scenarios {
   budget = budget_of([
     "O'Neil,Art,Painter,wages,2027-03-01,1,1000",

@@ -81,6 +81,17 @@ test "the charge to date is rounded across rows and years, and an idle year has 
   })
 }
 
+test "a budget with no lines has no tax years" with scenarios {
+  budget = budget_of([])
+  rates = rates_of(["Tax,10,1000,year,excluded"])
+  expect fringes(budget, rates, "--flat 20 --by-charge") == printed(Report {
+    departments: [],
+    people: :several([]),
+    by_charge: ByCharge { years: [], rows: [("Tax", [])] },
+    unused: ["Tax"],
+  })
+}
+
 test "a tax year can't start on 29 February" with scenarios {
   budget = budget_of(["Ann,Camera,Operator,wages,2027-03-01,4,2000"])
   rates = rates_of(["Social,6,7000,year,excluded"])

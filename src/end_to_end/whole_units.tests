@@ -66,6 +66,28 @@ test "in whole units, amounts give way where the nearest wouldn't add up" with s
   })
 }
 
+test "in whole units, two departments of 10.40 read 11 and 10, in order of name" with scenarios {
+  budget = budget_of([
+    "Bo,Props,,wages,2027-03-01,1,104",
+    "Ann,Art,,wages,2027-03-01,1,104",
+  ])
+
+  rates = rates_of(["Tax,10,,,excluded"])
+  expect fringes(budget, rates, "--flat 25 --whole --by-charge") == printed(Report {
+    flat_percent: "25",
+    is_whole: true,
+    departments: [
+      Row { name: "Art", wages: 104, charges: 11, flat: 26, old: 11 },
+      Row { name: "Props", wages: 104, charges: 10, flat: 26, old: 10 },
+    ],
+    people: :several([
+      Row { name: "Ann", wages: 104, charges: 11, old: 11 },
+      Row { name: "Bo", wages: 104, charges: 10, old: 10 },
+    ]),
+    by_charge: ByCharge { years: [2027], rows: [("Tax", [21])] },
+  })
+}
+
 test "in whole units, amounts that read the same are exact" with scenarios {
   budget = budget_of(["Ann,Art,,wages,2027-03-01,1,1000"])
   rates = rates_of(["Tax,10.04,,,excluded"])
