@@ -2,8 +2,9 @@
 import csv
 import time { Date }
 import ./money { Amount }
+import ./names { Spellings }
 import ./rates { Charge }
-import ./sheet { Invalid, Spellings }
+import ./sheet { Invalid }
 import ./weeks { Week, week_count }
 
 pub type Kind = wages | rental
@@ -48,7 +49,7 @@ fn Row.read_weeks(self) -> (Week, Week) {
 // An unknown union is refused, since a misspelled one would escape its charges.
 fn Row.read_union(self, charges: [Charge]) -> Text? {
   name = try @union
-  key = try sheet.key_unless_blank(name)
+  key = try names.key_unless_blank(name)
   if charges.any(charge => charge.union == key) { return key }
   fail Invalid { message: "the rates have no charge for the union {name}" }
 }

@@ -3,9 +3,9 @@ import ./budget { Line }
 import ./comparisons
 import ./costing { Costing }
 import ./money { Money }
+import ./names
 import ./rates { Charge }
 import ./rules
-import ./sheet
 import ./tax_years { YearStart, year_of }
 import ./whole_units
 
@@ -31,7 +31,7 @@ pub type Table {
   claim @rows.sum(row => row.total.units) == @production.total.units
 
   // No charge can be taken for the total.
-  claim every row in @rows { sheet.key_of(row.name) != sheet.key_of(@production.name) }
+  claim every row in @rows { names.key_of(row.name) != names.key_of(@production.name) }
 
 fn added_up(years: [Int], rows: [Row]) -> Table {
   proved require every row in rows { row.adds_up(years) }

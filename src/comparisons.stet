@@ -2,8 +2,8 @@
 import ./budget { Kind, Line }
 import ./costing { Costing }
 import ./money { Amount, Money, Percent, percent_of }
+import ./names
 import ./rules
-import ./sheet
 import ./whole_units
 
 pub data Row { name: Text, wages: Money, rentals: Money, charges: Money, estimate: Money }
@@ -16,7 +16,7 @@ pub type Comparison { pub readonly rows: List<Row>, pub readonly production: Row
   claim @rows.sum(row => row.estimate.units) == @production.estimate.units
 
   // No department or person can be taken for the total.
-  claim every row in @rows { sheet.key_of(row.name) != sheet.key_of(@production.name) }
+  claim every row in @rows { names.key_of(row.name) != names.key_of(@production.name) }
 
 pub spec fn Row.is_whole(self) -> Bool {
   @wages.units % 100 == 0
@@ -130,7 +130,7 @@ fn accounts(lines: [Line], old_charges: [Amount], name_of: fn(Line) -> Text) -> 
     }
   }
 
-  by_name.values().sorted_by(account => sheet.key_of(account.name))
+  by_name.values().sorted_by(account => names.key_of(account.name))
 }
 
 // There's one row for each name in the budget, with its own pay and charges.
@@ -152,10 +152,10 @@ spec fn Comparison.lists(
 }
 
 // It isn't Production, since most films have a department of that name.
-pub fn name_for_total(names: [Text]) -> Text {
-  keys = names.map(taken => sheet.key_of(taken))
+pub fn name_for_total(row_names: [Text]) -> Text {
+  keys = row_names.map(taken => names.key_of(taken))
   var name = "Film total"
-  while keys.has(sheet.key_of(name)) { name += "*" }
+  while keys.has(names.key_of(name)) { name += "*" }
   name
 }
 

@@ -2,9 +2,9 @@
 import ./budget { Line }
 import ./ceilings
 import ./money { Money }
+import ./names
 import ./rates { Charge }
 import ./rules
-import ./sheet
 import ./tax_years { YearStart }
 import ./weeks { Week }
 
@@ -245,7 +245,7 @@ pub fn cost(lines: [Line], charges: [Charge], year_start: YearStart = YearStart 
   }
 
   // Sorting keeps the order of the budget's lines from deciding which department gets an odd cent.
-  sorted = lines.sorted_by(line => sheet.key_of(line.department))
+  sorted = lines.sorted_by(line => names.key_of(line.department))
   var costing = Costing { by_charge: List.filled(charges.size, Map()) }
   lines_by_person = sorted.group_by(line => line.person)
   for person, own_lines in lines_by_person {

@@ -2,6 +2,7 @@
 import csv
 import time { Date }
 import ./money { Amount, Money, Percent }
+import ./names
 import ./rules
 import ./sheet { Invalid }
 import ./weeks { Week }
@@ -82,7 +83,7 @@ fn Row.read_rate(self) -> Rate {
   Rate { first_week: @read_first_week(), percent: @percent, ceiling: @read_ceiling() }
 }
 
-fn Row.read_union(self) -> Text? { sheet.key_unless_blank(@union else "") }
+fn Row.read_union(self) -> Text? { names.key_unless_blank(@union else "") }
 
 // Adds the rate from another of the charge's rows, which may differ only in percent and ceiling.
 fn Charge.add_row(edit self, row: Row) {
@@ -118,7 +119,7 @@ pub fn read(text: Str) -> List<Charge> {
 
   var charges = Map<Text, Charge>()
   sheet.each_row<Row>(text, columns, row => {
-    key = sheet.key_unless_blank(row.charge) else fail Invalid { message: "the charge has no name" }
+    key = names.key_unless_blank(row.charge) else fail Invalid { message: "the charge has no name" }
     if edit charges.get(key) is some(charge) { return charge.add_row(row) }
     charges[key] = Charge {
       name: row.charge,

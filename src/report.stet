@@ -6,8 +6,8 @@ import ./ceilings
 import ./comparisons { Comparison, Row }
 import ./costing { Costing }
 import ./money { Amount, Money, Percent }
+import ./names
 import ./rates { Charge, Limit, Period }
-import ./sheet
 import ./tax_years { YearStart }
 import ./weeks { Week, monday_of }
 
@@ -188,7 +188,7 @@ expect shown_weeks([0, 2, 3, 4, 6]) == "0000-01-03, 0000-01-17 to 0000-01-31, 00
 fn ceilings_reached(capped: Costing) -> Text {
   if capped.reached.is_empty() { return "Nobody reaches a ceiling.\n" }
   var rows: List<List<Text>> = [["Person", "Charge", "Ceiling", "Reached in the week of"]]
-  for found in capped.reached.sorted_by(reached => sheet.key_of(reached.person)) {
+  for found in capped.reached.sorted_by(reached => names.key_of(reached.person)) {
     for limit, rising in weeks_by_ceiling(found.weeks, found.charge) {
       ceiling = shown_ceiling(limit else panic("a ceiling was reached"), found.charge.per)
       rows.push([found.person, found.charge.name, ceiling, shown_weeks(rising)])
