@@ -58,12 +58,13 @@ pub fn key_unless_blank(name: Str) -> Text? {
   if key.is_empty() { none } else { key }
 }
 
-fn is_letter_or_digit(char: Char) -> Bool {
-  // Unicode classes these apostrophes as letters, and a few invisible characters too.
-  if char is '\u{2bb}' | '\u{2bc}' | '\u{2ee}' | '\u{7f4}' | '\u{7f5}' or is_unseen(char) {
-    return false
-  }
+// plain_form lists the apostrophes that match '. These three don't, since Nenets and N'Ko spell
+// with them, and they aren't typed in its place. But none of them is a name by itself.
+fn is_distinct_apostrophe(char: Char) -> Bool { char is '\u{2ee}' | '\u{7f4}' | '\u{7f5}' }
 
+fn is_letter_or_digit(char: Char) -> Bool {
+  // Unicode classes some apostrophes as letters, and a few invisible characters too.
+  if plain_form(char) == '\'' or is_distinct_apostrophe(char) or is_unseen(char) { return false }
   unicode.is_letter(char)
     or unicode.category(char) is :decimal_number | :letter_number | :other_number
 }
