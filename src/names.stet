@@ -53,6 +53,8 @@ pub fn key_of(name: Str) -> Text {
 }
 
 // A cell can look blank and not be empty, as when a spreadsheet leaves a no-break space in it.
+pub fn is_blank(name: Str) -> Bool { key_of(name).is_empty() }
+
 pub fn key_unless_blank(name: Str) -> Text? {
   key = key_of(name)
   if key.is_empty() { none } else { key }
@@ -71,7 +73,7 @@ fn is_letter_or_digit(char: Char) -> Bool {
 
 // A ditto mark, a dash or a question mark stands in for a name, and doesn't say which.
 pub fn is_only_marks(name: Str) -> Bool {
-  not name.chars.any(is_letter_or_digit) and key_unless_blank(name) is not none
+  not name.chars.any(is_letter_or_digit) and not is_blank(name)
 }
 
 fn single_spaced(typed: Str) -> Text { unicode.words(typed).join(" ") }

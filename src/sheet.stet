@@ -11,38 +11,54 @@ fn split_row(line: Int) -> Invalid {
   on_line(line, "a cell has a line break in it: a stray quotation mark may be the cause")
 }
 
-// A reader lets two columns share a heading only if it's empty, and not if it just looks blank.
-fn heading_line(headings: [Text]) -> Text {
-  var line = ""
-  emptied: List<Text> =
-    headings.map(heading => if names.key_unless_blank(heading) is none { "" } else { heading })
-  csv.add_exact_row(edit line, emptied, ',', :lf)
-  line.trim_suffix("\n")
-}
+// A row as it was typed, before its cells are matched with the headings.
+data RawRow { first_line: Int, cells: [Text], is_empty: Bool }
 
 // Refuses a row that isn't on one line, since its quotation marks may have swallowed other rows.
-// Makes each empty row blank lines, which a reader skips wherever they are, but still counts.
-// Empties each heading that looks blank.
-fn tidied(text: Str) -> Text {
-  var lines = text.split('\n').map(line => Text(line)), reader = csv.reader(text, ',')
-  var has_headings = false
+// An empty row can't have swallowed any, so it may have line breaks.
+fn each_unsplit_row(text: Str, handle: fn(RawRow)) {
+  var reader = csv.reader(text, ',')
   {
     while reader.next() {
-      if reader.row.all(cell => names.key_unless_blank(cell) is none) {
-        line_breaks = reader.row.sum(cell => cell.count("\n"))
-        for number in reader.line..=reader.line + line_breaks { lines[number - 1] = "" }
-      } else if reader.row.any(cell => cell.has('\n') or cell.has('\r')) {
+      is_empty = reader.row.all(cell => names.is_blank(cell))
+      if not is_empty and reader.row.any(cell => cell.has('\n') or cell.has('\r')) {
         fail split_row(reader.line)
-      } else if not has_headings {
-        lines[reader.line - 1] = heading_line(reader.row)
-        has_headings = true
       }
+
+      handle(RawRow { first_line: reader.line, cells: reader.row, is_empty })
     }
   } catch csv.ParseError(bad) {
     // A stray quotation mark runs on to the next quoted cell, which isn't the one to blame.
     if bad.line > reader.line { fail split_row(reader.line) }
     fail bad
   }
+}
+
+// A reader skips blank lines wherever they are, but still counts them.
+fn erase_row(edit lines: [Text], row: RawRow) {
+  last_line = row.first_line + row.cells.sum(cell => cell.count("\n"))
+  for number in row.first_line..=last_line { lines[number - 1] = "" }
+}
+
+// A reader lets two columns share a heading only if it's empty, and not if it just looks blank.
+fn erase_blank_headings(edit lines: [Text], headings: RawRow) {
+  var line = ""
+  kept: List<Text> = headings.cells.map(cell => if names.is_blank(cell) { "" } else { cell })
+  csv.add_exact_row(edit line, kept, ',', :lf)
+  lines[headings.first_line - 1] = line.trim_suffix("\n")
+}
+
+// Erases the rows and headings that only look blank. Every line keeps its number.
+fn with_blanks_erased(text: Str) -> Text {
+  var lines = text.split('\n').map(line => Text(line)), has_headings = false
+  each_unsplit_row(text, row => {
+    if row.is_empty {
+      erase_row(edit lines, row)
+    } else if not has_headings {
+      erase_blank_headings(edit lines, row)
+      has_headings = true
+    }
+  })
 
   lines.join("\n")
 }
@@ -82,7 +98,7 @@ fn has_extra_digits(amount: Str) -> Bool {
 pub fn each_row<T: csv.Csv + Owned>(text: Str, columns: Columns, handle: fn(T) fails Invalid)
     fails Invalid {
   {
-    cleared = tidied(text)
+    cleared = with_blanks_erased(text)
     var reader = csv.named_reader(cleared, ',')
     check_headings(reader.names, csv.column_names<T>(), columns)
     reader.rename_columns(name => names.key_of(name))
