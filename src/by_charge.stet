@@ -2,6 +2,7 @@
 import ./budget { Line }
 import ./comparisons
 import ./costing { Costing }
+import ./lemmas
 import ./money { Money }
 import ./names
 import ./rates { Charge }
@@ -132,7 +133,7 @@ fn row_for(name: Str, owed: Map<Int, Money>, years: [Int]) -> Row {
   claim result.name == name and result.adds_up(years) and result.total.units == rules.cents_in(owed)
   claim every at, year in years { result.by_year[at].units == rules.cents_for(year, owed) }
 
-  proof rules.lookups_add_up(years, year => year, owed)
+  proof lemmas.lookups_add_up(years, year => year, owed)
   by_year = years.map(year => owed.get(year) else 0)  // A year is left out if nothing is owed.
   Row { name, by_year, total: by_year.sum() }
 }

@@ -1,5 +1,6 @@
 // Follows one person's pay week by week under one charge, so that a ceiling is used up only once.
 import ./budget { Line }
+import ./lemmas
 import ./money { Amount, Money, Unrounded, exact_percent_of, rounded }
 import ./rates { Charge, Rate }
 import ./rules
@@ -156,7 +157,7 @@ pub fn assess(lines: [Line], charge: Charge, year_start: YearStart = YearStart {
   claim rules.are_weeks_reached(result.weeks_reached, lines, charge, year_start)
 
   var assessment = Assessment {}, to_date = ToDate {}, week = next_week_worked(lines, 0)
-  proof rules.idle_weeks_add_nothing(lines, charge, year_start, 0, week)
+  proof lemmas.idle_weeks_add_nothing(lines, charge, year_start, 0, week)
   while week < week_count {
     invariant week == week_count
       or to_date.pay.units == rules.pay_before(lines, charge, year_start, week)
@@ -205,9 +206,9 @@ pub fn assess(lines: [Line], charge: Charge, year_start: YearStart = YearStart {
     }
 
     next = next_week_worked(lines, week + 1)
-    proof rules.idle_weeks_add_nothing(lines, charge, year_start, week + 1, next)
-    proof rules.tax_years_never_go_back(week, week + 1, year_start)
-    proof rules.tax_years_never_go_back(week + 1, next, year_start)
+    proof lemmas.idle_weeks_add_nothing(lines, charge, year_start, week + 1, next)
+    proof lemmas.tax_years_never_go_back(week, week + 1, year_start)
+    proof lemmas.tax_years_never_go_back(week + 1, next, year_start)
     if next < week_count and restarts_between(charge, year_start, week, next) {
       to_date = ToDate {}
     }

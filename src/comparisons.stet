@@ -1,6 +1,7 @@
 // The figures in the report's tables, which set the capped charges beside the two older estimates.
 import ./budget { Kind, Line }
 import ./costing { Costing }
+import ./lemmas
 import ./money { Amount, Money, Percent, percent_of }
 import ./names
 import ./rules
@@ -198,7 +199,7 @@ fn comparison(
     estimate: rows.sum(row => row.estimate),
   }
 
-  proof rules.lookups_add_up(rows, row => row.name, charges_by_name)
+  proof lemmas.lookups_add_up(rows, row => row.name, charges_by_name)
   Comparison { rows, production }
 }
 

@@ -1,6 +1,7 @@
 // Works out every person's charges, and adds them up for the departments and the production.
 import ./budget { Line }
 import ./ceilings
+import ./lemmas
 import ./money { Money }
 import ./names
 import ./rates { Charge }
@@ -280,19 +281,24 @@ pub fn cost(lines: [Line], charges: [Charge], year_start: YearStart = YearStart 
       )
     }
 
-    proof rules.order_is_ignored(person, sorted, lines, charges, year_start)
+    proof lemmas.order_is_ignored(person, sorted, lines, charges, year_start)
     prove identical(own_lines, sorted.filter(line => line.person == person))
     prove charges.sum(charge => rules.owed(own_lines, charge, year_start))
       == rules.owed_by(person, sorted, charges, year_start)
-    proof rules.order_changes_no_share(
+    proof lemmas.order_changes_no_share(
       own_lines,
       rules.lines_of(person, lines),
       charges,
       year_start,
     )
-    proof rules.order_changes_no_year(own_lines, rules.lines_of(person, lines), charges, year_start)
-    proof rules.order_changes_no_week(own_lines, rules.lines_of(person, lines), year_start)
-    proof rules.order_changes_no_charge_reached(
+    proof lemmas.order_changes_no_year(
+      own_lines,
+      rules.lines_of(person, lines),
+      charges,
+      year_start,
+    )
+    proof lemmas.order_changes_no_week(own_lines, rules.lines_of(person, lines), year_start)
+    proof lemmas.order_changes_no_charge_reached(
       own_lines,
       rules.lines_of(person, lines),
       charges,

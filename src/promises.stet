@@ -4,6 +4,7 @@
 import ./budget { Line }
 import ./ceilings
 import ./costing
+import ./lemmas
 import ./money { Percent }
 import ./rates { Charge, Limit, Rate }
 import ./rules
@@ -61,10 +62,10 @@ pub proof fn splitting_changes_nothing(
     }
 
     // The split changes no week's pay, and charges depend on nothing else.
-    rules.only_weekly_pay_matters(own_before, own_split, charge, year_start, week_count)
+    lemmas.only_weekly_pay_matters(own_before, own_split, charge, year_start, week_count)
   }
 
-  rules.order_is_ignored(person, after, split, charges, year_start)
+  lemmas.order_is_ignored(person, after, split, charges, year_start)
 
   // So the person owes the same, and is still in the budget if they were before.
   prove rules.owed_by(person, after, charges, year_start)

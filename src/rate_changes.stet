@@ -2,6 +2,7 @@
 import ./budget { Line }
 import ./ceilings
 import ./costing
+import ./lemmas
 import ./rates { Charge, Rate }
 import ./rules
 import ./tax_years { YearStart }
@@ -67,8 +68,8 @@ pub proof fn a_row_changes_no_earlier_week(
   earlier_years_are_over(lines, before, year_start, end, week_count)
   earlier_years_are_over(lines, after, year_start, end, week_count)
   if not lines.any(line => line.last_week >= start) {
-    rules.idle_weeks_add_nothing(lines, before, year_start, end, week_count)
-    rules.idle_weeks_add_nothing(lines, after, year_start, end, week_count)
+    lemmas.idle_weeks_add_nothing(lines, before, year_start, end, week_count)
+    lemmas.idle_weeks_add_nothing(lines, after, year_start, end, week_count)
   }
 }
 
@@ -179,6 +180,6 @@ proof fn earlier_years_are_over(
     earlier_years_are_over(lines, charge, year_start, start, end - 1)
 
     // No later week belongs to an earlier year.
-    rules.tax_years_never_go_back(start, end - 1, year_start)
+    lemmas.tax_years_never_go_back(start, end - 1, year_start)
   }
 }
