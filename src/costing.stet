@@ -285,25 +285,6 @@ pub fn cost(lines: [Line], charges: [Charge], year_start: YearStart = YearStart 
     prove identical(own_lines, sorted.filter(line => line.person == person))
     prove charges.sum(charge => rules.owed(own_lines, charge, year_start))
       == rules.owed_by(person, sorted, charges, year_start)
-    proof lemmas.order_changes_no_share(
-      own_lines,
-      rules.lines_of(person, lines),
-      charges,
-      year_start,
-    )
-    proof lemmas.order_changes_no_year(
-      own_lines,
-      rules.lines_of(person, lines),
-      charges,
-      year_start,
-    )
-    proof lemmas.order_changes_no_week(own_lines, rules.lines_of(person, lines), year_start)
-    proof lemmas.order_changes_no_charge_reached(
-      own_lines,
-      rules.lines_of(person, lines),
-      charges,
-      year_start,
-    )
     costing.add_person(person, own_lines, charges, year_start)
   }
 

@@ -3,8 +3,8 @@ import ./budget { Line }
 import ./money { Money }
 import ./rates { Charge }
 import ./rules {
-  Rounding, cents_for, cents_in, charges_reached, ever_reaches_ceiling, exact_before, owed,
-  owed_before, owed_by, owed_in_year, owed_in_year_before, pay_before, pay_in, period_of,
+  Rounding, cents_for, cents_in, charges_reached, ever_reaches_ceiling, exact_before, lines_of,
+  owed, owed_before, owed_by, owed_in_year, owed_in_year_before, pay_before, pay_in, period_of,
   reaches_ceiling, share, share_before, shares, tax_year, was_stopped,
 }
 import ./tax_years { YearStart }
@@ -77,6 +77,7 @@ pub proof fn only_weekly_pay_matters(
   if end > 0 { only_weekly_pay_matters(a, b, charge, year_start, end - 1) }
 }
 
+// The order of the budget's lines changes nothing that the rules say about a person.
 pub proof fn order_is_ignored(
   person: Str,
   a: [Line],
@@ -85,18 +86,62 @@ pub proof fn order_is_ignored(
   year_start: YearStart,
 ) {
   require is_permutation(a, b)
-  claim owed_by(person, a, charges, year_start) == owed_by(person, b, charges, year_start)
 
-  own_a = a.filter(line => line.person == person)
-  own_b = b.filter(line => line.person == person)
-  prove every charge in charges {
-    owed(own_a, charge, year_start) == owed(own_b, charge, year_start)
+  spec own_a = lines_of(person, a)
+  spec own_b = lines_of(person, b)
+  claim owed_by(person, a, charges, year_start) == owed_by(person, b, charges, year_start) by {
+    prove every charge in charges {
+      owed(own_a, charge, year_start) == owed(own_b, charge, year_start)
+    } by {
+      only_weekly_pay_matters(own_a, own_b, charge, year_start, week_count)
+    }
+  }
+
+  claim every charge in charges {
+    every year: Int {
+      owed_in_year(year, own_a, charge, year_start) == owed_in_year(year, own_b, charge, year_start)
+    }
   } by {
     only_weekly_pay_matters(own_a, own_b, charge, year_start, week_count)
   }
+
+  claim every department: Text {
+    every rounding: Rounding {
+      shares(department, own_a, charges, year_start, rounding)
+        == shares(department, own_b, charges, year_start, rounding)
+    }
+  } by {
+    prove every charge in charges {
+      share(department, own_a, charge, year_start, rounding)
+        == share(department, own_b, charge, year_start, rounding)
+    } by {
+      shares_to_date_agree(department, own_a, own_b, charge, year_start, week_count, rounding)
+    }
+  }
+
+  claim every charge: Charge {
+    every week in 0..week_count {
+      reaches_ceiling(own_a, charge, year_start, week)
+        == reaches_ceiling(own_b, charge, year_start, week)
+    }
+  }
+
+  claim identical(
+    charges_reached(own_a, charges, year_start),
+    charges_reached(own_b, charges, year_start),
+  ) by {
+    filter_same(
+      charges,
+      charge => ever_reaches_ceiling(own_a, charge, year_start),
+      charge => ever_reaches_ceiling(own_b, charge, year_start),
+    )
+  }
+
+  prove is_permutation(own_a, own_b)
 }
 
-proof fn order_changes_no_share_before(
+// The induction over weeks that order_is_ignored needs for the departments' shares.
+proof fn shares_to_date_agree(
   department: Str,
   a: [Line],
   b: [Line],
@@ -111,68 +156,9 @@ proof fn order_changes_no_share_before(
     == share_before(department, b, charge, year_start, end, rounding)
 
   if end > 0 {
-    order_changes_no_share_before(department, a, b, charge, year_start, end - 1, rounding)
+    shares_to_date_agree(department, a, b, charge, year_start, end - 1, rounding)
     only_weekly_pay_matters(a, b, charge, year_start, end - 1)
   }
-}
-
-pub proof fn order_changes_no_share(
-  a: [Line],
-  b: [Line],
-  charges: [Charge],
-  year_start: YearStart,
-) {
-  require is_permutation(a, b)
-  claim every department: Text {
-    every rounding: Rounding {
-      shares(department, a, charges, year_start, rounding)
-        == shares(department, b, charges, year_start, rounding)
-    }
-  } by {
-    prove every charge in charges {
-      share(department, a, charge, year_start, rounding)
-        == share(department, b, charge, year_start, rounding)
-    } by {
-      order_changes_no_share_before(department, a, b, charge, year_start, week_count, rounding)
-    }
-  }
-}
-
-pub proof fn order_changes_no_year(a: [Line], b: [Line], charges: [Charge], year_start: YearStart) {
-  require is_permutation(a, b)
-  claim every charge in charges {
-    every year: Int {
-      owed_in_year(year, a, charge, year_start) == owed_in_year(year, b, charge, year_start)
-    }
-  } by {
-    only_weekly_pay_matters(a, b, charge, year_start, week_count)
-  }
-}
-
-pub proof fn order_changes_no_week(a: [Line], b: [Line], year_start: YearStart) {
-  require is_permutation(a, b)
-  claim every charge: Charge {
-    every week in 0..week_count {
-      reaches_ceiling(a, charge, year_start, week) == reaches_ceiling(b, charge, year_start, week)
-    }
-  }
-}
-
-pub proof fn order_changes_no_charge_reached(
-  a: [Line],
-  b: [Line],
-  charges: [Charge],
-  year_start: YearStart,
-) {
-  require is_permutation(a, b)
-  claim identical(charges_reached(a, charges, year_start), charges_reached(b, charges, year_start))
-
-  order_changes_no_week(a, b, year_start)
-  filter_same(
-    charges,
-    charge => ever_reaches_ceiling(a, charge, year_start),
-    charge => ever_reaches_ceiling(b, charge, year_start),
-  )
 }
 
 // Looking up each key once, and missing none, finds the whole of what's in the map.
