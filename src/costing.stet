@@ -32,6 +32,18 @@ pub spec fn Costing.has_only_names_in(self, lines: [Line]) -> Bool {
     and rules.are_departments_in(@by_department, lines)
 }
 
+// Each of these people owes what the rules say.
+spec fn Costing.is_owed_by_each_person(
+  self,
+  lines: [Line],
+  charges: [Charge],
+  year_start: YearStart,
+) -> Bool {
+  every person, amount in @by_person {
+    amount.units == rules.owed_by(person, lines, charges, year_start)
+  }
+}
+
 // Each department bears its own part of what these people owe.
 spec fn Costing.is_fairly_shared(
   self,
@@ -68,6 +80,91 @@ spec fn Costing.is_split_by_year(
 // The charges that are listed for a person.
 pub spec fn charges_listed(reached: [Reached], person: Str) -> [Charge] {
   reached.filter(found => found.person == person).map(found => found.charge)
+}
+
+// Each ceiling that one of these people reaches is listed once, with its weeks, and no other is.
+spec fn Costing.lists_ceilings_reached(
+  self,
+  lines: [Line],
+  charges: [Charge],
+  year_start: YearStart,
+) -> Bool {
+  (every person: Text {
+    charges_listed(@reached, person)
+      == if @by_person.has(person) {
+        rules.charges_reached(rules.lines_of(person, lines), charges, year_start)
+      } else {
+        []
+      }
+  })
+    and every found in @reached {
+      own_lines = rules.lines_of(found.person, lines)
+      rules.are_weeks_reached(found.weeks, own_lines, found.charge, year_start)
+    }
+}
+
+// The next three say what a costing has gained, since `before`, from one person's lines.
+spec fn Costing.gains_shares(
+  self,
+  before: Costing,
+  own_lines: [Line],
+  charges: [Charge],
+  year_start: YearStart,
+) -> Bool {
+  every department: Text {
+    rules.shares(department, own_lines, charges, year_start, :down)
+      <= rules.cents_for(department, @by_department)
+        - rules.cents_for(department, before.by_department)
+      <= rules.shares(department, own_lines, charges, year_start, :up)
+  }
+}
+
+// The first charges gain what's owed in each year, and the rest gain nothing.
+spec fn Costing.gains_years(
+  self,
+  before: Costing,
+  own_lines: [Line],
+  first_charges: [Charge],
+  year_start: YearStart,
+) -> Bool {
+  @by_charge.size == before.by_charge.size
+    and (every at, by_year in @by_charge {
+      every year: Int {
+        rules.cents_for(year, by_year)
+          == rules.cents_for(year, before.by_charge[at])
+            + if at < first_charges.size {
+              rules.owed_in_year(year, own_lines, first_charges[at], year_start)
+            } else {
+              0
+            }
+      }
+    })
+    and every at, by_year in @by_charge {
+      every year, _ in by_year {
+        before.by_charge[at].has(year)
+          or own_lines.any(line => rules.has_a_week_in(year, line, year_start))
+      }
+    }
+}
+
+spec fn Costing.gains_ceilings_reached(
+  self,
+  before: Costing,
+  person: Str,
+  own_lines: [Line],
+  charges: [Charge],
+  year_start: YearStart,
+) -> Bool {
+  (every name: Text {
+    charges_listed(@reached, name)
+      == charges_listed(before.reached, name)
+        + if name == person { rules.charges_reached(own_lines, charges, year_start) } else { [] }
+  })
+    and every found in @reached {
+      before.reached.has(found)
+        or (found.person == person
+          and rules.are_weeks_reached(found.weeks, own_lines, found.charge, year_start))
+    }
 }
 
 fn add_shares<K: Key + Copy + Owned>(edit totals: Map<K, Money>, shares: Map<K, Money>) {
@@ -112,91 +209,21 @@ fn Costing.add_person(
   }
 
   claim @by_person.keys() == (old @by_person).keys() + [person]
-  claim every department: Text {
-    rules.shares(department, own_lines, charges, year_start, :down)
-      <= rules.cents_for(department, @by_department)
-        - rules.cents_for(department, old @by_department)
-      <= rules.shares(department, own_lines, charges, year_start, :up)
-  }
-
+  claim @gains_shares(old self, own_lines, charges, year_start)
   claim every department, _ in @by_department {
     (old @by_department).has(department) or own_lines.any(line => line.department == department)
   }
 
-  claim @by_charge.size == charges.size
-  claim every at, charge in charges {
-    every year: Int {
-      rules.cents_for(year, @by_charge[at])
-        == rules.cents_for(year, (old @by_charge)[at])
-          + rules.owed_in_year(year, own_lines, charge, year_start)
-    }
-  }
-
-  claim every at, by_year in @by_charge {
-    every year, _ in by_year {
-      (old @by_charge)[at].has(year)
-        or own_lines.any(line => rules.has_a_week_in(year, line, year_start))
-    }
-  }
-
-  claim every name: Text {
-    charges_listed(@reached, name)
-      == charges_listed(old @reached, name)
-        + if name == person { rules.charges_reached(own_lines, charges, year_start) } else { [] }
-  }
-
-  claim every found in @reached {
-    (old @reached).has(found)
-      or (found.person == person
-        and rules.are_weeks_reached(found.weeks, own_lines, found.charge, year_start))
-  }
+  claim @gains_years(old self, own_lines, charges, year_start)
+  claim @gains_ceilings_reached(old self, person, own_lines, charges, year_start)
 
   var owed: Money = 0
   for at, charge in charges {
     invariant owed.units == charges[..at].sum(done => rules.owed(own_lines, done, year_start))
-    invariant every department: Text {
-      rules.shares(department, own_lines, charges[..at], year_start, :down)
-        <= rules.cents_for(department, @by_department)
-          - rules.cents_for(department, old @by_department)
-        <= rules.shares(department, own_lines, charges[..at], year_start, :up)
-    }
-
-    invariant @by_charge.size == charges.size
     invariant @by_charge.sum(by_year => rules.cents_in(by_year)) == @total.units + owed.units
-    invariant every place, each_charge in charges {
-      every year: Int {
-        rules.cents_for(year, @by_charge[place])
-          == rules.cents_for(year, (old @by_charge)[place])
-            + if place < at {
-              rules.owed_in_year(year, own_lines, each_charge, year_start)
-            } else {
-              0
-            }
-      }
-    }
-
-    invariant every place, by_year in @by_charge {
-      every year, _ in by_year {
-        (old @by_charge)[place].has(year)
-          or own_lines.any(line => rules.has_a_week_in(year, line, year_start))
-      }
-    }
-
-    invariant every name: Text {
-      charges_listed(@reached, name)
-        == charges_listed(old @reached, name)
-          + if name == person {
-            rules.charges_reached(own_lines, charges[..at], year_start)
-          } else {
-            []
-          }
-    }
-
-    invariant every found in @reached {
-      (old @reached).has(found)
-        or (found.person == person
-          and rules.are_weeks_reached(found.weeks, own_lines, found.charge, year_start))
-    }
+    invariant @gains_shares(old self, own_lines, charges[..at], year_start)
+    invariant @gains_years(old self, own_lines, charges[..at], year_start)
+    invariant @gains_ceilings_reached(old self, person, own_lines, charges[..at], year_start)
 
     assessment = ceilings.assess(own_lines, charge, year_start)
     owed += assessment.total
@@ -216,69 +243,32 @@ fn Costing.add_person(
 }
 
 pub fn cost(lines: [Line], charges: [Charge], year_start: YearStart = YearStart {}) -> Costing {
-  // Everyone in the budget owes what the rules say, and nobody else is charged.
+  // Everyone in the budget is costed, and nobody else is.
   claim every person: Text {
     result.by_person.has(person) == lines.any(line => line.person == person)
   }
 
-  claim every person, amount in result.by_person {
-    amount.units == rules.owed_by(person, lines, charges, year_start)
-  }
-
+  claim result.is_owed_by_each_person(lines, charges, year_start)
   claim result.is_balanced() and result.has_only_names_in(lines)
   claim result.is_fairly_shared(lines, charges, year_start)
   claim result.is_split_by_year(lines, charges, year_start)
   claim result.has_only_years_in(lines, year_start)
-
-  // Each ceiling that a person reaches is listed once, with its weeks, and no other is.
-  claim every person: Text {
-    charges_listed(result.reached, person)
-      == rules.charges_reached(rules.lines_of(person, lines), charges, year_start)
-  }
-
-  claim every found in result.reached {
-    rules.are_weeks_reached(
-      found.weeks,
-      rules.lines_of(found.person, lines),
-      found.charge,
-      year_start,
-    )
-  }
+  claim result.lists_ceilings_reached(lines, charges, year_start)
 
   // Sorting keeps the order of the budget's lines from deciding which department gets an odd cent.
   sorted = lines.sorted_by(line => names.key_of(line.department))
   var costing = Costing { by_charge: List.filled(charges.size, Map()) }
   lines_by_person = sorted.group_by(line => line.person)
   for person, own_lines in lines_by_person {
+    invariant costing.is_owed_by_each_person(lines, charges, year_start)
     invariant costing.is_balanced()
     invariant rules.are_departments_in(costing.by_department, lines)
     invariant costing.is_fairly_shared(lines, charges, year_start)
     invariant costing.is_split_by_year(lines, charges, year_start)
     invariant costing.has_only_years_in(lines, year_start)
+    invariant costing.lists_ceilings_reached(lines, charges, year_start)
     invariant every name: Text {
       costing.by_person.has(name) == (lines_by_person.has(name) and not _rest.has(name))
-    }
-
-    invariant every name, amount in costing.by_person {
-      amount.units == rules.owed_by(name, lines, charges, year_start)
-    }
-
-    invariant every name: Text {
-      charges_listed(costing.reached, name)
-        == if costing.by_person.has(name) {
-          rules.charges_reached(rules.lines_of(name, lines), charges, year_start)
-        } else {
-          []
-        }
-    }
-
-    invariant every found in costing.reached {
-      rules.are_weeks_reached(
-        found.weeks,
-        rules.lines_of(found.person, lines),
-        found.charge,
-        year_start,
-      )
     }
 
     proof lemmas.order_is_ignored(person, sorted, lines, charges, year_start)
