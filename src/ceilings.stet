@@ -2,7 +2,7 @@
 import ./budget { Line }
 import ./lemmas
 import ./money { Amount, Money, Unrounded, exact_percent_of, rounded }
-import ./rates { Charge, Rate }
+import ./rates { Charge, Limit, Rate }
 import ./rules
 import ./tax_years { YearStart, year_of }
 import ./weeks { Week, week_count }
@@ -63,7 +63,7 @@ fn pay_by_department(lines: [Line], charge: Charge, week: Week) -> Map<Text, Mon
 data ToDate {
   pay: Amount = 0,
   charge: Unrounded = 0,
-  is_stopped: Bool = false,  // The last week with pay ended at or above the ceiling then in force.
+  last_ceiling: Limit? = none,  // The ceiling that was in force in the last week with pay.
 }
 
 fn ToDate.plus_week(self, pay: Amount, rate: Rate) -> ToDate {
@@ -73,12 +73,23 @@ fn ToDate.plus_week(self, pay: Amount, rate: Rate) -> ToDate {
     pay
   }
 
-  is_at_ceiling = rate.ceiling is some(limit) and @pay + pay >= limit
   ToDate {
     pay: @pay + pay,
     charge: @charge + exact_percent_of(charged, rate.percent),
-    is_stopped: if pay == 0 { @is_stopped } else { is_at_ceiling },
+    last_ceiling: if pay == 0 { @last_ceiling } else { rate.ceiling },
   }
+}
+
+fn ToDate.is_stopped(self) -> Bool { @last_ceiling is some(limit) and @pay >= limit }
+
+// Whether the ceiling is reached in the next week, which has this pay and rate.
+fn ToDate.reaches_ceiling(self, pay: Amount, rate: Rate) -> Bool {
+  limit = rate.ceiling else return false
+  if @pay < limit { return @pay + pay >= limit }
+
+  // Pay to date is already at or above the ceiling. If no ceiling has stopped it yet, this one was
+  // lowered, and is reached in the first week with pay for it to stop.
+  pay > 0 and not @is_stopped()
 }
 
 // Whether a ceiling starts again after one week, by the time of a later one.
@@ -164,7 +175,7 @@ pub fn assess(lines: [Line], charge: Charge, year_start: YearStart = YearStart {
     invariant week == week_count
       or to_date.charge == rules.exact_before(lines, charge, year_start, week)
     invariant week == week_count
-      or to_date.is_stopped == rules.was_stopped(lines, charge, year_start, week)
+      or to_date.is_stopped() == rules.was_stopped(lines, charge, year_start, week)
     invariant assessment.total.units == rules.owed_before(lines, charge, year_start, week)
     invariant rules.cents_in(assessment.by_year) == assessment.total.units
     invariant rules.are_years_in(assessment.by_year, lines, year_start)
@@ -182,7 +193,8 @@ pub fn assess(lines: [Line], charge: Charge, year_start: YearStart = YearStart {
 
     if charge.rate_in(week) is some(rate) {
       payers = pay_by_department(lines, charge, week)
-      after = to_date.plus_week(payers.values().sum(), rate)
+      pay = payers.values().sum()
+      after = to_date.plus_week(pay, rate)
 
       // Rounding the charge to date keeps half cents from building up.
       due = rounded(after.charge) - rounded(to_date.charge)
@@ -195,13 +207,7 @@ pub fn assess(lines: [Line], charge: Charge, year_start: YearStart = YearStart {
       }
 
       share_out(edit assessment.by_department, due, payers)
-
-      // A ceiling that was lowered below the pay to date stops the charge without being crossed.
-      is_crossed = rate.ceiling is some(limit) and to_date.pay < limit <= after.pay
-      if is_crossed or (after.is_stopped and not to_date.is_stopped) {
-        assessment.weeks_reached.push(week)
-      }
-
+      if to_date.reaches_ceiling(pay, rate) { assessment.weeks_reached.push(week) }
       to_date = after
     }
 
