@@ -1,6 +1,5 @@
 // The figures in the table of what's owed under each charge, in each tax year.
 import ./budget { Line }
-import ./comparisons
 import ./costing { Costing }
 import ./lemmas
 import ./money { Money }
@@ -19,27 +18,27 @@ pub spec fn Row.adds_up(self, years: [Int]) -> Bool {
 pub type Table {
   pub readonly years: List<Int>,
   pub readonly rows: List<Row>,
-  pub readonly production: Row,
+  pub readonly total_row: Row,
 }
   // Every row adds up across.
-  claim @production.adds_up(@years) and every row in @rows { row.adds_up(@years) }
+  claim @total_row.adds_up(@years) and every row in @rows { row.adds_up(@years) }
 
-  // Every column adds up to the production's figure.
-  claim every at, amount in @production.by_year {
+  // Every column adds up to the total row's figure.
+  claim every at, amount in @total_row.by_year {
     @rows.sum(row => (row.by_year.get(at) else 0).units) == amount.units
   }
 
-  claim @rows.sum(row => row.total.units) == @production.total.units
+  claim @rows.sum(row => row.total.units) == @total_row.total.units
 
   // No charge can be taken for the total.
-  claim every row in @rows { names.key_of(row.name) != names.key_of(@production.name) }
+  claim every row in @rows { names.key_of(row.name) != names.key_of(@total_row.name) }
 
 fn added_up(years: [Int], rows: [Row]) -> Table {
   proved require every row in rows { row.adds_up(years) }
   claim result.years == years and result.rows == rows
 
-  production = Row {
-    name: comparisons.name_for_total(rows.map(row => row.name)),
+  total_row = Row {
+    name: names.for_total_row(rows.map(row => row.name)),
     by_year: List.filled_by(years.size, at => rows.sum(row => row.by_year[at])),
     total: rows.sum(row => row.total),
   }
@@ -49,9 +48,9 @@ fn added_up(years: [Int], rows: [Row]) -> Table {
     range_list(0, years.size),
     (row, at) => (row.by_year.get(at) else 0).units,
     row => row.total.units,
-    at => (production.by_year.get(at) else 0).units,
+    at => (total_row.by_year.get(at) else 0).units,
   )
-  Table { years, rows, production }
+  Table { years, rows, total_row }
 }
 
 pub spec fn Row.is_whole(self) -> Bool {
@@ -82,8 +81,8 @@ fn Row.check_rounding(self, exact: Row) {
 pub fn Table.in_whole_units(self) -> Table {
   claim result.years == @years and result.rows.size == @rows.size
   claim every at, row in result.rows { row.rounds(@rows[at]) and row.is_whole() }
-  claim result.production.rounds(@production) and result.production.is_whole()
-  claim result.production.total.units == rules.nearest_unit(@production.total.units)
+  claim result.total_row.rounds(@total_row) and result.total_row.is_whole()
+  claim result.total_row.total.units == rules.nearest_unit(@total_row.total.units)
 
   cells = whole_units.grid(@rows.map(row => row.by_year), @years.size)
   rows = List.filled_by(@rows.size, at => {
@@ -92,8 +91,8 @@ pub fn Table.in_whole_units(self) -> Table {
 
   rounded = added_up(@years, rows)
   for at, row in rounded.rows { row.check_rounding(@rows[at]) }
-  rounded.production.check_rounding(@production)
-  if rounded.production.total != whole_units.nearest(@production.total) {
+  rounded.total_row.check_rounding(@total_row)
+  if rounded.total_row.total != whole_units.nearest(@total_row.total) {
     panic("the total is the departments' total")
   }
 
@@ -157,7 +156,7 @@ pub fn tabulate(lines: [Line], charges: [Charge], capped: Costing, year_start: Y
     }
   }
 
-  claim result.production.total == capped.total
+  claim result.total_row.total == capped.total
 
   years = years_worked(lines, year_start)
   rows = List.filled_by(charges.size, at => row_for(charges[at].name, capped.by_charge[at], years))

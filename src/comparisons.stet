@@ -9,15 +9,15 @@ import ./whole_units
 
 pub data Row { name: Text, wages: Money, rentals: Money, charges: Money, estimate: Money }
 
-pub type Comparison { pub readonly rows: List<Row>, pub readonly production: Row }
-  // Every column adds up to the production's figure.
-  claim @rows.sum(row => row.wages.units) == @production.wages.units
-  claim @rows.sum(row => row.rentals.units) == @production.rentals.units
-  claim @rows.sum(row => row.charges.units) == @production.charges.units
-  claim @rows.sum(row => row.estimate.units) == @production.estimate.units
+pub type Comparison { pub readonly rows: List<Row>, pub readonly total_row: Row }
+  // Every column adds up to the total row's figure.
+  claim @rows.sum(row => row.wages.units) == @total_row.wages.units
+  claim @rows.sum(row => row.rentals.units) == @total_row.rentals.units
+  claim @rows.sum(row => row.charges.units) == @total_row.charges.units
+  claim @rows.sum(row => row.estimate.units) == @total_row.estimate.units
 
   // No department or person can be taken for the total.
-  claim every row in @rows { names.key_of(row.name) != names.key_of(@production.name) }
+  claim every row in @rows { names.key_of(row.name) != names.key_of(@total_row.name) }
 
 pub spec fn Row.is_whole(self) -> Bool {
   @wages.units % 100 == 0
@@ -28,13 +28,13 @@ pub spec fn Row.is_whole(self) -> Bool {
 
 spec fn Comparison.rounds(self, exact: Comparison, column: fn(Row) -> Money) -> Bool {
   rules.rounds_column(@rows.map(row => column(row)), exact.rows.map(row => column(row)))
-    and column(@production).units == rules.nearest_unit(column(exact.production).units)
+    and column(@total_row).units == rules.nearest_unit(column(exact.total_row).units)
 }
 
 pub fn Comparison.in_whole_units(self) -> Comparison {
-  claim result.rows.size == @rows.size and result.production.name == @production.name
+  claim result.rows.size == @rows.size and result.total_row.name == @total_row.name
   claim every at, row in result.rows { row.name == @rows[at].name }
-  claim result.production.is_whole() and every row in result.rows { row.is_whole() }
+  claim result.total_row.is_whole() and every row in result.rows { row.is_whole() }
   claim result.rounds(self, row => row.wages) and result.rounds(self, row => row.rentals)
   claim result.rounds(self, row => row.charges) and result.rounds(self, row => row.estimate)
 
@@ -57,15 +57,15 @@ pub fn Comparison.in_whole_units(self) -> Comparison {
   prove rows.map(row => row.rentals) == rentals
   prove rows.map(row => row.charges) == charges
   prove rows.map(row => row.estimate) == estimates
-  production = Row {
-    name: @production.name,
-    wages: whole_units.nearest(@production.wages),
-    rentals: whole_units.nearest(@production.rentals),
-    charges: whole_units.nearest(@production.charges),
-    estimate: whole_units.nearest(@production.estimate),
+  total_row = Row {
+    name: @total_row.name,
+    wages: whole_units.nearest(@total_row.wages),
+    rentals: whole_units.nearest(@total_row.rentals),
+    charges: whole_units.nearest(@total_row.charges),
+    estimate: whole_units.nearest(@total_row.estimate),
   }
 
-  Comparison { rows, production }
+  Comparison { rows, total_row }
 }
 
 // What the budget and the old function say about a department or a person.
@@ -152,14 +152,6 @@ spec fn Comparison.lists(
     }
 }
 
-// It isn't Production, since most films have a department of that name.
-pub fn name_for_total(row_names: [Text]) -> Text {
-  keys = row_names.map(taken => names.key_of(taken))
-  var name = "Film total"
-  while keys.has(names.key_of(name)) { name += "*" }
-  name
-}
-
 fn comparison(
   accounts_shown: [Account],
   charges_by_name: Map<Text, Money>,
@@ -172,7 +164,7 @@ fn comparison(
   }
 
   proved require rules.cents_in(charges_by_name) == total.units
-  claim result.production.charges == total
+  claim result.total_row.charges == total
   claim result.rows.size == accounts_shown.size
   claim every at, row in result.rows {
     account = accounts_shown[at]
@@ -191,8 +183,8 @@ fn comparison(
     estimate: estimate_for(account),
   })
 
-  production = Row {
-    name: name_for_total(rows.map(row => row.name)),
+  total_row = Row {
+    name: names.for_total_row(rows.map(row => row.name)),
     wages: rows.sum(row => row.wages),
     rentals: rows.sum(row => row.rentals),
     charges: total,
@@ -200,7 +192,7 @@ fn comparison(
   }
 
   proof lemmas.lookups_add_up(rows, row => row.name, charges_by_name)
-  Comparison { rows, production }
+  Comparison { rows, total_row }
 }
 
 pub data Comparisons { against_flat: Comparison, against_old: Comparison, people: Comparison }
@@ -218,9 +210,9 @@ pub fn compare(
   claim result.against_flat.lists(lines, line => line.department, capped.by_department)
   claim result.against_old.lists(lines, line => line.department, capped.by_department)
   claim result.people.lists(lines, line => line.person, capped.by_person)
-  claim result.against_flat.production.charges
-    == result.against_old.production.charges
-    == result.people.production.charges
+  claim result.against_flat.total_row.charges
+    == result.against_old.total_row.charges
+    == result.people.total_row.charges
     == capped.total
 
   claim every row in result.against_flat.rows {

@@ -87,3 +87,12 @@ pub fn Spellings.new() -> Spellings { Spellings { by_key: Map() } }
 pub fn Spellings.settle(edit self, typed: Str) -> Text? {
   @by_key.get_or_insert(try key_unless_blank(typed), single_spaced(typed))
 }
+
+// A department, person or charge may itself be named Film total, so a table's total gets a star for
+// as long as its name matches another row's.
+pub fn for_total_row(other_rows: [Text]) -> Text {
+  keys = other_rows.map(taken => key_of(taken))
+  var name = "Film total"
+  while keys.has(key_of(name)) { name += "*" }
+  name
+}

@@ -95,13 +95,13 @@ fn shown_comparison(heading: Str, exact: Comparison, precision: Precision) -> Te
     result == text
       and printed.size == given.rows.size + 2
       and (every at, row in given.rows { shows(printed[at + 1], row, precision) })
-      and shows(printed[printed.size - 1], given.production, precision)
+      and shows(printed[printed.size - 1], given.total_row, precision)
   }
 
   comparison = if precision is :whole { exact.in_whole_units() } else { exact }
   var rows: List<List<Text>> = [[heading, "Wages", "Rentals", "Charges", "Estimate", "Result"]]
   for row in comparison.rows { rows.push(cells(row, precision)) }
-  rows.push(cells(comparison.production, precision))
+  rows.push(cells(comparison.total_row, precision))
   unicode.format_table(rows, [:left, :right, :right, :right, :right])
 }
 
@@ -130,13 +130,13 @@ fn shown_by_charge(exact: by_charge.Table, precision: Precision) -> Text {
     result == text
       and printed.size == given.rows.size + 2
       and (every at, row in given.rows { shows_years(printed[at + 1], row, precision) })
-      and shows_years(printed[printed.size - 1], given.production, precision)
+      and shows_years(printed[printed.size - 1], given.total_row, precision)
   }
 
   figures = if precision is :whole { exact.in_whole_units() } else { exact }
   var rows: List<List<Text>> = [["Charge"] + figures.years.map(year => "{year}") + ["Total"]]
   for row in figures.rows { rows.push(year_cells(row, precision)) }
-  rows.push(year_cells(figures.production, precision))
+  rows.push(year_cells(figures.total_row, precision))
   unicode.format_table(rows, [:left] + List.filled(figures.years.size + 1, :right))
 }
 

@@ -45,13 +45,13 @@ test "each printed table has everyone's own charges, and its columns add up" (
 
   for number in 0..3 {
     var rows = section(printed, number)
-    production = rows.pop() else panic("there's a total")
-    expect production[0] == "Film total" and cents(production[3]) == capped.total.units
+    total_row = rows.pop() else panic("there's a total")
+    expect total_row[0] == "Film total" and cents(total_row[3]) == capped.total.units
     for column in 1..=4 {
-      expect rows.sum(row => cents(row[column])) == cents(production[column])
+      expect rows.sum(row => cents(row[column])) == cents(total_row[column])
     }
 
-    for row in rows + [production] { expect excess(row[5]) == cents(row[4]) - cents(row[3]) }
+    for row in rows + [total_row] { expect excess(row[5]) == cents(row[4]) - cents(row[3]) }
 
     names = lines.map(line => if number == 2 { line.person } else { line.department })
     owed = if number == 2 { capped.by_person } else { capped.by_department }
@@ -96,13 +96,13 @@ test "the printed table by charge adds up, across and down, to the departments' 
     expect row[1..=years.size].sum(cell => cents(cell)) == cents(row[years.size + 1])
   }
 
-  production = rows.pop() else panic("there's a total")
-  for column in 1..production.size {
-    expect rows.sum(row => cents(row[column])) == cents(production[column])
+  total_row = rows.pop() else panic("there's a total")
+  for column in 1..total_row.size {
+    expect rows.sum(row => cents(row[column])) == cents(total_row[column])
   }
 
-  expect production[0] == "Film total"
-  expect production.last() == section(printed, 0).last().map(row => row[3])
+  expect total_row[0] == "Film total"
+  expect total_row.last() == section(printed, 0).last().map(row => row[3])
   expect rows.map(row => row[0]) == charges.map(each_charge => each_charge.name)
   for at, row in rows {
     for column, year in years {
