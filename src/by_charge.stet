@@ -54,7 +54,7 @@ fn added_up(years: [Int], rows: [Row]) -> Table {
 }
 
 pub spec fn Row.is_whole(self) -> Bool {
-  @total.units % 100 == 0 and every amount in @by_year { amount.units % 100 == 0 }
+  rules.is_whole(@total.units) and every amount in @by_year { rules.is_whole(amount.units) }
 }
 
 spec fn Row.rounds(self, exact: Row) -> Bool {

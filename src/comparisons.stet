@@ -20,10 +20,10 @@ pub type Comparison { pub readonly rows: List<Row>, pub readonly total_row: Row 
   claim every row in @rows { names.key_of(row.name) != names.key_of(@total_row.name) }
 
 pub spec fn Row.is_whole(self) -> Bool {
-  @wages.units % 100 == 0
-    and @rentals.units % 100 == 0
-    and @charges.units % 100 == 0
-    and @estimate.units % 100 == 0
+  rules.is_whole(@wages.units)
+    and rules.is_whole(@rentals.units)
+    and rules.is_whole(@charges.units)
+    and rules.is_whole(@estimate.units)
 }
 
 spec fn Comparison.rounds(self, exact: Comparison, column: fn(Row) -> Money) -> Bool {

@@ -8,6 +8,7 @@ import ./costing { Costing }
 import ./money { Amount, Money, Percent }
 import ./names
 import ./rates { Charge, Limit, Period }
+import ./rules
 import ./tax_years { YearStart }
 import ./weeks { Week, monday_of }
 
@@ -19,12 +20,12 @@ spec fn reads_as(cell: [u8], cents: Int, precision: Precision) -> Bool {
   digits = cell.filter(byte => byte != ',')
   match precision {
     :cents => digits == fixed_point_text(cents, 2)
-    :whole => cents % 100 == 0 and digits == fixed_point_text(cents / 100, 0)
+    :whole => rules.is_whole(cents) and digits == fixed_point_text(cents / 100, 0)
   }
 }
 
 fn shown(amount: Amount, precision: Precision) -> Text {
-  proved require precision is :cents or amount.units % 100 == 0
+  proved require precision is :cents or rules.is_whole(amount.units)
   claim reads_as(result, amount.units, precision)
 
   proof decimal_without_commas(amount.units / 100)
@@ -49,7 +50,8 @@ spec fn judges(cell: [u8], billed: Money, owed: Money, precision: Precision) -> 
 }
 
 fn verdict(estimate: Money, charges: Money, precision: Precision) -> Text {
-  proved require precision is :cents or (estimate.units % 100 == 0 and charges.units % 100 == 0)
+  proved require precision is :cents
+    or (rules.is_whole(estimate.units) and rules.is_whole(charges.units))
   claim judges(result, estimate, charges, precision)
 
   if estimate > charges {

@@ -117,12 +117,15 @@ pub spec fn exact_before(lines: [Line], charge: Charge, year_start: YearStart, w
 
 pub spec fn rounded(millionths: Int) -> Int { (millionths + 500_000) / 1_000_000 }
 
+// Whether it's a whole number of units, such as dollars or pounds.
+pub spec fn is_whole(cents: Int) -> Bool { cents % 100 == 0 }
+
 // The nearest whole unit, in cents. A half goes up.
 pub spec fn nearest_unit(cents: Int) -> Int { (cents + 50).floor_div(100) * 100 }
 
 // It's the whole unit just below or just above, so an amount that's whole already stays as it is.
 pub spec fn is_rounded(shown: Money, exact: Money) -> Bool {
-  shown.units % 100 == 0 and -100 < shown.units - exact.units < 100
+  is_whole(shown.units) and -100 < shown.units - exact.units < 100
 }
 
 // The column adds up to the nearest unit to its total. If its own nearest units do, it has those.
