@@ -5,6 +5,31 @@ import ./samples {
 }
 import ./old_method
 
+// The old function charges nothing unless its amounts are given. There's a table by charge if a
+// year's start is.
+fn report_on(
+  lines: [Line],
+  charges: [Charge],
+  old_charges: [Amount] = [],
+  flat: Percent = 0,
+  year_start: YearStart? = none,
+  precision: Precision = :cents,
+) -> Text {
+  capped = costing.cost(lines, charges, year_start else YearStart {})
+  answer: List<Amount> = if old_charges.is_empty() {
+    List.filled(lines.size, 0)
+  } else {
+    old_charges
+  }
+
+  write(lines, charges, capped, answer, flat, year_start, precision)
+}
+
+// Generated charges all have one name, so this tells their rows apart.
+fn numbered(charges: [Charge]) -> List<Charge> {
+  List.filled_by(charges.size, at => Charge { ..charges[at], name: "Charge {at}" })
+}
+
 // Returns the cells of one section, without its title and headings. Columns are two spaces apart.
 fn section(printed: Str, number: Size) -> List<List<Text>> {
   text = printed.split_text("\n\n").get(number) else panic("the report has that section")
@@ -18,6 +43,13 @@ fn cents(cell: Str) -> Int {
   cell.replace(",", "").replace(".", "").to_int() else panic("it's an amount")
 }
 
+// Reads an amount that has no point, in cents.
+fn whole(cell: Str) -> Int {
+  100 * (cell.replace(",", "").to_int() else panic("it's whole"))
+}
+
+fn nearest(cell: Str) -> Int { (cents(cell) + 50) / 100 * 100 }
+
 // How far the result says that the estimate is above the charges.
 fn excess(result_cell: Str) -> Int {
   match result_cell.words().list() {
@@ -28,8 +60,21 @@ fn excess(result_cell: Str) -> Int {
   }
 }
 
-fn report_on(lines: [Line], charges: [Charge], old_charges: [Amount], flat: Percent) -> Text {
-  write(lines, charges, costing.cost(lines, charges), old_charges, flat)
+// Turns "A to C, E" back into each week's Monday.
+fn mondays(cell: Str) -> List<Date> {
+  cell.split_text(", ").list().flat_map(run => {
+    (first, last) = run.cut_text(" to ")
+    start = Date.read(first) else panic("it's a date")
+    end = Date.read(last else first) else panic("it's a date")
+    start.through(end).filter(day => day.weekday() == 1)
+  })
+}
+
+// Each row's amounts add up to the last row's, and to its own last one in the table by charge.
+fn adds_up(amounts: [List<Int>], is_by_charge: Bool) -> Bool {
+  total = amounts.last() else panic("there's a total")
+  total == List.filled_by(total.size, at => amounts[..amounts.size - 1].sum(row => row[at]))
+    and (not is_by_charge or amounts.all(row => row[..row.size - 1].sum() == row[row.size - 1]))
 }
 
 test "each printed table has everyone's own charges, and its columns add up" (
@@ -41,7 +86,7 @@ test "each printed table has everyone's own charges, and its columns add up" (
   charges = small_charges.map(small => small.charge())
   old_charges: List<Amount> = small_lines.map(((_, old_cents)) => Money.units(old_cents))
   capped = costing.cost(lines, charges)
-  printed = write(lines, charges, capped, old_charges, flat)
+  printed = report_on(lines, charges, old_charges, flat)
 
   for number in 0..3 {
     var rows = section(printed, number)
@@ -77,11 +122,10 @@ test "the printed table by charge adds up, across and down, to the departments' 
   days: DaysIn,
 ) {
   lines = small_lines.map(small => small.line())
-  var charges = dated.map(small => small.charge())
-  for at, edit numbered in charges { numbered.name = "Charge {at}" }
+  charges = numbered(dated.map(small => small.charge()))
   year_start = samples.year_start(days)
   capped = costing.cost(lines, charges, year_start)
-  printed = write(lines, charges, capped, List.filled(lines.size, 0), 0, year_start)
+  printed = report_on(lines, charges, year_start: year_start)
 
   new_year = (days - 2).floor_div(7)  // Week 0 starts on 3 January.
   var years = List<Int>()
@@ -114,21 +158,11 @@ test "the printed table by charge adds up, across and down, to the departments' 
 test "a line with no pay has a column for each of its years, and a charge isn't taken for the total" {
   lines = [wages("Ann", "Art", 50, 110, 0)]
   charges = [Charge { ..charge(10, :unlimited), name: "Film total" }]
-  expect write(lines, charges, costing.cost(lines, charges), [0], 0, YearStart {}).contains("""
+  expect report_on(lines, charges, year_start: YearStart {}).contains("""
     Charge          0     1     2  Total
     Film total   0.00  0.00  0.00   0.00
     Film total*  0.00  0.00  0.00   0.00
     """)
-}
-
-// Turns "A to C, E" back into each week's Monday.
-fn mondays(cell: Str) -> List<Date> {
-  cell.split_text(", ").list().flat_map(run => {
-    (first, last) = run.cut_text(" to ")
-    start = Date.read(first) else panic("it's a date")
-    end = Date.read(last else first) else panic("it's a date")
-    start.through(end).filter(day => day.weekday() == 1)
-  })
 }
 
 test "each ceiling that's reached is printed once, with all of its weeks" (
@@ -136,9 +170,8 @@ test "each ceiling that's reached is printed once, with all of its weeks" (
   small_charges: List<SmallCharge>,
 ) {
   lines = small_lines.map(small => small.line())
-  var charges = small_charges.map(small => small.charge())
-  for at, edit numbered in charges { numbered.name = "Charge {at}" }
-  printed = report_on(lines, charges, List.filled(lines.size, 0), 0)
+  charges = numbered(small_charges.map(small => small.charge()))
+  printed = report_on(lines, charges)
 
   reached = costing.cost(lines, charges).reached.sorted_by(found => found.person)
   expect section(printed, 3).map(row => (row[0], row[1], mondays(row[3]))) == reached.map(
@@ -152,7 +185,7 @@ test "each week that's reached is printed once, beside the ceiling that's in for
 ) {
   lines = small_lines.map(small => Line { ..small.line(), person: "Ann" })
   charges = [dated.charge()]
-  rows = section(report_on(lines, charges, List.filled(lines.size, 0), 0), 3)
+  rows = section(report_on(lines, charges), 3)
   expect Set.of(rows.map(row => row[2])).size == rows.size
   expect rows.map(row => mondays(row[3])[0]).is_sorted()
 
@@ -172,11 +205,9 @@ test "whoever would owe more without a charge's ceilings is printed in the list,
   days: DaysIn,
 ) {
   lines = small_lines.map(small => small.line())
-  var charges = dated.map(small => small.charge())
-  for at, edit numbered in charges { numbered.name = "Charge {at}" }
+  charges = numbered(dated.map(small => small.charge()))
   year_start = samples.year_start(days)
-  capped = costing.cost(lines, charges, year_start)
-  listed = section(write(lines, charges, capped, List.filled(lines.size, 0), 0), 3)
+  listed = section(report_on(lines, charges, year_start: year_start), 4)
 
   for given in charges {
     lifted = Charge { ..given, rates: given.rates.map(row => rate(row.first_week, row.percent)) }
@@ -190,7 +221,7 @@ test "whoever would owe more without a charge's ceilings is printed in the list,
 
 test "each amount of a ceiling has one row, in order of first week" {
   rates_given = [rate(4, 1, 900), rate(3, 1, 500), rate(1, 2, 900), rate(none, 1, 900)]
-  printed = report_on([wages("Ann", "Art", 0, 4, 1000)], [changing(:week, rates_given)], [0], 0)
+  printed = report_on([wages("Ann", "Art", 0, 4, 1000)], [changing(:week, rates_given)])
   expect section(printed, 3) == [
     ["Ann", "Pension", "900.00 a week", "0000-01-03 to 0000-01-17, 0000-01-31"],
     ["Ann", "Pension", "500.00 a week", "0000-01-24"],
@@ -210,15 +241,14 @@ test "a union's charge is listed at the end only if it applies to no line" {
   lines = [Line { ..wages("Ann", "Art", 1, 1, 100), union: "painters" }]
   used = Charge { ..charge(1, :unlimited), name: "Dues", union: "painters" }
   unused = Charge { ..used, name: "Health", union: "paintres" }
-  expect report_on(lines, [used], [0], 0).ends_with("\nNobody reaches a ceiling.\n")
-  expect report_on(lines, [used, unused], [0], 0)
-    .ends_with("\nCharges that apply to no line\nHealth\n")
+  expect report_on(lines, [used]).ends_with("\nNobody reaches a ceiling.\n")
+  expect report_on(lines, [used, unused]).ends_with("\nCharges that apply to no line\nHealth\n")
 }
 
 test "so is a charge that starts after the last line that it covers" {
   lines = [wages("Ann", "Art", 1, 2, 100), Line { ..wages("Ann", "Art", 1, 9, 5), kind: :rental }]
-  expect report_on(lines, [changing(none, [rate(2, 1)])], [0, 0], 0).ends_with("a ceiling.\n")
-  expect report_on(lines, [changing(none, [rate(3, 1)])], [0, 0], 0)
+  expect report_on(lines, [changing(none, [rate(2, 1)])]).ends_with("a ceiling.\n")
+  expect report_on(lines, [changing(none, [rate(3, 1)])])
     .ends_with("\nCharges that apply to no line\nPension\n")
 }
 
@@ -262,9 +292,7 @@ test "in each table, the total has the fewest stars that tell it from every row,
   names = typed.map(((style, stars)) => style.name + style.star.repeat(stars))
   lines = names.map(name => wages(name, name, 1, 1, 1))
   charges = names.map(name => Charge { ..charge(1, :unlimited), name })
-  capped = costing.cost(lines, charges)
-  precision: Precision = each(:cents, :whole)
-  printed = write(lines, charges, capped, List.filled(lines.size, 0), 0, YearStart {}, precision)
+  printed = report_on(lines, charges, year_start: YearStart {}, precision: each(:cents, :whole))
 
   var fewest = 0
   while typed.any(((_, stars)) => stars == fewest) { fewest += 1 }
@@ -300,31 +328,16 @@ test "any budget is costed and printed, with its pay raised until no more is acc
   expect factor > 1_000_000
   lines = read_scaled(small_lines, charges, factor) else panic("that was accepted")
   year_start = YearStart { day: 17 }
-  capped = costing.cost(lines, charges, year_start)
   old_charges = old_method.ask(lines, charges)
-  printed = write(lines, charges, capped, old_charges, 100, year_start)
+  printed = report_on(lines, charges, old_charges, 100, year_start)
   total = section(printed, 0).last() else panic("there's a total")
   pay = factor * small_lines.sum(small => (small.cents + 1) * (small.more_weeks + 1))
   expect cents(total[1]) + cents(total[2]) == pay
   expect pay * full_charges <= cents(total[3]) <= pay * charges.size
 
-  rounded = write(lines, charges, capped, old_charges, 100, year_start, :whole)
+  rounded = report_on(lines, charges, old_charges, 100, year_start, :whole)
   rounded_total = section(rounded, 3).last() else panic("there's a total")
   expect (whole(rounded_total[rounded_total.size - 1]) - cents(total[3])).abs() <= 50
-}
-
-// Reads an amount that has no point, in cents.
-fn whole(cell: Str) -> Int {
-  100 * (cell.replace(",", "").to_int() else panic("it's whole"))
-}
-
-fn nearest(cell: Str) -> Int { (cents(cell) + 50) / 100 * 100 }
-
-// Each row's amounts add up to the last row's, and to its own last one in the table by charge.
-fn adds_up(amounts: [List<Int>], is_by_charge: Bool) -> Bool {
-  total = amounts.last() else panic("there's a total")
-  total == List.filled_by(total.size, at => amounts[..amounts.size - 1].sum(row => row[at]))
-    and (not is_by_charge or amounts.all(row => row[..row.size - 1].sum() == row[row.size - 1]))
 }
 
 test "in whole units each table adds up, with the nearest amounts if it can, and each Result agrees" (
@@ -338,8 +351,8 @@ test "in whole units each table adds up, with the nearest amounts if it can, and
   old_charges: List<Amount> = small_lines.map(((_, old_cents)) => Money.units(old_cents))
   year_start = samples.year_start(days)
   capped = costing.cost(lines, charges, year_start)
-  exact = write(lines, charges, capped, old_charges, flat, year_start)
-  printed = write(lines, charges, capped, old_charges, flat, year_start, :whole)
+  exact = report_on(lines, charges, old_charges, flat, year_start)
+  printed = report_on(lines, charges, old_charges, flat, year_start, :whole)
 
   for number in 0..4 {
     is_by_charge = number == 3
@@ -373,7 +386,7 @@ test "in whole units each table adds up, with the nearest amounts if it can, and
   expect sections[4..] == exact_sections[4..]
 
   // The old function's answer doesn't decide which charges are rounded up.
-  other = write(lines, charges, capped, List.filled(lines.size, 0), 0, year_start, :whole)
+  other = report_on(lines, charges, year_start: year_start, precision: :whole)
   for number in 0..3 {
     expect section(other, number).map(row => row[3]) == section(printed, number).map(row => row[3])
   }
