@@ -155,13 +155,12 @@ test "the printed table by charge adds up, across and down, to the departments' 
   }
 }
 
-test "a line with no pay has a column for each of its years, and a charge isn't taken for the total" {
+test "a line with no pay has a column for each of its years" {
   lines = [wages("Ann", "Art", 50, 110, 0)]
-  charges = [Charge { ..charge(10, :unlimited), name: "Film total" }]
-  expect report_on(lines, charges, year_start: YearStart {}).contains("""
-    Charge          0     1     2  Total
-    Film total   0.00  0.00  0.00   0.00
-    Film total*  0.00  0.00  0.00   0.00
+  expect report_on(lines, [charge(10, :unlimited)], year_start: YearStart {}).contains("""
+    Charge         0     1     2  Total
+    Pension     0.00  0.00  0.00   0.00
+    Film total  0.00  0.00  0.00   0.00
     """)
 }
 
@@ -228,15 +227,6 @@ test "each amount of a ceiling has one row, in order of first week" {
   ]
 }
 
-test "a department that owes nothing is listed, and one named Production isn't taken for the total" {
-  lines = [wages("Ann", "Production", 1, 1, 1000), wages("Ann", "Sound", 2, 2, 500)]
-  expect section(report_on(lines, [charge(10, :production(800))], [80, 50], 10), 1) == [
-    ["Production", "1,000.00", "0.00", "80.00", "80.00", "exact"],
-    ["Sound", "500.00", "0.00", "0.00", "50.00", "overcharged by 50.00"],
-    ["Film total", "1,500.00", "0.00", "80.00", "130.00", "overcharged by 50.00"],
-  ]
-}
-
 test "a union's charge is listed at the end only if it applies to no line" {
   lines = [Line { ..wages("Ann", "Art", 1, 1, 100), union: "painters" }]
   used = Charge { ..charge(1, :unlimited), name: "Dues", union: "painters" }
@@ -268,15 +258,15 @@ test "the largest budget that's accepted is shared out and printed" {
     == ["46,116,860,184,273,879.03", "46,116,860,184,273,879.04", "92,233,720,368,547,758.07"]
 }
 
-test "a department named Production is the only row with that name" {
-  lines = [wages("Ann", "Production", 1, 1, 1000), wages("Bo", "Art", 1, 1, 500)]
-  printed = report_on(lines, [charge(10, :unlimited)], [100, 50], 10)
-  expect section(printed, each(0, 1)).count(row => row[0] == "Production") == 1
-}
-
-test "the total's name is starred if a row has it" {
-  printed = report_on([wages("Ann", "Film total", 1, 1, 1000)], [], [0], 10)
-  expect section(printed, 0).map(row => row[0]) == ["Film total", "Film total*"]
+test "a department that owes nothing is listed, and one named Production isn't taken for the total" {
+  lines = [wages("Ann", "Production", 1, 1, 1000), wages("Ann", "Sound", 2, 2, 500)]
+  printed = report_on(lines, [charge(10, :production(800))], [80, 50], 10)
+  expect section(printed, 0).map(row => row[0]) == ["Production", "Sound", "Film total"]
+  expect section(printed, 1) == [
+    ["Production", "1,000.00", "0.00", "80.00", "80.00", "exact"],
+    ["Sound", "500.00", "0.00", "0.00", "50.00", "overcharged by 50.00"],
+    ["Film total", "1,500.00", "0.00", "80.00", "130.00", "overcharged by 50.00"],
+  ]
 }
 
 table Lookalike | name: Str            | star: Str {
@@ -289,15 +279,20 @@ table Lookalike | name: Str            | star: Str {
 test "in each table, the total has the fewest stars that tell it from every row, however it's typed" (
   typed: List<(Lookalike, samples.Few)>,
 ) {
-  names = typed.map(((style, stars)) => style.name + style.star.repeat(stars))
-  lines = names.map(name => wages(name, name, 1, 1, 1))
-  charges = names.map(name => Charge { ..charge(1, :unlimited), name })
+  given = typed.map(((style, stars)) => style.name + style.star.repeat(stars))
+  lines = given.map(name => wages(name, name, 1, 1, 1))
+  charges = given.map(name => Charge { ..charge(1, :unlimited), name })
   printed = report_on(lines, charges, year_start: YearStart {}, precision: each(:cents, :whole))
 
   var fewest = 0
   while typed.any(((_, stars)) => stars == fewest) { fewest += 1 }
   for number in 0..4 {
-    expect section(printed, number).last().map(row => row[0]) == "Film total{"*".repeat(fewest)}"
+    var row_names = section(printed, number).map(row => row[0])
+    expect row_names.pop() == "Film total{"*".repeat(fewest)}"
+
+    // The other rows keep their names. Only the plainly typed ones can be read back as they were.
+    expect row_names.size == if number == 3 { given.size } else { Set.of(given).size }
+    for at, (style, _) in typed { expect style is not :exact or row_names.has(given[at]) }
   }
 }
 
