@@ -98,7 +98,7 @@ headings. [src/rules.stet](src/rules.stet) has the definitions.
 - **The Python function** is tested to agree with the new calculation for someone with just one line,
   in which no rate changes and no yearly ceiling restarts. Nothing is proved about it, or about which
   rates it's given. Every run checks that it gives a possible amount for each line.
-- **Size** is tested on a budget of 50,000 lines, which takes about a second.
+- **Size** is tested on a budget of 50,000 lines, which takes a second or two.
 
 ## Fine print
 [NOTES.md](NOTES.md) has the remaining rules, such as those for rounding.
